@@ -1,0 +1,52 @@
+// A table holds the entities that have exactly the same components, with a row for each entity and
+// a column for each component.
+
+import ./column { Column }
+import ./ids { Entity }
+
+// A kind of component, such as health or velocity.
+pub data Component { index: u32 }
+
+// `components` names the columns. It's a list of its own so that searching it is quick.
+pub type Table {
+  pub readonly components: List<Component>,
+  pub readonly entities: List<Entity> = [],
+  columns: List<Column>,
+}
+
+// `widths` has the size in bytes of each kind of component, by its index.
+pub fn Table.new(components: [Component], widths: [Size]) -> Table {
+  Table { components, columns: components.map(component => Column.new(widths[component.index])) }
+}
+
+pub fn Table.has(self, component: Component) -> Bool { @components.has(component) }
+
+pub fn Table.value(self, row: Size, component: Component) -> [u8]? {
+  @columns[try @components.find(component)].value(row)
+}
+
+// Overwrites a value. Returns false if the table doesn't have the component.
+pub fn Table.write(edit self, row: Size, component: Component, value: [u8]) -> Bool {
+  at = @components.find(component) else return false
+  @columns[at].write(row, value)
+  true
+}
+
+// Adds a row to the table that has no components.
+pub fn Table.push_bare(edit self, entity: Entity) {
+  require @components.is_empty()
+
+  @entities.push(entity)
+}
+
+// Adds a copy of another table's row. A column that the other table lacks gets `added`.
+pub fn Table.push_from(edit self, source: Table, row: Size, added: [u8]) {
+  for at, component in @components { @columns[at].push(source.value(row, component) else added) }
+  @entities.push(source.entities[row])
+}
+
+// Removes a row, and moves the last row into the gap.
+pub fn Table.swap_remove(edit self, row: Size) {
+  for edit column in @columns { column.swap_remove(row) }
+  @entities.swap_remove(row)
+}
