@@ -1,0 +1,96 @@
+// Keeps each entity in the table for its components, and moves it when it gains or loses one. Every
+// change here takes effect at once.
+
+import ./ids { Entity }
+import ./layouts { Layouts }
+import ./tables { Component, Table }
+
+// The generation says which of an index's entities is there.
+type Location { generation: u32, layout: Size, row: Size }
+
+// `widths` is indexed by component, `tables` by layout and `locations` by entity.
+pub type Storage {
+  pub readonly widths: List<Size> = [],
+  pub readonly tables: List<Table>,
+  layouts: Layouts,
+  locations: List<Location?> = [],
+}
+
+pub fn Storage.new() -> Storage {
+  Storage { tables: [Table.new([], [])], layouts: Layouts.new() }
+}
+
+// Returns none if all 2^32 indexes are taken.
+pub fn Storage.define(edit self, width: Size) -> Component? {
+  index = try u32.of(@widths.size)
+  @widths.push(width)
+  Component { index }
+}
+
+fn Storage.locate(self, entity: Entity) -> Location? {
+  location = try try @locations.get(entity.index)
+  if location.generation == entity.generation { location } else { none }
+}
+
+pub fn Storage.get(self, entity: Entity, component: Component) -> [u8]? {
+  at = try @locate(entity)
+  @tables[at.layout].value(at.row, component)
+}
+
+// Overwrites a value. Returns false if the entity doesn't have the component.
+pub fn Storage.write(edit self, entity: Entity, component: Component, value: [u8]) -> Bool {
+  at = @locate(entity) else return false
+  @tables[at.layout].write(at.row, component, value)
+}
+
+// Stores an entity with no components. No stored entity may have the same index.
+pub fn Storage.insert(edit self, entity: Entity) {
+  row = @tables[layouts.bare].entities.size
+  @tables[layouts.bare].push_bare(entity)
+  @locations.grow_to(Int(entity.index) + 1, none)
+  @locations[entity.index] = Location { generation: entity.generation, layout: layouts.bare, row }
+}
+
+// This and the next two do nothing to an entity that isn't stored.
+pub fn Storage.erase(edit self, entity: Entity) {
+  at = @locate(entity) else return
+  vacate(edit @tables[at.layout], edit @locations, at)
+  @locations[entity.index] = none
+}
+
+// Gives an entity a component, or overwrites the one that it has.
+pub fn Storage.add(edit self, entity: Entity, component: Component, value: [u8]) {
+  if not @write(entity, component, value) { @toggle(entity, component, value) }
+}
+
+pub fn Storage.remove(edit self, entity: Entity, component: Component) {
+  if @get(entity, component) is not none { @toggle(entity, component, []) }
+}
+
+// Moves an entity to the table that differs from its own by one component. If it gains that
+// component, `added` is the value.
+fn Storage.toggle(edit self, entity: Entity, component: Component, added: [u8]) {
+  from = @locate(entity) else return
+  layout = @neighbor(from.layout, component)
+  row = @tables[layout].entities.size
+  @tables.edit_two(from.layout, layout, (edit source, edit target) => {
+    target.push_from(source, from.row, added)
+  })
+
+  vacate(edit @tables[from.layout], edit @locations, from)
+  @locations[entity.index] = Location { ..from, layout, row }
+}
+
+// Finds the layout that differs by one component, and makes its table if it's new.
+fn Storage.neighbor(edit self, from: Size, component: Component) -> Size {
+  layout = @layouts.toggle(from, component)
+  if layout == @tables.size { @tables.push(Table.new(@layouts.all[layout], @widths)) }
+  layout
+}
+
+// Removes a row, and records where the table's last entity went.
+fn vacate(edit source: Table, edit locations: [Location?], at: Location) {
+  moved = source.entities[source.entities.size - 1]
+  source.swap_remove(at.row)
+  locations[moved.index] = Location { ..at, generation: moved.generation }
+}
