@@ -1,3 +1,80 @@
-// A store of entities and their components, for a game in C++.
+// A store of entities and their components, for a game in C++. include/ecs.hpp wraps these exports
+// in C++ types.
 
-pub module
+import ./store/ids { Entity, Ids }
+import ./store/storage { Storage }
+import ./store/tables { Component }
+
+// Why a call was refused. A call that's refused changes nothing.
+pub table Problem   | message: Str {
+  dead_entity       | "the entity isn't alive"
+  unknown_component | "the component isn't defined in this world"
+  wrong_size        | "the bytes don't fit the component's size"
+  missing_component | "the entity doesn't have the component"
+  out_of_ids        | "all 2^32 ids are taken"
+}
+
+export fn describe(problem: Problem) -> Str { problem.message }
+
+pub type World { ids: Ids, storage: Storage }
+
+export fn World.new() -> World { World { ids: Ids.new(), storage: Storage.new() } }
+
+// Defines a kind of component, whose values are `size` bytes long. A marker has a size of 0.
+export fn World.define_component(edit self, size: u32) -> Component fails Problem {
+  @storage.define(size) else fail :out_of_ids
+}
+
+// Makes an entity that has no components.
+export fn World.spawn(edit self) -> Entity fails Problem {
+  entity = @ids.issue() else fail :out_of_ids
+  @storage.insert(entity)
+  entity
+}
+
+export fn World.destroy(edit self, entity: Entity) fails Problem {
+  @check_alive(entity)
+  @storage.erase(entity)
+  @ids.retire(entity)
+}
+
+export fn World.is_alive(self, entity: Entity) -> Bool { @ids.is_alive(entity) }
+
+// Gives an entity a component, or overwrites the one that it has.
+export fn World.add(edit self, entity: Entity, component: Component, value: [u8]) fails Problem {
+  @check_alive(entity)
+  if value.size != @size_of(component) { fail :wrong_size }
+  @storage.add(entity, component, value)
+}
+
+// Takes a component away from an entity, if it has it.
+export fn World.remove(edit self, entity: Entity, component: Component) fails Problem {
+  @check_alive(entity)
+  @check_defined(component)
+  @storage.remove(entity, component)
+}
+
+// Returns a component's bytes, or none if the entity doesn't have it or isn't alive. The bytes may
+// not be aligned, and last only until the next call that edits the world, so copy them out.
+export fn World.get(self, entity: Entity, component: Component) -> [u8]? {
+  @storage.get(entity, component)
+}
+
+// Overwrites a component that an entity has.
+export fn World.set(edit self, entity: Entity, component: Component, value: [u8]) fails Problem {
+  @check_alive(entity)
+  if value.size != @size_of(component) { fail :wrong_size }
+  if not @storage.write(entity, component, value) { fail :missing_component }
+}
+
+fn World.check_alive(self, entity: Entity) fails Problem {
+  if not @is_alive(entity) { fail :dead_entity }
+}
+
+fn World.check_defined(self, component: Component) fails Problem {
+  if component.index >= @storage.widths.size { fail :unknown_component }
+}
+
+fn World.size_of(self, component: Component) -> Size fails Problem {
+  @storage.widths.get(component.index) else fail :unknown_component
+}
