@@ -1,0 +1,82 @@
+// Tests the library as a game sees it, through ecs.hpp.
+#include <cstdio>
+#include <cstdlib>
+
+#include "ecs.hpp"
+
+#define EXPECT(...) expect((__VA_ARGS__), #__VA_ARGS__, __LINE__)
+
+namespace {
+
+void expect(bool holds, const char* condition, int line) {
+  if (holds) return;
+  std::fprintf(stderr, "tests.cpp:%d: expected %s\n", line, condition);
+  std::exit(1);
+}
+
+template <class Call>
+bool is_refused(ecs_Problem problem, Call call) {
+  try {
+    call();
+  } catch (const ecs::Error& error) {
+    return error.problem() == problem;
+  }
+  return false;
+}
+
+struct Health { int points; };
+struct alignas(32) Velocity { double x, y, z; };
+struct Frozen {};
+
+struct Game : ecs::World {
+  ecs::Component<Health> health = define<Health>();
+  ecs::Component<Velocity> velocity = define<Velocity>();
+  ecs::Component<Frozen> frozen = define<Frozen>();
+
+  ecs::Entity spawn_with_health(int points) {
+    ecs::Entity entity = spawn();
+    add(entity, health, {points});
+    return entity;
+  }
+};
+
+void values_survive_a_move_between_tables() {
+  Game game;
+  ecs::Entity wolf = game.spawn_with_health(9);
+  game.add(wolf, game.velocity, {1.5, -2, 3});
+  game.add(wolf, game.frozen);
+  game.set(wolf, game.health, {8});
+  EXPECT(game.get(wolf, game.health)->points == 8 && game.get(wolf, game.frozen));
+
+  game.remove(wolf, game.health);
+  EXPECT(!game.has(wolf, game.health) && game.has(wolf, game.frozen));
+  Velocity velocity = *game.get(wolf, game.velocity);
+  EXPECT(velocity.x == 1.5 && velocity.y == -2 && velocity.z == 3);
+}
+
+void a_refusal_is_an_exception() {
+  Game game;
+  ecs::Entity wolf = game.spawn();
+  EXPECT(is_refused(ecs_Problem_missing_component, [&] { game.set(wolf, game.health, {1}); }));
+
+  game.destroy(wolf);
+  EXPECT(!game.is_alive(wolf) && !game.is_alive(ecs::Entity{}));
+  EXPECT(is_refused(ecs_Problem_dead_entity, [&] { game.add(wolf, game.frozen); }));
+  EXPECT(ecs::Error(ecs_Problem_dead_entity).what() == std::string("the entity isn't alive"));
+}
+
+void another_worlds_component_cannot_overrun_a_value() {
+  Game game;
+  ecs::Entity wolf = game.spawn_with_health(9);
+  ecs::Component<Velocity> foreign = ecs::World().define<Velocity>();
+  EXPECT(is_refused(ecs_Problem_wrong_size, [&] { game.get(wolf, foreign); }));
+  EXPECT(is_refused(ecs_Problem_wrong_size, [&] { game.set(wolf, foreign, {}); }));
+}
+
+}  // namespace
+
+int main() {
+  values_survive_a_move_between_tables();
+  a_refusal_is_an_exception();
+  another_worlds_component_cannot_overrun_a_value();
+}

@@ -1,0 +1,139 @@
+// The C++17 interface of the entity and component store. It adds types, ownership and exceptions to
+// the generated ecs.h, and leaves the rules to the library.
+//
+// Values are copied in and out, so nothing here can point at a row that has moved.
+#pragma once
+
+#include <cstddef>
+#include <cstdint>
+#include <cstring>
+#include <optional>
+#include <stdexcept>
+#include <string>
+#include <type_traits>
+
+// ecs.h would otherwise hide its types, and g++ would warn about each struct of a game's that holds
+// an Entity or a World.
+#pragma push_macro("STET_HIDES_NOTHING")
+#undef STET_HIDES_NOTHING
+#define STET_HIDES_NOTHING
+#include "ecs.h"
+#pragma pop_macro("STET_HIDES_NOTHING")
+
+inline bool operator==(ecs_Entity a, ecs_Entity b) {
+  return a.index == b.index && a.generation == b.generation;
+}
+
+inline bool operator!=(ecs_Entity a, ecs_Entity b) { return !(a == b); }
+
+inline bool operator<(ecs_Entity a, ecs_Entity b) {
+  return a.index != b.index ? a.index < b.index : a.generation < b.generation;
+}
+
+namespace ecs {
+
+// Entity{} is never alive.
+using Entity = ecs_Entity;
+
+// Thrown by a call that's refused, which has then changed nothing.
+class Error : public std::runtime_error {
+ public:
+  explicit Error(ecs_Problem problem) : std::runtime_error(message(problem)), problem_(problem) {}
+
+  // One of ecs.h's constants, such as ecs_Problem_dead_entity.
+  ecs_Problem problem() const { return problem_; }
+
+ private:
+  static std::string message(ecs_Problem problem) {
+    ecs_Str text = ecs_describe(problem);
+    return {text.data, text.size};
+  }
+
+  ecs_Problem problem_;
+};
+
+// A kind of component whose values are Ts. An empty struct is a marker, and takes no bytes.
+template <class T>
+struct Component : ecs_Component {
+  static_assert(std::is_trivially_copyable_v<T>, "components are stored as plain bytes");
+  static constexpr std::size_t size = std::is_empty_v<T> ? 0 : sizeof(T);
+};
+
+namespace detail {
+
+// Every result in ecs.h has the same two kinds.
+template <class Result>
+Result checked(Result result) {
+  if (result.kind == ecs_NothingOrProblem_failed) throw Error(result.failed);
+  return result;
+}
+
+template <class T>
+ecs_Bytes bytes_of(const T* values, std::size_t count = 1) {
+  return {reinterpret_cast<const std::uint8_t*>(values), count * Component<T>::size};
+}
+
+template <class T>
+void copy_out(ecs_Bytes bytes, T* values, std::size_t count = 1) {
+  // The sizes can differ if the component was defined in another world.
+  if (bytes.size != count * Component<T>::size) throw Error(ecs_Problem_wrong_size);
+  if (bytes.size > 0) std::memcpy(static_cast<void*>(values), bytes.data, bytes.size);
+}
+
+}  // namespace detail
+
+// Use a world from one thread at a time, and only with the ids that it gave out.
+class World {
+ public:
+  World() { ecs_World_new(&world_); }
+  ~World() { ecs_drop_World(&world_); }
+  World(const World&) = delete;
+  World& operator=(const World&) = delete;
+
+  // Each call defines a new kind of component, even for the same T.
+  template <class T>
+  Component<T> define() {
+    return {detail::checked(ecs_World_define_component(&world_, Component<T>::size)).ok};
+  }
+
+  Entity spawn() { return detail::checked(ecs_World_spawn(&world_)).ok; }
+
+  void destroy(Entity entity) { detail::checked(ecs_World_destroy(&world_, &entity)); }
+
+  // Overwrites the component if the entity has it already.
+  template <class T>
+  void add(Entity entity, Component<T> component, const T& value = {}) {
+    detail::checked(ecs_World_add(&world_, &entity, &component, detail::bytes_of(&value)));
+  }
+
+  // Does nothing if the entity doesn't have the component.
+  void remove(Entity entity, ecs_Component component) {
+    detail::checked(ecs_World_remove(&world_, &entity, &component));
+  }
+
+  bool is_alive(Entity entity) const { return ecs_World_is_alive(&world_, &entity); }
+
+  bool has(Entity entity, ecs_Component component) const {
+    return ecs_World_get(&world_, &entity, &component).is_some;
+  }
+
+  template <class T>
+  std::optional<T> get(Entity entity, Component<T> component) const {
+    ecs_BytesOrNone found = ecs_World_get(&world_, &entity, &component);
+    if (!found.is_some) return std::nullopt;
+    T value{};
+    detail::copy_out(found.value, &value);
+    return value;
+  }
+
+  // Overwrites a component that the entity has.
+  template <class T>
+  void set(Entity entity, Component<T> component, const T& value) {
+    detail::checked(ecs_World_set(&world_, &entity, &component, detail::bytes_of(&value)));
+  }
+
+ private:
+  ecs_World world_;
+};
+
+}  // namespace ecs

@@ -1,0 +1,16 @@
+#!/bin/sh
+set -eu
+
+# Builds the library, and runs its callers in C++ under the address and undefined-behavior
+# sanitizers. It runs in the package's folder.
+stet build --lib c ecs.stet -o dist/c
+sanitize="-fsanitize=address,undefined -fno-sanitize-recover=all"
+cc $sanitize -c dist/c/ecs_rt.c -o dist/ecs_rt.o
+
+compile() {
+  c++ -std=c++17 -O1 -g -Wall -Wextra -Werror $sanitize -Iinclude -Idist/c \
+    "hosts/cpp/$1.cpp" dist/ecs_rt.o dist/c/libecs.a -pthread -o "dist/$1"
+}
+
+compile tests
+dist/tests
