@@ -2,6 +2,7 @@
 // in C++ types.
 
 import ./store/ids { Entity, Ids }
+import ./store/queries { Filter, Run, Standing }
 import ./store/storage { Storage }
 import ./store/tables { Component }
 
@@ -11,12 +12,22 @@ pub table Problem   | message: Str {
   unknown_component | "the component isn't defined in this world"
   wrong_size        | "the bytes don't fit the component's size"
   missing_component | "the entity doesn't have the component"
+  unknown_query     | "the query was dropped, or never made"
   out_of_ids        | "all 2^32 ids are taken"
 }
 
 export fn describe(problem: Problem) -> Str { problem.message }
 
-pub type World { ids: Ids, storage: Storage }
+// A standing query, from `create_query`.
+pub data Query { serial: Int }
+
+// Each query gets the next serial number, so one that was dropped is never mistaken for another.
+pub type World {
+  ids: Ids,
+  storage: Storage,
+  queries: Map<Query, Standing> = Map(),
+  last_serial: Int = 0,
+}
 
 export fn World.new() -> World { World { ids: Ids.new(), storage: Storage.new() } }
 
@@ -65,6 +76,34 @@ export fn World.set(edit self, entity: Entity, component: Component, value: [u8]
   @check_alive(entity)
   if value.size != @size_of(component) { fail :wrong_size }
   if not @storage.write(entity, component, value) { fail :missing_component }
+}
+
+// Makes a query that stays current until it's dropped.
+export fn World.create_query(edit self, filter: Filter) -> Query fails Problem {
+  for component in filter.has + filter.lacks { @check_defined(component) }
+  query = Query { serial: @next_serial() }
+  @queries[query] = Standing.new(filter)
+  query
+}
+
+// Frees a query.
+export fn World.drop_query(edit self, query: Query) fails Problem {
+  if @queries.swap_remove(query) is none { fail :unknown_query }
+}
+
+// Returns how many entities match a query.
+export fn World.count(edit self, query: Query) -> Int fails Problem {
+  @matching_runs(query).sum(run => run.end - run.start)
+}
+
+fn World.matching_runs(edit self, query: Query) -> List<Run> fails Problem {
+  edit standing = @queries.get(query) else fail :unknown_query
+  standing.runs(@storage.tables)
+}
+
+fn World.next_serial(edit self) -> Int {
+  @last_serial += 1
+  @last_serial
 }
 
 fn World.check_alive(self, entity: Entity) fails Problem {

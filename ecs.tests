@@ -52,3 +52,44 @@ test "a value has to fit a component that's defined" {
   expect world.remove(wolf, undefined) fails :unknown_component
   expect world.get(wolf, undefined) is none and world.get(wolf, health) == [9]
 }
+
+test "a query follows entities into tables that are made after it" {
+  var world = new_world()
+  active = world.create_query(Filter { has: [health], lacks: [frozen] })
+  expect world.count(active) == 0
+
+  wolf = world.spawn_with_health(9)
+  lamb = world.spawn_with_health(3)
+  world.add(wolf, speed, [1, 2])
+  expect world.count(active) == 2
+
+  world.add(wolf, frozen, [])
+  expect world.count(active) == 1
+
+  world.destroy(lamb)
+  expect world.count(active) == 0
+}
+
+test "an empty filter matches everything, and one that contradicts itself matches nothing" {
+  var world = new_world()
+  _ = world.spawn()
+  _ = world.spawn_with_health(9)
+  everything = world.create_query(Filter {})
+  impossible = world.create_query(Filter { has: [health], lacks: [health] })
+  expect world.count(everything) == 2 and world.count(impossible) == 0
+}
+
+test "a query can only name components that are defined" {
+  var world = new_world()
+  expect world.create_query(Filter { has: [undefined] }) fails :unknown_component
+  expect world.create_query(Filter { lacks: [undefined] }) fails :unknown_component
+}
+
+test "a dropped query isn't mistaken for a later one" {
+  var world = new_world()
+  dropped = world.create_query(Filter {})
+  world.drop_query(dropped)
+  _ = world.create_query(Filter {})
+  expect world.count(dropped) fails :unknown_query
+  expect world.drop_query(dropped) fails :unknown_query
+}

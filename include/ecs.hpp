@@ -11,6 +11,7 @@
 #include <stdexcept>
 #include <string>
 #include <type_traits>
+#include <vector>
 
 // ecs.h would otherwise hide its types, and g++ would warn about each struct of a game's that holds
 // an Entity or a World.
@@ -34,6 +35,7 @@ namespace ecs {
 
 // Entity{} is never alive.
 using Entity = ecs_Entity;
+using Query = ecs_Query;
 
 // Thrown by a call that's refused, which has then changed nothing.
 class Error : public std::runtime_error {
@@ -59,6 +61,28 @@ struct Component : ecs_Component {
   static constexpr std::size_t size = std::is_empty_v<T> ? 0 : sizeof(T);
 };
 
+// What a query asks for, as in Filter().has(position, velocity).lacks(frozen).
+class Filter {
+ public:
+  // The entity has all of these.
+  template <class... Ts>
+  Filter& has(Component<Ts>... components) {
+    (has_.push_back(components), ...);
+    return *this;
+  }
+
+  // The entity has none of these.
+  template <class... Ts>
+  Filter& lacks(Component<Ts>... components) {
+    (lacks_.push_back(components), ...);
+    return *this;
+  }
+
+ private:
+  friend class World;
+  std::vector<ecs_Component> has_, lacks_;
+};
+
 namespace detail {
 
 // Every result in ecs.h has the same two kinds.
@@ -78,6 +102,11 @@ void copy_out(ecs_Bytes bytes, T* values, std::size_t count = 1) {
   // The sizes can differ if the component was defined in another world.
   if (bytes.size != count * Component<T>::size) throw Error(ecs_Problem_wrong_size);
   if (bytes.size > 0) std::memcpy(static_cast<void*>(values), bytes.data, bytes.size);
+}
+
+// A capacity of 0 tells the library that the list is only lent.
+inline ecs_ComponentList lend(std::vector<ecs_Component>& components) {
+  return {components.data(), components.size(), 0};
 }
 
 }  // namespace detail
@@ -131,6 +160,18 @@ class World {
   void set(Entity entity, Component<T> component, const T& value) {
     detail::checked(ecs_World_set(&world_, &entity, &component, detail::bytes_of(&value)));
   }
+
+  // The query stays current until it's dropped.
+  Query create_query(Filter filter) {
+    ecs_Filter lent{};
+    lent.has = detail::lend(filter.has_);
+    lent.lacks = detail::lend(filter.lacks_);
+    return detail::checked(ecs_World_create_query(&world_, &lent)).ok;
+  }
+
+  void drop_query(Query query) { detail::checked(ecs_World_drop_query(&world_, &query)); }
+
+  std::size_t count(Query query) { return detail::checked(ecs_World_count(&world_, &query)).ok; }
 
  private:
   ecs_World world_;

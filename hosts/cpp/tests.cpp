@@ -73,10 +73,24 @@ void another_worlds_component_cannot_overrun_a_value() {
   EXPECT(is_refused(ecs_Problem_wrong_size, [&] { game.set(wolf, foreign, {}); }));
 }
 
+void a_query_stays_current() {
+  Game game;
+  ecs::Query active = game.create_query(ecs::Filter().has(game.health).lacks(game.frozen));
+  ecs::Entity wolf = game.spawn_with_health(9);
+  EXPECT(game.count(active) == 1);
+
+  game.add(wolf, game.frozen);
+  EXPECT(game.count(active) == 0 && game.count(game.create_query({})) == 1);
+
+  game.drop_query(active);
+  EXPECT(is_refused(ecs_Problem_unknown_query, [&] { game.count(active); }));
+}
+
 }  // namespace
 
 int main() {
   values_survive_a_move_between_tables();
   a_refusal_is_an_exception();
   another_worlds_component_cannot_overrun_a_value();
+  a_query_stays_current();
 }
