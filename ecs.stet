@@ -1,6 +1,10 @@
 // A store of entities and their components, for a game in C++. include/ecs.hpp wraps these exports
 // in C++ types.
+//
+// `spawn`, `destroy`, `add` and `remove` are the structural changes. While a walk is open they're
+// checked at once and then queued, so no row moves under it.
 
+import ./store/changes { Change, Queue }
 import ./store/ids { Entity, Ids }
 import ./store/queries { Filter, Run, Standing }
 import ./store/storage { Storage }
@@ -13,6 +17,8 @@ pub table Problem   | message: Str {
   wrong_size        | "the bytes don't fit the component's size"
   missing_component | "the entity doesn't have the component"
   unknown_query     | "the query was dropped, or never made"
+  unknown_walk      | "the walk has ended, or never began"
+  unknown_batch     | "the walk has no such batch"
   out_of_ids        | "all 2^32 ids are taken"
 }
 
@@ -21,32 +27,41 @@ export fn describe(problem: Problem) -> Str { problem.message }
 // A standing query, from `create_query`.
 pub data Query { serial: Int }
 
-// Each query gets the next serial number, so one that was dropped is never mistaken for another.
+// An open walk. Its entities come in batches, which are numbered from 0, and are never empty.
+pub data Walk { serial: Int, batch_count: Int }
+
+// Each query and walk gets the next serial number, so one that's over is never mistaken for
+// another. A walk keeps the rows that matched at its start, with a run for each batch.
 pub type World {
   ids: Ids,
   storage: Storage,
   queries: Map<Query, Standing> = Map(),
+  walks: Map<Walk, List<Run>> = Map(),
+  queue: Queue,
   last_serial: Int = 0,
 }
 
-export fn World.new() -> World { World { ids: Ids.new(), storage: Storage.new() } }
+export fn World.new() -> World {
+  World { ids: Ids.new(), storage: Storage.new(), queue: Queue.new() }
+}
 
 // Defines a kind of component, whose values are `size` bytes long. A marker has a size of 0.
 export fn World.define_component(edit self, size: u32) -> Component fails Problem {
   @storage.define(size) else fail :out_of_ids
 }
 
-// Makes an entity that has no components.
+// Makes an entity that has no components. During a walk it's alive at once, so that it can be given
+// components, but no query finds it until the queue is applied.
 export fn World.spawn(edit self) -> Entity fails Problem {
   entity = @ids.issue() else fail :out_of_ids
-  @storage.insert(entity)
+  @request(Change { entity, action: :spawn }, [])
   entity
 }
 
+// Destroys an entity. During a walk it stays alive until the queue is applied.
 export fn World.destroy(edit self, entity: Entity) fails Problem {
   @check_alive(entity)
-  @storage.erase(entity)
-  @ids.retire(entity)
+  @request(Change { entity, action: :destroy }, [])
 }
 
 export fn World.is_alive(self, entity: Entity) -> Bool { @ids.is_alive(entity) }
@@ -55,14 +70,14 @@ export fn World.is_alive(self, entity: Entity) -> Bool { @ids.is_alive(entity) }
 export fn World.add(edit self, entity: Entity, component: Component, value: [u8]) fails Problem {
   @check_alive(entity)
   if value.size != @size_of(component) { fail :wrong_size }
-  @storage.add(entity, component, value)
+  @request(Change { entity, action: :add(component) }, value)
 }
 
 // Takes a component away from an entity, if it has it.
 export fn World.remove(edit self, entity: Entity, component: Component) fails Problem {
   @check_alive(entity)
   @check_defined(component)
-  @storage.remove(entity, component)
+  @request(Change { entity, action: :remove(component) }, [])
 }
 
 // Returns a component's bytes, or none if the entity doesn't have it or isn't alive. The bytes may
@@ -71,7 +86,7 @@ export fn World.get(self, entity: Entity, component: Component) -> [u8]? {
   @storage.get(entity, component)
 }
 
-// Overwrites a component that an entity has.
+// Overwrites a component that an entity has. This takes effect at once, even during a walk.
 export fn World.set(edit self, entity: Entity, component: Component, value: [u8]) fails Problem {
   @check_alive(entity)
   if value.size != @size_of(component) { fail :wrong_size }
@@ -94,6 +109,54 @@ export fn World.drop_query(edit self, query: Query) fails Problem {
 // Returns how many entities match a query.
 export fn World.count(edit self, query: Query) -> Int fails Problem {
   @matching_runs(query).sum(run => run.end - run.start)
+}
+
+// Opens a walk over the entities that match a query now. Walks may overlap, and end in any order.
+export fn World.begin_walk(edit self, query: Query) -> Walk fails Problem {
+  runs = @matching_runs(query)
+  walk = Walk { serial: @next_serial(), batch_count: runs.size }
+  @walks[walk] = runs
+  walk
+}
+
+// Returns a batch's entities, which all have the same components. The result lasts only until the
+// next call that edits the world, so copy it out.
+export fn World.batch_entities(self, walk: Walk, batch: Int) -> [Entity] fails Problem {
+  run = @run_of(walk, batch)
+  @storage.tables[run.layout].entities[run.start..run.end]
+}
+
+// Ends a walk. If no other is open, this applies the queued changes in order.
+export fn World.end_walk(edit self, walk: Walk) fails Problem {
+  if @walks.swap_remove(walk) is none { fail :unknown_walk }
+  if not @walks.is_empty() { return }
+
+  queue = replace(edit @queue, Queue.new())
+  for entry in queue.entries { @apply(entry.change, queue.value(entry)) }
+}
+
+fn World.request(edit self, change: Change, value: [u8]) {
+  if @walks.is_empty() { @apply(change, value) } else { @queue.push(change, value) }
+}
+
+fn World.apply(edit self, change: Change, value: [u8]) {
+  entity = change.entity
+  if not @is_alive(entity) { return }  // An earlier change in the queue destroyed it.
+
+  match change.action {
+    :spawn => @storage.insert(entity)
+    :add(component) => @storage.add(entity, component, value)
+    :remove(component) => @storage.remove(entity, component)
+    :destroy => {
+      @storage.erase(entity)
+      @ids.retire(entity)
+    }
+  }
+}
+
+fn World.run_of(self, walk: Walk, batch: Int) -> Run fails Problem {
+  runs = @walks.get(walk) else fail :unknown_walk
+  runs.get(batch) else fail :unknown_batch
 }
 
 fn World.matching_runs(edit self, query: Query) -> List<Run> fails Problem {

@@ -15,6 +15,15 @@ fn World.spawn_with_health(edit self, points: u8) -> Entity {
   entity
 }
 
+fn World.walk_over(edit self, filter: Filter) -> Walk { @begin_walk(@create_query(filter)) }
+
+// Returns what a walk visits, in order of index.
+fn World.visits(self, walk: Walk) -> List<Entity> {
+  var visited = List<Entity>()
+  for batch in 0..walk.batch_count { visited.extend(@batch_entities(walk, batch)) }
+  visited.sorted_by(entity => entity.index)
+}
+
 test "a component can be added, overwritten and removed" {
   var world = new_world()
   wolf = world.spawn_with_health(9)
@@ -92,4 +101,85 @@ test "a dropped query isn't mistaken for a later one" {
   _ = world.create_query(Filter {})
   expect world.count(dropped) fails :unknown_query
   expect world.drop_query(dropped) fails :unknown_query
+}
+
+test "a walk visits what matched at its start, and its changes wait for its end" {
+  var world = new_world()
+  wolf = world.spawn_with_health(9)
+  lamb = world.spawn_with_health(3)
+  rock = world.spawn()
+  world.add(wolf, speed, [1, 2])
+
+  walk = world.walk_over(Filter { has: [health] })
+  world.remove(wolf, health)
+  world.destroy(lamb)
+  world.add(rock, health, [5])
+  cub = world.spawn_with_health(1)
+  expect world.visits(walk) == [wolf, lamb]
+  expect world.get(wolf, health) == [9] and world.is_alive(lamb) and world.get(cub, health) is none
+
+  world.end_walk(walk)
+  next = world.walk_over(Filter { has: [health] })
+  expect world.visits(next) == [rock, cub]
+  expect world.get(rock, health) == [5] and world.get(cub, health) == [1]
+}
+
+test "queued changes are applied in the order they were asked for" {
+  var world = new_world()
+  wolf = world.spawn_with_health(9)
+  walk = world.walk_over(Filter {})
+  world.remove(wolf, health)
+  world.add(wolf, health, [4])
+  world.add(wolf, frozen, [])
+  world.remove(wolf, frozen)
+  world.end_walk(walk)
+  expect world.get(wolf, health) == [4] and world.get(wolf, frozen) is none
+}
+
+test "changes that are queued behind an entity's destruction reach nobody" {
+  var world = new_world()
+  wolf = world.spawn_with_health(9)
+  walk = world.walk_over(Filter {})
+  world.destroy(wolf)
+  cub = world.spawn_with_health(1)
+  world.add(wolf, frozen, [])
+  world.remove(wolf, health)
+  world.destroy(wolf)
+  world.end_walk(walk)
+
+  heir = world.spawn_with_health(1)
+  world.end_walk(world.walk_over(Filter {}))
+  expect heir.index == wolf.index and not world.is_alive(wolf)
+  for newer in [cub, heir] {
+    expect world.get(newer, health) == [1] and world.get(newer, frozen) is none
+  }
+}
+
+test "the queue waits for the last of several walks, whichever that is" {
+  var world = new_world()
+  wolf = world.spawn_with_health(9)
+  outer = world.walk_over(Filter {})
+  world.destroy(wolf)
+  _ = world.spawn()
+  inner = world.walk_over(Filter {})
+
+  (first, last) = if each(true, false) { (inner, outer) } else { (outer, inner) }
+  world.end_walk(first)
+  expect world.end_walk(first) fails :unknown_walk
+  expect world.visits(last) == [wolf] and world.is_alive(wolf)
+
+  world.end_walk(last)
+  expect not world.is_alive(wolf)
+}
+
+test "only the batches of an open walk can be read" {
+  var world = new_world()
+  _ = world.spawn()
+  walk = world.walk_over(Filter {})
+  for batch in [-1, 1] {
+    expect world.batch_entities(walk, batch) fails :unknown_batch
+  }
+
+  world.end_walk(walk)
+  expect world.batch_entities(walk, 0) fails :unknown_walk
 }

@@ -109,7 +109,54 @@ inline ecs_ComponentList lend(std::vector<ecs_Component>& components) {
   return {components.data(), components.size(), 0};
 }
 
+// A visitor returns nothing, or else a bool that says whether to go on.
+template <class Visit, class Item>
+bool goes_on(Visit& visit, Item item) {
+  if constexpr (std::is_void_v<decltype(visit(item))>) {
+    visit(item);
+    return true;
+  } else {
+    static_assert(std::is_same_v<decltype(visit(item)), bool>, "return void or bool");
+    return visit(item);
+  }
+}
+
+// Keeps a walk open until its scope is left, even by an exception.
+class OpenWalk {
+ public:
+  OpenWalk(ecs_World* world, Query query)
+      : world_(world), walk_(checked(ecs_World_begin_walk(world, &query)).ok) {}
+  ~OpenWalk() { checked(ecs_World_end_walk(world_, &walk_)); }
+  OpenWalk(const OpenWalk&) = delete;
+  OpenWalk& operator=(const OpenWalk&) = delete;
+
+  const ecs_Walk& walk() const { return walk_; }
+
+ private:
+  ecs_World* world_;
+  ecs_Walk walk_;
+};
+
 }  // namespace detail
+
+// Some of a walk's entities, which all have the same components. Its methods throw once the walk
+// has ended. It mustn't outlive its world.
+class Batch {
+ public:
+  std::vector<Entity> entities() const {
+    ecs_EntitySlice found = detail::checked(ecs_World_batch_entities(world_, &walk_, number_)).ok;
+    return {found.data, found.data + found.size};
+  }
+
+ private:
+  friend class World;
+  Batch(ecs_World* world, ecs_Walk walk, std::int64_t number)
+      : world_(world), walk_(walk), number_(number) {}
+
+  ecs_World* world_;
+  ecs_Walk walk_;
+  std::int64_t number_;
+};
 
 // Use a world from one thread at a time, and only with the ids that it gave out.
 class World {
@@ -172,6 +219,27 @@ class World {
   void drop_query(Query query) { detail::checked(ecs_World_drop_query(&world_, &query)); }
 
   std::size_t count(Query query) { return detail::checked(ecs_World_count(&world_, &query)).ok; }
+
+  // Calls visit(Entity) for each entity that matches now, or until it returns false. It may use the
+  // world freely: spawn, destroy, add and remove are queued until the outermost walk ends.
+  template <class Visit>
+  void each(Query query, Visit visit) {
+    each_batch(query, [&](Batch batch) {
+      for (Entity entity : batch.entities()) {
+        if (!detail::goes_on(visit, entity)) return false;
+      }
+      return true;
+    });
+  }
+
+  // The same walk, with a call of visit(Batch) for each group of entities.
+  template <class Visit>
+  void each_batch(Query query, Visit visit) {
+    detail::OpenWalk open(&world_, query);
+    for (std::int64_t number = 0; number < open.walk().batch_count; ++number) {
+      if (!detail::goes_on(visit, Batch(&world_, open.walk(), number))) return;
+    }
+  }
 
  private:
   ecs_World world_;

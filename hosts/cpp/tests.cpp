@@ -1,6 +1,7 @@
 // Tests the library as a game sees it, through ecs.hpp.
 #include <cstdio>
 #include <cstdlib>
+#include <set>
 
 #include "ecs.hpp"
 
@@ -86,6 +87,45 @@ void a_query_stays_current() {
   EXPECT(is_refused(ecs_Problem_unknown_query, [&] { game.count(active); }));
 }
 
+void a_visitor_can_change_the_world() {
+  Game game;
+  std::multiset<ecs::Entity> parents, visited;
+  for (int n = 0; n < 100; ++n) parents.insert(game.spawn_with_health(n));
+
+  ecs::Query living = game.create_query(ecs::Filter().has(game.health));
+  game.each(living, [&](ecs::Entity parent) {
+    visited.insert(parent);
+    game.destroy(parent);
+    for (int n = 0; n < 2; ++n) game.spawn_with_health(1);
+
+    int neighbors = 0;
+    game.each(living, [&](ecs::Entity) { ++neighbors; });
+    EXPECT(neighbors == 100);
+  });
+  EXPECT(visited == parents && game.count(living) == 200);
+}
+
+void a_walk_that_is_left_early_still_ends() {
+  Game game;
+  for (int n = 0; n < 3; ++n) game.spawn();
+  game.spawn_with_health(1);
+  ecs::Query all = game.create_query({});
+
+  game.each(all, [&](ecs::Entity entity) {
+    game.destroy(entity);
+    return false;
+  });
+  EXPECT(game.count(all) == 3);
+
+  EXPECT(is_refused(ecs_Problem_dead_entity, [&] {
+    game.each(all, [&](ecs::Entity entity) {
+      game.destroy(entity);
+      game.destroy(ecs::Entity{});
+    });
+  }));
+  EXPECT(game.count(all) == 2);
+}
+
 }  // namespace
 
 int main() {
@@ -93,4 +133,6 @@ int main() {
   a_refusal_is_an_exception();
   another_worlds_component_cannot_overrun_a_value();
   a_query_stays_current();
+  a_visitor_can_change_the_world();
+  a_walk_that_is_left_early_still_ends();
 }
