@@ -24,6 +24,9 @@ pub table Problem   | message: Str {
 
 export fn describe(problem: Problem) -> Str { problem.message }
 
+// A moment in a world's history, from `now`. Everything has changed since tick 0.
+pub data Tick { count: Int }
+
 // A standing query, from `create_query`.
 pub data Query { serial: Int }
 
@@ -93,9 +96,13 @@ export fn World.set(edit self, entity: Entity, component: Component, value: [u8]
   if not @storage.write(entity, component, value) { fail :missing_component }
 }
 
+// Returns the present moment. Whatever is added or written from here on has changed since it, and
+// nothing before has. A queued addition counts from when it's applied.
+export fn World.now(self) -> Tick { Tick { count: @storage.clock } }
+
 // Makes a query that stays current until it's dropped.
 export fn World.create_query(edit self, filter: Filter) -> Query fails Problem {
-  for component in filter.has + filter.lacks { @check_defined(component) }
+  for component in filter.has + filter.lacks + filter.changed { @check_defined(component) }
   query = Query { serial: @next_serial() }
   @queries[query] = Standing.new(filter)
   query
@@ -106,14 +113,14 @@ export fn World.drop_query(edit self, query: Query) fails Problem {
   if @queries.swap_remove(query) is none { fail :unknown_query }
 }
 
-// Returns how many entities match a query.
-export fn World.count(edit self, query: Query) -> Int fails Problem {
-  @matching_runs(query).sum(run => run.end - run.start)
+// Returns how many entities match a query. `since` only matters if its filter has `changed`.
+export fn World.count(edit self, query: Query, since: Tick) -> Int fails Problem {
+  @matching_runs(query, since).sum(run => run.end - run.start)
 }
 
 // Opens a walk over the entities that match a query now. Walks may overlap, and end in any order.
-export fn World.begin_walk(edit self, query: Query) -> Walk fails Problem {
-  runs = @matching_runs(query)
+export fn World.begin_walk(edit self, query: Query, since: Tick) -> Walk fails Problem {
+  runs = @matching_runs(query, since)
   walk = Walk { serial: @next_serial(), batch_count: runs.size }
   @walks[walk] = runs
   walk
@@ -159,9 +166,9 @@ fn World.run_of(self, walk: Walk, batch: Int) -> Run fails Problem {
   runs.get(batch) else fail :unknown_batch
 }
 
-fn World.matching_runs(edit self, query: Query) -> List<Run> fails Problem {
+fn World.matching_runs(edit self, query: Query, since: Tick) -> List<Run> fails Problem {
   edit standing = @queries.get(query) else fail :unknown_query
-  standing.runs(@storage.tables)
+  standing.runs(@storage.tables, since.count)
 }
 
 fn World.next_serial(edit self) -> Int {

@@ -2,6 +2,7 @@ const health = Component { index: 0 }
 const speed = Component { index: 1 }
 const frozen = Component { index: 2 }
 const undefined = Component { index: 3 }
+const beginning = Tick { count: 0 }
 
 fn new_world() -> World {
   var world = World.new()
@@ -15,13 +16,22 @@ fn World.spawn_with_health(edit self, points: u8) -> Entity {
   entity
 }
 
-fn World.walk_over(edit self, filter: Filter) -> Walk { @begin_walk(@create_query(filter)) }
+fn World.walk_over(edit self, filter: Filter, since: Tick = beginning) -> Walk {
+  @begin_walk(@create_query(filter), since)
+}
 
 // Returns what a walk visits, in order of index.
 fn World.visits(self, walk: Walk) -> List<Entity> {
   var visited = List<Entity>()
   for batch in 0..walk.batch_count { visited.extend(@batch_entities(walk, batch)) }
   visited.sorted_by(entity => entity.index)
+}
+
+fn World.changed_since(edit self, since: Tick, watched: [Component]) -> List<Entity> {
+  walk = @walk_over(Filter { changed: watched }, since)
+  visited = @visits(walk)
+  @end_walk(walk)
+  visited
 }
 
 test "a component can be added, overwritten and removed" {
@@ -65,18 +75,18 @@ test "a value has to fit a component that's defined" {
 test "a query follows entities into tables that are made after it" {
   var world = new_world()
   active = world.create_query(Filter { has: [health], lacks: [frozen] })
-  expect world.count(active) == 0
+  expect world.count(active, beginning) == 0
 
   wolf = world.spawn_with_health(9)
   lamb = world.spawn_with_health(3)
   world.add(wolf, speed, [1, 2])
-  expect world.count(active) == 2
+  expect world.count(active, beginning) == 2
 
   world.add(wolf, frozen, [])
-  expect world.count(active) == 1
+  expect world.count(active, beginning) == 1
 
   world.destroy(lamb)
-  expect world.count(active) == 0
+  expect world.count(active, beginning) == 0
 }
 
 test "an empty filter matches everything, and one that contradicts itself matches nothing" {
@@ -85,13 +95,14 @@ test "an empty filter matches everything, and one that contradicts itself matche
   _ = world.spawn_with_health(9)
   everything = world.create_query(Filter {})
   impossible = world.create_query(Filter { has: [health], lacks: [health] })
-  expect world.count(everything) == 2 and world.count(impossible) == 0
+  expect world.count(everything, beginning) == 2 and world.count(impossible, beginning) == 0
 }
 
 test "a query can only name components that are defined" {
   var world = new_world()
   expect world.create_query(Filter { has: [undefined] }) fails :unknown_component
   expect world.create_query(Filter { lacks: [undefined] }) fails :unknown_component
+  expect world.create_query(Filter { changed: [undefined] }) fails :unknown_component
 }
 
 test "a dropped query isn't mistaken for a later one" {
@@ -99,7 +110,7 @@ test "a dropped query isn't mistaken for a later one" {
   dropped = world.create_query(Filter {})
   world.drop_query(dropped)
   _ = world.create_query(Filter {})
-  expect world.count(dropped) fails :unknown_query
+  expect world.count(dropped, beginning) fails :unknown_query
   expect world.drop_query(dropped) fails :unknown_query
 }
 
@@ -182,4 +193,41 @@ test "only the batches of an open walk can be read" {
 
   world.end_walk(walk)
   expect world.batch_entities(walk, 0) fails :unknown_walk
+}
+
+test "adding or writing a component changes it, and moving between tables doesn't" {
+  var world = new_world()
+  moved = world.spawn_with_health(1)
+  written = world.spawn_with_health(2)
+  shifted = world.spawn_with_health(3)
+  moment = world.now()
+  expect world.changed_since(moment, [health]) == []
+
+  world.set(written, health, [2])
+  world.add(moved, frozen, [])
+  added = world.spawn_with_health(4)
+  expect world.changed_since(moment, [health]) == [written, added]
+  expect world.changed_since(moment, [health, frozen]) == [moved, written, added]
+  expect world.changed_since(beginning, [health, frozen]) == [moved, written, shifted, added]
+}
+
+test "a write during a walk doesn't bring its entity into that walk" {
+  var world = new_world()
+  wolf = world.spawn_with_health(9)
+  lamb = world.spawn_with_health(3)
+  moment = world.now()
+  world.set(wolf, health, [8])
+
+  walk = world.walk_over(Filter { changed: [health] }, moment)
+  world.set(lamb, health, [2])
+  expect world.visits(walk) == [wolf] and world.changed_since(moment, [health]) == [wolf, lamb]
+}
+
+test "a queued addition isn't missed by a moment that's taken before it's applied" {
+  var world = new_world()
+  walk = world.walk_over(Filter {})
+  cub = world.spawn_with_health(1)
+  moment = world.now()
+  world.end_walk(walk)
+  expect world.changed_since(moment, [health]) == [cub]
 }

@@ -37,6 +37,9 @@ namespace ecs {
 using Entity = ecs_Entity;
 using Query = ecs_Query;
 
+// A moment, from World::now(). Everything has changed since Tick{}.
+using Tick = ecs_Tick;
+
 // Thrown by a call that's refused, which has then changed nothing.
 class Error : public std::runtime_error {
  public:
@@ -78,9 +81,16 @@ class Filter {
     return *this;
   }
 
+  // The entity has at least one of these that was added or written since the walk's tick.
+  template <class... Ts>
+  Filter& changed(Component<Ts>... components) {
+    (changed_.push_back(components), ...);
+    return *this;
+  }
+
  private:
   friend class World;
-  std::vector<ecs_Component> has_, lacks_;
+  std::vector<ecs_Component> has_, lacks_, changed_;
 };
 
 namespace detail {
@@ -124,8 +134,8 @@ bool goes_on(Visit& visit, Item item) {
 // Keeps a walk open until its scope is left, even by an exception.
 class OpenWalk {
  public:
-  OpenWalk(ecs_World* world, Query query)
-      : world_(world), walk_(checked(ecs_World_begin_walk(world, &query)).ok) {}
+  OpenWalk(ecs_World* world, Query query, Tick since)
+      : world_(world), walk_(checked(ecs_World_begin_walk(world, &query, &since)).ok) {}
   ~OpenWalk() { checked(ecs_World_end_walk(world_, &walk_)); }
   OpenWalk(const OpenWalk&) = delete;
   OpenWalk& operator=(const OpenWalk&) = delete;
@@ -213,18 +223,29 @@ class World {
     ecs_Filter lent{};
     lent.has = detail::lend(filter.has_);
     lent.lacks = detail::lend(filter.lacks_);
+    lent.changed = detail::lend(filter.changed_);
     return detail::checked(ecs_World_create_query(&world_, &lent)).ok;
   }
 
   void drop_query(Query query) { detail::checked(ecs_World_drop_query(&world_, &query)); }
 
-  std::size_t count(Query query) { return detail::checked(ecs_World_count(&world_, &query)).ok; }
+  Tick now() const { return ecs_World_now(&world_); }
+
+  // Here and in a walk, `since` only matters if the query's filter has `changed`.
+  std::size_t count(Query query, Tick since = {}) {
+    return detail::checked(ecs_World_count(&world_, &query, &since)).ok;
+  }
 
   // Calls visit(Entity) for each entity that matches now, or until it returns false. It may use the
   // world freely: spawn, destroy, add and remove are queued until the outermost walk ends.
   template <class Visit>
-  void each(Query query, Visit visit) {
-    each_batch(query, [&](Batch batch) {
+  void each(Query query, Visit&& visit) {
+    each(query, Tick{}, visit);
+  }
+
+  template <class Visit>
+  void each(Query query, Tick since, Visit&& visit) {
+    each_batch(query, since, [&](Batch batch) {
       for (Entity entity : batch.entities()) {
         if (!detail::goes_on(visit, entity)) return false;
       }
@@ -234,8 +255,13 @@ class World {
 
   // The same walk, with a call of visit(Batch) for each group of entities.
   template <class Visit>
-  void each_batch(Query query, Visit visit) {
-    detail::OpenWalk open(&world_, query);
+  void each_batch(Query query, Visit&& visit) {
+    each_batch(query, Tick{}, visit);
+  }
+
+  template <class Visit>
+  void each_batch(Query query, Tick since, Visit&& visit) {
+    detail::OpenWalk open(&world_, query, since);
     for (std::int64_t number = 0; number < open.walk().batch_count; ++number) {
       if (!detail::goes_on(visit, Batch(&world_, open.walk(), number))) return;
     }

@@ -1,35 +1,41 @@
 // One component's values for all the rows of a table, packed end to end.
 
-pub type Column { pub readonly width: Size, pub readonly rows: Size = 0, bytes: List<u8> = [] }
+// A row's stamp says when its value was added or last written.
+pub type Column {
+  pub readonly width: Size,
+  pub readonly stamps: List<Int> = [],
+  bytes: List<u8> = [],
+}
 
 // The width is the size of one value in bytes. It's 0 for a marker.
 pub fn Column.new(width: Size) -> Column { Column { width } }
 
 pub fn Column.value(self, row: Size) -> [u8] {
-  require row < @rows
+  require row < @stamps.size
 
   @bytes[row * @width..(row + 1) * @width]
 }
 
-pub fn Column.push(edit self, value: [u8]) {
+pub fn Column.push(edit self, value: [u8], stamp: Int) {
   require value.size == @width
 
   @bytes.extend(value)
-  @rows += 1
+  @stamps.push(stamp)
 }
 
-pub fn Column.write(edit self, row: Size, value: [u8]) {
-  require row < @rows, value.size == @width
+pub fn Column.write(edit self, row: Size, value: [u8], stamp: Int) {
+  require row < @stamps.size, value.size == @width
 
   @bytes[row * @width..(row + 1) * @width].copy_from(value)
+  @stamps[row] = stamp
 }
 
 // Removes a row, and moves the last row into the gap.
 pub fn Column.swap_remove(edit self, row: Size) {
-  require row < @rows
+  require row < @stamps.size
 
-  last = @rows - 1
+  last = @stamps.size - 1
   @bytes.copy_items(last * @width, row * @width, @width)
   @bytes.truncate(last * @width)
-  @rows = last
+  @stamps.swap_remove(row)
 }

@@ -2,8 +2,13 @@
 
 import ./tables { Component, Table }
 
-// An entity matches if it has every component in `has`, and none of those in `lacks`.
-pub data Filter { has: List<Component> = [], lacks: List<Component> = [] }
+// An entity matches if it has every component in `has`, and none of those in `lacks`. Unless
+// `changed` is empty, it must also have one of those that was added or written since a given tick.
+pub data Filter {
+  has: List<Component> = [],
+  lacks: List<Component> = [],
+  changed: List<Component> = [],
+}
 
 // The rows from `start` up to `end` in one layout's table.
 pub data Run { layout: Size, start: Size, end: Size } where start < end
@@ -15,13 +20,19 @@ pub type Standing { pub readonly filter: Filter, layouts: List<Size> = [], teste
 pub fn Standing.new(take filter: Filter) -> Standing { Standing { filter } }
 
 // Returns the rows that match now.
-pub fn Standing.runs(edit self, all: [Table]) -> List<Run> {
+pub fn Standing.runs(edit self, all: [Table], since: Int) -> List<Run> {
   @catch_up(all)
 
   var runs = List<Run>()
   for layout in @layouts {
     end = all[layout].entities.size
-    if end > 0 { runs.push(Run { layout, start: 0, end }) }
+    if end == 0 { continue }
+
+    if @filter.changed.is_empty() {
+      runs.push(Run { layout, start: 0, end })
+    } else {
+      push_runs(edit runs, layout, changed_rows(all[layout], @filter.changed, since))
+    }
   }
 
   runs
@@ -35,5 +46,30 @@ fn Standing.catch_up(edit self, all: [Table]) {
 }
 
 fn Filter.admits(self, candidate: Table) -> Bool {
-  @has.all(wanted => candidate.has(wanted)) and not @lacks.any(banned => candidate.has(banned))
+  @has.all(wanted => candidate.has(wanted))
+    and not @lacks.any(banned => candidate.has(banned))
+    and (@changed.is_empty() or @changed.any(watched => candidate.has(watched)))
+}
+
+// Says for each row whether one of the watched components has changed.
+fn changed_rows(source: Table, watched: [Component], since: Int) -> List<Bool> {
+  var is_changed = List.filled(source.entities.size, false)
+  for component in watched {
+    stamps = source.stamps(component) else continue
+    for row, stamp in stamps { is_changed[row] |= stamp > since }
+  }
+
+  is_changed
+}
+
+// Adds a run for each stretch of chosen rows.
+fn push_runs(edit runs: List<Run>, layout: Size, is_chosen: [Bool]) {
+  var start: Size = 0
+  for row, chosen in is_chosen {
+    if chosen { continue }
+    if start < row { runs.push(Run { layout, start, end: row }) }
+    start = row + 1
+  }
+
+  if start < is_chosen.size { runs.push(Run { layout, start, end: is_chosen.size }) }
 }

@@ -8,10 +8,12 @@ import ./tables { Component, Table }
 // The generation says which of an index's entities is there.
 type Location { generation: u32, layout: Size, row: Size }
 
-// `widths` is indexed by component, `tables` by layout and `locations` by entity.
+// `widths` is indexed by component, `tables` by layout and `locations` by entity. The clock
+// moves on before each change that it stamps, so no change is ever level with an earlier reading.
 pub type Storage {
   pub readonly widths: List<Size> = [],
   pub readonly tables: List<Table>,
+  pub readonly clock: Int = 0,
   layouts: Layouts,
   locations: List<Location?> = [],
 }
@@ -40,7 +42,9 @@ pub fn Storage.get(self, entity: Entity, component: Component) -> [u8]? {
 // Overwrites a value. Returns false if the entity doesn't have the component.
 pub fn Storage.write(edit self, entity: Entity, component: Component, value: [u8]) -> Bool {
   at = @locate(entity) else return false
-  @tables[at.layout].write(at.row, component, value)
+  if not @tables[at.layout].write(at.row, component, value, @clock + 1) { return false }
+  @clock += 1
+  true
 }
 
 // Stores an entity with no components. No stored entity may have the same index.
@@ -73,8 +77,9 @@ fn Storage.toggle(edit self, entity: Entity, component: Component, added: [u8]) 
   from = @locate(entity) else return
   layout = @neighbor(from.layout, component)
   row = @tables[layout].entities.size
+  @clock += 1
   @tables.edit_two(from.layout, layout, (edit source, edit target) => {
-    target.push_from(source, from.row, added)
+    target.push_from(source, from.row, added, @clock)
   })
 
   vacate(edit @tables[from.layout], edit @locations, from)

@@ -25,10 +25,15 @@ pub fn Table.value(self, row: Size, component: Component) -> [u8]? {
   @columns[try @components.find(component)].value(row)
 }
 
+// Returns when each row's value was added or last written.
+pub fn Table.stamps(self, component: Component) -> [Int]? {
+  @columns[try @components.find(component)].stamps
+}
+
 // Overwrites a value. Returns false if the table doesn't have the component.
-pub fn Table.write(edit self, row: Size, component: Component, value: [u8]) -> Bool {
+pub fn Table.write(edit self, row: Size, component: Component, value: [u8], now: Int) -> Bool {
   at = @components.find(component) else return false
-  @columns[at].write(row, value)
+  @columns[at].write(row, value, now)
   true
 }
 
@@ -39,9 +44,17 @@ pub fn Table.push_bare(edit self, entity: Entity) {
   @entities.push(entity)
 }
 
-// Adds a copy of another table's row. A column that the other table lacks gets `added`.
-pub fn Table.push_from(edit self, source: Table, row: Size, added: [u8]) {
-  for at, component in @components { @columns[at].push(source.value(row, component) else added) }
+// Adds a copy of another table's row, with its stamps, since moving isn't a change. A column that
+// the other table lacks gets `added`.
+pub fn Table.push_from(edit self, source: Table, row: Size, added: [u8], now: Int) {
+  for at, component in @components {
+    if source.components.find(component) is some(from) {
+      @columns[at].push(source.columns[from].value(row), source.columns[from].stamps[row])
+    } else {
+      @columns[at].push(added, now)
+    }
+  }
+
   @entities.push(source.entities[row])
 }
 

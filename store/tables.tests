@@ -7,7 +7,7 @@ fn table_of_three() -> Table {
   var bare = Table.new([], widths), healthy = Table.new([health], widths)
   for n in 0..3 {
     bare.push_bare(Entity { index: u32(n), generation: 1 })
-    healthy.push_from(bare, n, [u8(n), u8(n + 10)])
+    healthy.push_from(bare, n, [u8(n), u8(n + 10)], now: n)
   }
 
   healthy
@@ -23,7 +23,7 @@ test "the last row fills the gap that a removed row leaves" {
 
 test "a write changes only its own row" {
   var healthy = table_of_three()
-  expect healthy.write(1, health, [7, 8]) and not healthy.write(1, frozen, [])
+  expect healthy.write(1, health, [7, 8], now: 3) and not healthy.write(1, frozen, [], now: 4)
   expect healthy.value(0, health) == [0, 10]
   expect healthy.value(1, health) == [7, 8]
   expect healthy.value(2, health) == [2, 12]
@@ -32,10 +32,11 @@ test "a write changes only its own row" {
 test "a row keeps its values as it gains a marker and loses a component" {
   healthy = table_of_three()
   var both = Table.new([health, frozen], widths)
-  both.push_from(healthy, 2, [])
+  both.push_from(healthy, 2, [], now: 3)
   expect both.value(0, health) == [2, 12] and both.value(0, frozen) == []
+  expect both.stamps(health) == [2] and both.stamps(frozen) == [3]
 
   var marked = Table.new([frozen], widths)
-  marked.push_from(both, 0, [])
+  marked.push_from(both, 0, [], now: 4)
   expect marked.value(0, health) is none and marked.value(0, frozen) == []
 }

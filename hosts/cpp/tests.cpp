@@ -126,6 +126,20 @@ void a_walk_that_is_left_early_still_ends() {
   EXPECT(game.count(all) == 2);
 }
 
+void a_walk_finds_what_changed_since_a_tick() {
+  Game game;
+  ecs::Query hurt = game.create_query(ecs::Filter().changed(game.health));
+  game.spawn_with_health(9);
+  ecs::Entity lamb = game.spawn_with_health(3);
+  ecs::Tick drawn = game.now();
+  game.set(lamb, game.health, {2});
+
+  std::vector<ecs::Entity> visited;
+  game.each(hurt, drawn, [&](ecs::Entity entity) { visited.push_back(entity); });
+  EXPECT(visited == std::vector{lamb});
+  EXPECT(game.count(hurt) == 2 && game.count(hurt, game.now()) == 0);
+}
+
 }  // namespace
 
 int main() {
@@ -135,4 +149,5 @@ int main() {
   a_query_stays_current();
   a_visitor_can_change_the_world();
   a_walk_that_is_left_early_still_ends();
+  a_walk_finds_what_changed_since_a_tick();
 }
