@@ -6,9 +6,9 @@
 
 import ./store/changes { Change, Queue }
 import ./store/ids { Entity, Ids }
-import ./store/queries { Filter, Run, Standing }
+import ./store/queries { Filter, Standing }
 import ./store/storage { Storage }
-import ./store/tables { Component }
+import ./store/tables { Component, Run }
 
 // Why a call was refused. A call that's refused changes nothing.
 pub table Problem   | message: Str {
@@ -115,7 +115,7 @@ export fn World.drop_query(edit self, query: Query) fails Problem {
 
 // Returns how many entities match a query. `since` only matters if its filter has `changed`.
 export fn World.count(edit self, query: Query, since: Tick) -> Int fails Problem {
-  @matching_runs(query, since).sum(run => run.end - run.start)
+  @matching_runs(query, since).sum(run => run.size())
 }
 
 // Opens a walk over the entities that match a query now. Walks may overlap, and end in any order.
@@ -131,6 +131,23 @@ export fn World.begin_walk(edit self, query: Query, since: Tick) -> Walk fails P
 export fn World.batch_entities(self, walk: Walk, batch: Int) -> [Entity] fails Problem {
   run = @run_of(walk, batch)
   @storage.tables[run.layout].entities[run.start..run.end]
+}
+
+// Returns one component's bytes for all of a batch's entities, end to end. Like `get`'s, they may
+// not be aligned, and have to be copied out.
+export fn World.get_batch(self, walk: Walk, batch: Int, component: Component) -> [u8]
+    fails Problem {
+  run = @run_of(walk, batch)
+  @check_defined(component)
+  @storage.tables[run.layout].values(run, component) else fail :missing_component
+}
+
+// Overwrites one component for all of a batch's entities, as `set` would for each.
+export fn World.set_batch(edit self, walk: Walk, batch: Int, component: Component, values: [u8])
+    fails Problem {
+  run = @run_of(walk, batch)
+  if values.size != run.size() * @size_of(component) { fail :wrong_size }
+  if not @storage.write_run(run, component, values) { fail :missing_component }
 }
 
 // Ends a walk. If no other is open, this applies the queued changes in order.

@@ -231,3 +231,36 @@ test "a queued addition isn't missed by a moment that's taken before it's applie
   world.end_walk(walk)
   expect world.changed_since(moment, [health]) == [cub]
 }
+
+test "a batch's values are read and written together, and its table's other rows are left alone" {
+  var world = new_world(), pack = List<Entity>()
+  for n in 0..4 {
+    pack.push(world.spawn())
+    world.add(pack[n], speed, [0, 0])
+  }
+
+  moment = world.now()
+  world.set(pack[1], speed, [1, 2])
+  world.set(pack[2], speed, [3, 4])
+  walk = world.walk_over(Filter { changed: [speed] }, moment)
+  expect world.get_batch(walk, 0, speed) == [1, 2, 3, 4]
+
+  later = world.now()
+  world.set_batch(walk, 0, speed, [5, 6, 7, 8])
+  for n, expected in [[u8(0), 0], [5, 6], [7, 8], [0, 0]] {
+    expect world.get(pack[n], speed) == expected
+  }
+
+  expect world.changed_since(later, [speed]) == pack[1..3]
+}
+
+test "a batch's values have to fit a component that it has" {
+  var world = new_world()
+  _ = world.spawn_with_health(9)
+  walk = world.walk_over(Filter {})
+  expect world.get_batch(walk, 0, speed) fails :missing_component
+  expect world.get_batch(walk, 0, undefined) fails :unknown_component
+  expect world.set_batch(walk, 0, speed, [1, 2]) fails :missing_component
+  expect world.set_batch(walk, 0, undefined, []) fails :unknown_component
+  expect world.set_batch(walk, 0, health, [1, 2]) fails :wrong_size
+}

@@ -154,14 +154,36 @@ class OpenWalk {
 class Batch {
  public:
   std::vector<Entity> entities() const {
-    ecs_EntitySlice found = detail::checked(ecs_World_batch_entities(world_, &walk_, number_)).ok;
+    ecs_EntitySlice found = borrow_entities();
     return {found.data, found.data + found.size};
+  }
+
+  std::size_t size() const { return borrow_entities().size; }
+
+  // Returns a copy of one component's values, in the order of entities().
+  template <class T>
+  std::vector<T> get(Component<T> component) const {
+    std::vector<T> values(size());
+    ecs_Bytes found = detail::checked(ecs_World_get_batch(world_, &walk_, number_, &component)).ok;
+    detail::copy_out(found, values.data(), values.size());
+    return values;
+  }
+
+  // Overwrites one component for every entity in the batch, so they all count as changed.
+  template <class T>
+  void set(Component<T> component, const std::vector<T>& values) {
+    ecs_Bytes bytes = detail::bytes_of(values.data(), values.size());
+    detail::checked(ecs_World_set_batch(world_, &walk_, number_, &component, bytes));
   }
 
  private:
   friend class World;
   Batch(ecs_World* world, ecs_Walk walk, std::int64_t number)
       : world_(world), walk_(walk), number_(number) {}
+
+  ecs_EntitySlice borrow_entities() const {
+    return detail::checked(ecs_World_batch_entities(world_, &walk_, number_)).ok;
+  }
 
   ecs_World* world_;
   ecs_Walk walk_;

@@ -10,10 +10,13 @@ pub type Column {
 // The width is the size of one value in bytes. It's 0 for a marker.
 pub fn Column.new(width: Size) -> Column { Column { width } }
 
-pub fn Column.value(self, row: Size) -> [u8] {
-  require row < @stamps.size
+pub fn Column.value(self, row: Size) -> [u8] { @values(row, row + 1) }
 
-  @bytes[row * @width..(row + 1) * @width]
+// Returns the values of the rows from `start` up to `end`.
+pub fn Column.values(self, start: Size, end: Size) -> [u8] {
+  require start <= end <= @stamps.size
+
+  @bytes[start * @width..end * @width]
 }
 
 pub fn Column.push(edit self, value: [u8], stamp: Int) {
@@ -23,11 +26,11 @@ pub fn Column.push(edit self, value: [u8], stamp: Int) {
   @stamps.push(stamp)
 }
 
-pub fn Column.write(edit self, row: Size, value: [u8], stamp: Int) {
-  require row < @stamps.size, value.size == @width
+pub fn Column.write(edit self, start: Size, end: Size, values: [u8], stamp: Int) {
+  require start <= end <= @stamps.size, values.size == (end - start) * @width
 
-  @bytes[row * @width..(row + 1) * @width].copy_from(value)
-  @stamps[row] = stamp
+  @bytes[start * @width..end * @width].copy_from(values)
+  @stamps[start..end].fill(stamp)
 }
 
 // Removes a row, and moves the last row into the gap.

@@ -1,6 +1,6 @@
 // A standing query remembers which tables match its filter, so it tests each table only once.
 
-import ./tables { Component, Table }
+import ./tables { Component, Run, Table }
 
 // An entity matches if it has every component in `has`, and none of those in `lacks`. Unless
 // `changed` is empty, it must also have one of those that was added or written since a given tick.
@@ -9,9 +9,6 @@ pub data Filter {
   lacks: List<Component> = [],
   changed: List<Component> = [],
 }
-
-// The rows from `start` up to `end` in one layout's table.
-pub data Run { layout: Size, start: Size, end: Size } where start < end
 
 // `layouts` has the matches among the first `tested` tables. Tables are only ever added, and keep
 // their components, so those answers stay true.

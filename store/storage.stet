@@ -3,7 +3,7 @@
 
 import ./ids { Entity }
 import ./layouts { Layouts }
-import ./tables { Component, Table }
+import ./tables { Component, Run, Table }
 
 // The generation says which of an index's entities is there.
 type Location { generation: u32, layout: Size, row: Size }
@@ -42,7 +42,11 @@ pub fn Storage.get(self, entity: Entity, component: Component) -> [u8]? {
 // Overwrites a value. Returns false if the entity doesn't have the component.
 pub fn Storage.write(edit self, entity: Entity, component: Component, value: [u8]) -> Bool {
   at = @locate(entity) else return false
-  if not @tables[at.layout].write(at.row, component, value, @clock + 1) { return false }
+  @write_run(Run { layout: at.layout, start: at.row, end: at.row + 1 }, component, value)
+}
+
+pub fn Storage.write_run(edit self, run: Run, component: Component, values: [u8]) -> Bool {
+  if not @tables[run.layout].write(run, component, values, @clock + 1) { return false }
   @clock += 1
   true
 }

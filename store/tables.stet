@@ -7,6 +7,11 @@ import ./ids { Entity }
 // A kind of component, such as health or velocity.
 pub data Component { index: u32 }
 
+// The rows from `start` up to `end` in one layout's table.
+pub data Run { layout: Size, start: Size, end: Size } where start < end
+
+pub fn Run.size(self) -> Size { @end - @start }
+
 // `components` names the columns. It's a list of its own so that searching it is quick.
 pub type Table {
   pub readonly components: List<Component>,
@@ -25,15 +30,19 @@ pub fn Table.value(self, row: Size, component: Component) -> [u8]? {
   @columns[try @components.find(component)].value(row)
 }
 
+pub fn Table.values(self, run: Run, component: Component) -> [u8]? {
+  @columns[try @components.find(component)].values(run.start, run.end)
+}
+
 // Returns when each row's value was added or last written.
 pub fn Table.stamps(self, component: Component) -> [Int]? {
   @columns[try @components.find(component)].stamps
 }
 
-// Overwrites a value. Returns false if the table doesn't have the component.
-pub fn Table.write(edit self, row: Size, component: Component, value: [u8], now: Int) -> Bool {
+// Overwrites some rows. Returns false if the table doesn't have the component.
+pub fn Table.write(edit self, run: Run, component: Component, values: [u8], now: Int) -> Bool {
   at = @components.find(component) else return false
-  @columns[at].write(row, value, now)
+  @columns[at].write(run.start, run.end, values, now)
   true
 }
 

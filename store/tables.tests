@@ -23,7 +23,9 @@ test "the last row fills the gap that a removed row leaves" {
 
 test "a write changes only its own row" {
   var healthy = table_of_three()
-  expect healthy.write(1, health, [7, 8], now: 3) and not healthy.write(1, frozen, [], now: 4)
+  second = Run { layout: 0, start: 1, end: 2 }
+  expect healthy.write(second, health, [7, 8], now: 3)
+  expect not healthy.write(second, frozen, [], now: 4)
   expect healthy.value(0, health) == [0, 10]
   expect healthy.value(1, health) == [7, 8]
   expect healthy.value(2, health) == [2, 12]

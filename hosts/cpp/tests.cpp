@@ -140,6 +140,29 @@ void a_walk_finds_what_changed_since_a_tick() {
   EXPECT(game.count(hurt) == 2 && game.count(hurt, game.now()) == 0);
 }
 
+void batches_are_read_and_written_whole() {
+  Game game;
+  std::vector<ecs::Entity> pack;
+  for (int n = 0; n < 10; ++n) {
+    pack.push_back(game.spawn_with_health(n));
+    game.add(pack[n], game.velocity, {n * 10.0, 0, 0});
+    if (n % 2) game.add(pack[n], game.frozen);
+  }
+
+  std::optional<ecs::Batch> kept;
+  game.each_batch(game.create_query({}), [&](ecs::Batch batch) {
+    std::vector<Health> healths = batch.get(game.health);
+    std::vector<Velocity> velocities = batch.get(game.velocity);
+    for (std::size_t i = 0; i < healths.size(); ++i) healths[i].points += int(velocities[i].x);
+    batch.set(game.health, healths);
+    EXPECT(is_refused(ecs_Problem_wrong_size, [&] { batch.set(game.health, {}); }));
+    kept = batch;
+  });
+
+  for (int n = 0; n < 10; ++n) EXPECT(game.get(pack[n], game.health)->points == n * 11);
+  EXPECT(is_refused(ecs_Problem_unknown_walk, [&] { kept->get(game.health); }));
+}
+
 }  // namespace
 
 int main() {
@@ -150,4 +173,5 @@ int main() {
   a_visitor_can_change_the_world();
   a_walk_that_is_left_early_still_ends();
   a_walk_finds_what_changed_since_a_tick();
+  batches_are_read_and_written_whole();
 }
