@@ -1,0 +1,238 @@
+// Runs the world beside a plain model, which has no tables, keeps no queries and reuses nothing.
+
+import random
+import ../ecs { Query, Tick, Walk, World }
+import ../store/ids { Entity }
+import ../store/queries { Filter }
+import ../store/tables { Component }
+
+// The model's time is the number of the step.
+data Part { bytes: List<u8>, changed_at: Int }
+data Creature { is_findable: Bool = false, parts: Map<Component, Part> = Map() }
+type Wish = appear | die | gain(Component, List<u8>) | lose(Component)
+
+data Model {
+  creatures: Map<Entity, Creature> = Map(),
+  wishes: List<(Entity, Wish)> = [],
+  time: Int = 0,
+}
+
+fn Model.grant_wishes(edit self) {
+  for (entity, wish) in @wishes.take() {
+    edit creature = @creatures.get(entity) else continue
+    match wish {
+      :appear => creature.is_findable = true
+      :gain(component, bytes) => creature.parts[component] = Part { bytes, changed_at: @time }
+      :lose(component) => _ = creature.parts.swap_remove(component)
+      :die => _ = @creatures.swap_remove(entity)
+    }
+  }
+}
+
+fn Model.bytes(self, entity: Entity, component: Component) -> [u8]? {
+  (try (try @creatures.get(entity)).parts.get(component)).bytes
+}
+
+fn Model.write(edit self, entity: Entity, component: Component, bytes: [u8]) {
+  edit creature = @creatures.get(entity) else panic("only the living are written")
+  creature.parts[component] = Part { bytes, changed_at: @time }
+}
+
+fn Model.matches(self, filter: Filter, since: Int) -> Set<Entity> {
+  Set.of(@creatures.filter_map((entity, creature) => {
+    parts = creature.parts
+    is_match = creature.is_findable
+      and filter.has.all(component => parts.has(component))
+      and filter.lacks.all(component => not parts.has(component))
+      and (filter.changed.is_empty()
+        or parts.any(
+          (component, part) => filter.changed.has(component) and part.changed_at > since
+        ))
+    if is_match { entity } else { none }
+  }))
+}
+
+// Component n is n bytes long. A Pick chooses among the things that earlier steps made.
+type Kind = u8 where it < 4
+type Pick = u16
+
+fn component_of(kind: Kind) -> Component { Component { index: kind } }
+fn bytes_for(kind: Kind, seed: Int) -> List<u8> { List.filled_by(kind, i => u8.wrap(seed * 3 + i)) }
+
+type Step =
+  | spawn
+  | destroy(Pick)
+  | add(Pick, Kind)
+  | remove(Pick, Kind)
+  | set(Pick, Kind)
+  | set_batches(Pick, Kind)
+  | create_query(List<Kind>, List<Kind>, List<Kind>)
+  | begin_walk(Pick, Pick)
+  | end_walk(Pick)
+
+// `entities` includes the dead, and `ticks` has the world's reading after each step.
+data Trial {
+  world: World,
+  model: Model = Model {},
+  entities: List<Entity> = [],
+  queries: List<(Query, Filter)> = [],
+  walks: List<(Walk, Set<Entity>)> = [],
+  ticks: List<Tick> = [],
+}
+
+fn Trial.new() -> Trial {
+  var trial = Trial { world: World.new() }
+  for size in 0..4 { _ = trial.world.define_component(u32(size)) }
+  trial.run(:spawn)
+  trial.run(:create_query([], [], []))
+  trial
+}
+
+// Counts back from the newest, since small picks are the commonest.
+fn picked<T: Copy>(items: [T], pick: Pick) -> T { items[items.size - 1 - Int(pick) % items.size] }
+
+fn Trial.run(edit self, step: Step) {
+  match step {
+    :spawn => {
+      entity = @world.spawn()
+      expect not @entities.has(entity)
+      @entities.push(entity)
+      @model.creatures[entity] = Creature {}
+      @model.wishes.push((entity, :appear))
+    }
+    :destroy(pick) => @ask(picked(@entities, pick), :die)
+    :add(pick, kind) => {
+      @ask(picked(@entities, pick), :gain(component_of(kind), bytes_for(kind, @model.time)))
+    }
+    :remove(pick, kind) => @ask(picked(@entities, pick), :lose(component_of(kind)))
+    :set(pick, kind) => @set(picked(@entities, pick), kind)
+    :set_batches(pick, kind) => if not @walks.is_empty() {
+      @set_batches(picked(@walks, pick).0, kind)
+    }
+    :create_query(has, lacks, changed) => {
+      filter = Filter {
+        has: has.map(component_of),
+        lacks: lacks.map(component_of),
+        changed: changed.map(component_of),
+      }
+
+      @queries.push((@world.create_query(filter), filter))
+    }
+    :begin_walk(pick, age) => {
+      (query, filter) = picked(@queries, pick)
+      since = @ticks.size - 1 - Int(age) % @ticks.size
+      expected = @model.matches(filter, since)
+      expect @world.count(query, @ticks[since]) == expected.size
+      @walks.push((@world.begin_walk(query, @ticks[since]), expected))
+    }
+    :end_walk(pick) => if not @walks.is_empty() {
+      @world.end_walk(@walks.remove(Int(pick) % @walks.size).0)
+    }
+  }
+
+  if @walks.is_empty() { @model.grant_wishes() }
+  @ticks.push(@world.now())
+  @model.time += 1
+  @compare()
+}
+
+fn Trial.ask(edit self, entity: Entity, wish: Wish) {
+  if @model.creatures.has(entity) {
+    send(edit @world, entity, wish)
+    @model.wishes.push((entity, wish))
+  } else {
+    expect send(edit @world, entity, wish) fails :dead_entity
+  }
+}
+
+fn send(edit world: World, entity: Entity, wish: Wish) {
+  match wish {
+    :die => world.destroy(entity)
+    :gain(component, bytes) => world.add(entity, component, bytes)
+    :lose(component) => world.remove(entity, component)
+    :appear => panic("only spawn asks for that")
+  }
+}
+
+fn Trial.set(edit self, entity: Entity, kind: Kind) {
+  (component, bytes) = (component_of(kind), bytes_for(kind, @model.time))
+  if not @model.creatures.has(entity) {
+    expect @world.set(entity, component, bytes) fails :dead_entity
+  } else if @model.bytes(entity, component) is none {
+    expect @world.set(entity, component, bytes) fails :missing_component
+  } else {
+    @world.set(entity, component, bytes)
+    @model.write(entity, component, bytes)
+  }
+}
+
+fn Trial.set_batches(edit self, walk: Walk, kind: Kind) {
+  component = component_of(kind)
+  for batch in 0..walk.batch_count {
+    entities = copy @world.batch_entities(walk, batch)
+    if @model.bytes(entities[0], component) is none {
+      expect @world.get_batch(walk, batch, component) fails :missing_component
+      continue
+    }
+
+    var before = List<u8>(), after = List<u8>()
+    for n, entity in entities {
+      before.extend(@model.bytes(entity, component) else panic("a batch's entities differ"))
+      after.extend(bytes_for(kind, @model.time + n))
+      @model.write(entity, component, after.last_items(kind))
+    }
+
+    expect @world.get_batch(walk, batch, component) == before
+    @world.set_batch(walk, batch, component, after)
+  }
+}
+
+fn Trial.compare(self) {
+  for entity in @entities {
+    expect @world.is_alive(entity) == @model.creatures.has(entity)
+    for index in 0..4 {
+      component = Component { index: u32(index) }
+      expect @world.get(entity, component) == @model.bytes(entity, component)
+    }
+  }
+
+  for (walk, expected) in @walks {
+    var visited = List<Entity>()
+    for batch in 0..walk.batch_count { visited.extend(@world.batch_entities(walk, batch)) }
+    expect visited.size == expected.size and Set.of(visited) == expected
+  }
+}
+
+test "the world agrees with the model" (steps: List<Step>) {
+  var trial = Trial.new()
+  for step in steps { trial.run(step) }
+  while not trial.walks.is_empty() { trial.run(:end_walk(0)) }
+}
+
+// Generated lists are too short to crowd a table, so this plays longer games.
+test "the world agrees with the model through a long game" {
+  set_time_limit(120s)
+  var trial = Trial.new(), rng = random.new(each(0..12))
+  for _ in 0..600 { trial.run(random_step(edit rng)) }
+}
+
+fn random_step(edit rng: random.Rng) -> Step {
+  (pick, kind) = (u16(rng.below(24)), u8(rng.below(4)))
+  match rng.below(24) {
+    0..=2 => :spawn
+    3..=4 => :destroy(pick)
+    5..=11 => :add(pick, kind)
+    12..=13 => :remove(pick, kind)
+    14..=16 => :set(pick, kind)
+    17 => :set_batches(pick, kind)
+    18 => :create_query(few_kinds(edit rng), few_kinds(edit rng), few_kinds(edit rng))
+    19..=20 => :begin_walk(pick, u16(rng.below(100)))
+    else => :end_walk(pick)
+  }
+}
+
+fn few_kinds(edit rng: random.Rng) -> List<Kind> {
+  var kinds = List<Kind>()
+  while rng.below(5) < 2 { kinds.push(u8(rng.below(4))) }
+  kinds
+}
