@@ -14,3 +14,7 @@ compile() {
 
 compile tests
 dist/tests
+
+compile demo
+dist/demo > dist/demo.out
+diff hosts/cpp/demo.expected dist/demo.out
