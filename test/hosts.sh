@@ -18,3 +18,6 @@ dist/tests
 compile demo
 dist/demo > dist/demo.out
 diff hosts/cpp/demo.expected dist/demo.out
+
+compile load
+dist/load 100000
