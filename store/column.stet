@@ -6,11 +6,22 @@ pub type Column {
   pub readonly stamps: List<Int> = [],
   bytes: List<u8> = [],
 }
+  claim @bytes.size == @stamps.size * @width
+
+// A row's bytes, for claims.
+pub spec fn Column.cell(self, row: Int) -> [u8] {
+  opaque
+  @bytes.slice(row * @width, (row + 1) * @width) else []
+}
 
 // The width is the size of one value in bytes. It's 0 for a marker.
 pub fn Column.new(width: Size) -> Column { Column { width } }
 
-pub fn Column.value(self, row: Size) -> [u8] { @values(row, row + 1) }
+pub fn Column.value(self, row: Size) -> [u8] {
+  claim result == @cell(row)
+
+  @values(row, row + 1)
+}
 
 // Returns the values of the rows from `start` up to `end`.
 pub fn Column.values(self, start: Size, end: Size) -> [u8] {
@@ -21,6 +32,9 @@ pub fn Column.values(self, start: Size, end: Size) -> [u8] {
 
 pub fn Column.push(edit self, value: [u8], stamp: Int) {
   require value.size == @width
+  claim @width == old @width and @stamps == old @stamps + [stamp]
+  claim @cell(old @stamps.size) == value
+  claim every row in 0..old @stamps.size { @cell(row) == (old self).cell(row) }
 
   @bytes.extend(value)
   @stamps.push(stamp)
@@ -28,6 +42,16 @@ pub fn Column.push(edit self, value: [u8], stamp: Int) {
 
 pub fn Column.write(edit self, start: Size, end: Size, values: [u8], stamp: Int) {
   require start <= end <= @stamps.size, values.size == (end - start) * @width
+  claim @width == old @width and @stamps.size == old @stamps.size
+  claim every row in 0..@stamps.size {
+    if start <= row < end {
+      @stamps[row] == stamp
+    } else {
+      @stamps[row] == (old @stamps)[row] and @cell(row) == (old self).cell(row)
+    }
+  }
+
+  claim if end == start + 1 { @cell(start) == values }
 
   @bytes[start * @width..end * @width].copy_from(values)
   @stamps[start..end].fill(stamp)
@@ -36,6 +60,11 @@ pub fn Column.write(edit self, start: Size, end: Size, values: [u8], stamp: Int)
 // Removes a row, and moves the last row into the gap.
 pub fn Column.swap_remove(edit self, row: Size) {
   require row < @stamps.size
+  claim @width == old @width and @stamps.size == old @stamps.size - 1
+  claim every kept in 0..@stamps.size {
+    was = if kept == row { @stamps.size } else { kept }
+    @cell(kept) == (old self).cell(was) and @stamps[kept] == (old @stamps)[was]
+  }
 
   last = @stamps.size - 1
   @bytes.copy_items(last * @width, row * @width, @width)

@@ -11,6 +11,10 @@ const last_generation: u32 = 0xffff_ffff
 type Slot { generation: u32, is_alive: Bool }
 
 pub type Ids { slots: List<Slot> = [], vacant: List<u32> = [] }
+  claim every index in @vacant { index < @slots.size and not @slots[index].is_alive }
+  claim every j in 0..@vacant.size {
+    every i in 0..j { @vacant[i] != @vacant[j] }
+  }
 
 pub fn Ids.new() -> Ids { Ids {} }
 
@@ -18,8 +22,29 @@ pub fn Ids.is_alive(self, entity: Entity) -> Bool {
   @slots.get(entity.index) is some(slot) and slot.is_alive and slot.generation == entity.generation
 }
 
+// Whether an id's time is over. One that hasn't been issued yet is neither alive nor expired.
+pub spec fn Ids.has_expired(self, entity: Entity) -> Bool {
+  @slots.get(entity.index) is some(slot)
+    and entity.generation <= slot.generation
+    and not @is_alive(entity)
+}
+
 // Returns an id that was never issued before, or none if all 2^32 indexes are taken.
 pub fn Ids.issue(edit self) -> Entity? {
+  claim if result is none { identical(self, old self) }
+  claim every entity: Entity {
+    @is_alive(entity) == (result == entity or (old self).is_alive(entity))
+  }
+
+  claim every entity: Entity {
+    if result is some(issued) and (old self).is_alive(entity) { entity.index != issued.index }
+  }
+
+  // An id that has expired never comes back.
+  claim every entity: Entity {
+    if (old self).has_expired(entity) { @has_expired(entity) }
+  }
+
   if @vacant.pop() is some(index) {
     generation = @slots[index].generation + 1
     @slots[index] = Slot { generation, is_alive: true }
@@ -33,6 +58,16 @@ pub fn Ids.issue(edit self) -> Entity? {
 
 // Ends an entity's life. This does nothing if it has ended already.
 pub fn Ids.retire(edit self, entity: Entity) {
+  claim every other: Entity {
+    @is_alive(other) == (other != entity and (old self).is_alive(other))
+  }
+
+  claim every other: Entity {
+    if (old self).has_expired(other) { @has_expired(other) }
+  }
+
+  claim if (old self).is_alive(entity) { @has_expired(entity) }
+
   if not @is_alive(entity) { return }
   @slots[entity.index].is_alive = false
   if entity.generation < last_generation { @vacant.push(entity.index) }
