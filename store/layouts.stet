@@ -12,8 +12,21 @@ pub type Layouts {
   numbers: Map<List<Component>, Size>,
   neighbors: Map<(Size, Component), Size> = Map(),
 }
+  claim @all.size > 0 and @all[bare].is_empty()
+  claim every layout, number in @numbers { number < @all.size and @all[number] == layout }
+  claim every key, to in @neighbors {
+    key.0 < @all.size and to < @all.size and differ_by(@all[key.0], @all[to], key.1)
+  }
+
+// Whether two layouts differ in this component, and in no other.
+pub spec fn differ_by(a: [Component], b: [Component], component: Component) -> Bool {
+  a.has(component) != b.has(component)
+    and every other: Component { other == component or a.has(other) == b.has(other) }
+}
 
 pub fn Layouts.new() -> Layouts {
+  claim result.all.size == 1
+
   var numbers = Map<List<Component>, Size>()
   numbers[List<Component>()] = bare
   Layouts { all: [[]], numbers }
@@ -22,6 +35,10 @@ pub fn Layouts.new() -> Layouts {
 // Returns the layout that differs from `from` just in whether it has the component. A layout that's
 // new gets the next number.
 pub fn Layouts.toggle(edit self, from: Size, component: Component) -> Size {
+  require from < @all.size
+  claim result < @all.size and differ_by(@all[from], @all[result], component)
+  claim @all == if result < old @all.size { old @all } else { old @all + [@all[result]] }
+
   if @neighbors.get((from, component)) is some(known) { return known }
 
   number = @number_of(toggled(@all[from], component))
@@ -30,6 +47,9 @@ pub fn Layouts.toggle(edit self, from: Size, component: Component) -> Size {
 }
 
 fn Layouts.number_of(edit self, take layout: List<Component>) -> Size {
+  claim result < @all.size and @all[result] == old layout
+  claim @all == if result < old @all.size { old @all } else { old @all + [old layout] }
+
   if @numbers.get(layout) is some(known) { return known }
 
   @numbers[layout] = @all.size
@@ -38,6 +58,8 @@ fn Layouts.number_of(edit self, take layout: List<Component>) -> Size {
 }
 
 fn toggled(layout: [Component], component: Component) -> List<Component> {
+  claim differ_by(layout, result, component)
+
   if layout.has(component) { return layout.filter(other => other != component) }
 
   var grown = copy layout

@@ -18,15 +18,33 @@ pub type Table {
   pub readonly entities: List<Entity> = [],
   columns: List<Column>,
 }
+  claim @columns.size == @components.size
+  claim every column in @columns { column.stamps.size == @entities.size }
+
+// A value's bytes and its stamp, for claims.
+pub spec data Cell { bytes: List<u8>, stamp: Int }
+
+pub spec fn Table.cell(self, row: Int, component: Component) -> Cell? {
+  opaque
+
+  claim (result is not none) == (@components.has(component) and 0 <= row < @entities.size)
+
+  column = try @columns.get(try @components.find(component))
+  Cell { bytes: column.cell(row), stamp: try column.stamps.get(row) }
+}
 
 // `widths` has the size in bytes of each kind of component, by its index.
 pub fn Table.new(components: [Component], widths: [Size]) -> Table {
+  claim result.components == components and result.entities.is_empty()
+
   Table { components, columns: components.map(component => Column.new(widths[component.index])) }
 }
 
 pub fn Table.has(self, component: Component) -> Bool { @components.has(component) }
 
 pub fn Table.value(self, row: Size, component: Component) -> [u8]? {
+  claim result == @cell(row, component)?.bytes
+
   @columns[try @components.find(component)].value(row)
 }
 
@@ -36,11 +54,31 @@ pub fn Table.values(self, run: Run, component: Component) -> [u8]? {
 
 // Returns when each row's value was added or last written.
 pub fn Table.stamps(self, component: Component) -> [Int]? {
+  claim (result is not none) == @components.has(component)
+  claim if result is some(stamps) {
+    stamps.size == @entities.size
+      and every row, stamp in stamps { @cell(row, component)?.stamp == stamp }
+  }
+
   @columns[try @components.find(component)].stamps
 }
 
 // Overwrites some rows. Returns false if the table doesn't have the component.
 pub fn Table.write(edit self, run: Run, component: Component, values: [u8], now: Int) -> Bool {
+  claim @components == old @components and @entities == old @entities
+  claim result == @components.has(component)
+  claim if not result { identical(self, old self) }
+  claim if result and run.end == run.start + 1 {
+    @cell(run.start, component) == Cell { bytes: values, stamp: now }
+  }
+
+  claim every row in 0..@entities.size {
+    every other: Component {
+      (other == component and run.start <= row < run.end)
+        or @cell(row, other) == (old self).cell(row, other)
+    }
+  }
+
   at = @components.find(component) else return false
   @columns[at].write(run.start, run.end, values, now)
   true
@@ -49,6 +87,7 @@ pub fn Table.write(edit self, run: Run, component: Component, values: [u8], now:
 // Adds a row to the table that has no components.
 pub fn Table.push_bare(edit self, entity: Entity) {
   require @components.is_empty()
+  claim @components == old @components and @entities == old @entities + [entity]
 
   @entities.push(entity)
 }
@@ -56,6 +95,17 @@ pub fn Table.push_bare(edit self, entity: Entity) {
 // Adds a copy of another table's row, with its stamps, since moving isn't a change. A column that
 // the other table lacks gets `added`.
 pub fn Table.push_from(edit self, source: Table, row: Size, added: [u8], now: Int) {
+  require row < source.entities.size
+  claim @components == old @components and @entities == old @entities + [source.entities[row]]
+  claim every component in @components {
+    @cell(old @entities.size, component)
+      == (source.cell(row, component) else Cell { bytes: added, stamp: now })
+  }
+
+  claim every kept in 0..old @entities.size {
+    every component: Component { @cell(kept, component) == (old self).cell(kept, component) }
+  }
+
   for at, component in @components {
     if source.components.find(component) is some(from) {
       @columns[at].push(source.columns[from].value(row), source.columns[from].stamps[row])
@@ -69,6 +119,14 @@ pub fn Table.push_from(edit self, source: Table, row: Size, added: [u8], now: In
 
 // Removes a row, and moves the last row into the gap.
 pub fn Table.swap_remove(edit self, row: Size) {
+  require row < @entities.size
+  claim @components == old @components and @entities.size == old @entities.size - 1
+  claim every kept in 0..@entities.size {
+    was = if kept == row { @entities.size } else { kept }
+    @entities[kept] == (old @entities)[was]
+      and every component: Component { @cell(kept, component) == (old self).cell(was, component) }
+  }
+
   for edit column in @columns { column.swap_remove(row) }
   @entities.swap_remove(row)
 }
