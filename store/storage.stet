@@ -3,7 +3,7 @@
 
 import ./ids { Entity }
 import ./layouts { Layouts }
-import ./tables { Component, Run, Table }
+import ./tables { Cell, Component, Run, Table }
 
 // The generation says which of an index's entities is there.
 type Location { generation: u32, layout: Size, row: Size }
@@ -17,8 +17,56 @@ pub type Storage {
   layouts: Layouts,
   locations: List<Location?> = [],
 }
+  claim @tables.size == @layouts.all.size
+  claim every layout, stored in @tables { stored.components == @layouts.all[layout] }
+  // Each location leads to its entity's row, and each row's entity has that location. So no entity
+  // is in two rows.
+  claim every index, location in @locations {
+    if location is some(at) {
+      at.layout < @tables.size
+        and @tables[at.layout].entities.get(at.row) is some(entity)
+        and entity.index == index
+        and entity.generation == at.generation
+    }
+  }
+  claim every layout, stored in @tables {
+    every row, entity in stored.entities {
+      entity.index < @locations.size
+        and @locations[entity.index] == Location { generation: entity.generation, layout, row }
+    }
+  }
+
+pub spec fn Storage.holds(self, entity: Entity) -> Bool { @locate(entity) is not none }
+
+// What an entity has for a component, wherever that's kept.
+pub spec fn Storage.cell(self, entity: Entity, component: Component) -> Cell? {
+  at = try @locate(entity)
+  (try @tables.get(at.layout)).cell(at.row, component)
+}
+
+// Whether all is as it was before, apart from one component of one entity.
+pub spec fn Storage.differs_only_in(
+  self,
+  before: Storage,
+  entity: Entity,
+  component: Component,
+) -> Bool {
+  (every other: Entity { @holds(other) == before.holds(other) }) and every other: Entity {
+    every kind: Component {
+      (other == entity and kind == component) or @cell(other, kind) == before.cell(other, kind)
+    }
+  }
+}
+
+// Whether an entity is as it was before.
+pub spec fn Storage.keeps(self, before: Storage, entity: Entity) -> Bool {
+  @holds(entity) == before.holds(entity)
+    and every component: Component { @cell(entity, component) == before.cell(entity, component) }
+}
 
 pub fn Storage.new() -> Storage {
+  claim every entity: Entity { not result.holds(entity) }
+
   Storage { tables: [Table.new([], [])], layouts: Layouts.new() }
 }
 
@@ -35,17 +83,25 @@ fn Storage.locate(self, entity: Entity) -> Location? {
 }
 
 pub fn Storage.get(self, entity: Entity, component: Component) -> [u8]? {
+  claim result == @cell(entity, component)?.bytes
+
   at = try @locate(entity)
   @tables[at.layout].value(at.row, component)
 }
 
 // Overwrites a value. Returns false if the entity doesn't have the component.
 pub fn Storage.write(edit self, entity: Entity, component: Component, value: [u8]) -> Bool {
+  claim result == ((old self).cell(entity, component) is not none)
+  claim @differs_only_in(old self, entity, component)
+  claim if result { @cell(entity, component)?.bytes == value } else { identical(self, old self) }
+
   at = @locate(entity) else return false
   @write_run(Run { layout: at.layout, start: at.row, end: at.row + 1 }, component, value)
 }
 
 pub fn Storage.write_run(edit self, run: Run, component: Component, values: [u8]) -> Bool {
+  claim if not result { identical(self, old self) }
+
   if not @tables[run.layout].write(run, component, values, @clock + 1) { return false }
   @clock += 1
   true
@@ -53,6 +109,10 @@ pub fn Storage.write_run(edit self, run: Run, component: Component, values: [u8]
 
 // Stores an entity with no components. No stored entity may have the same index.
 pub fn Storage.insert(edit self, entity: Entity) {
+  require @locations.get(entity.index) is not some(some(_))
+  claim @holds(entity) and every component: Component { @cell(entity, component) is none }
+  claim every other: Entity { other == entity or @keeps(old self, other) }
+
   row = @tables[layouts.bare].entities.size
   @tables[layouts.bare].push_bare(entity)
   @locations.grow_to(Int(entity.index) + 1, none)
@@ -61,6 +121,9 @@ pub fn Storage.insert(edit self, entity: Entity) {
 
 // This and the next two do nothing to an entity that isn't stored.
 pub fn Storage.erase(edit self, entity: Entity) {
+  claim not @holds(entity)
+  claim every other: Entity { other == entity or @keeps(old self, other) }
+
   at = @locate(entity) else return
   vacate(edit @tables[at.layout], edit @locations, at)
   @locations[entity.index] = none
@@ -68,16 +131,30 @@ pub fn Storage.erase(edit self, entity: Entity) {
 
 // Gives an entity a component, or overwrites the one that it has.
 pub fn Storage.add(edit self, entity: Entity, component: Component, value: [u8]) {
+  claim if @holds(entity) { @cell(entity, component)?.bytes == value }
+  claim @differs_only_in(old self, entity, component)
+
   if not @write(entity, component, value) { @toggle(entity, component, value) }
 }
 
 pub fn Storage.remove(edit self, entity: Entity, component: Component) {
+  claim @cell(entity, component) is none
+  claim @differs_only_in(old self, entity, component)
+
   if @get(entity, component) is not none { @toggle(entity, component, []) }
 }
 
 // Moves an entity to the table that differs from its own by one component. If it gains that
 // component, `added` is the value.
 fn Storage.toggle(edit self, entity: Entity, component: Component, added: [u8]) {
+  claim if (old self).cell(entity, component) is not none {
+    @cell(entity, component) is none
+  } else if @holds(entity) {
+    @cell(entity, component)?.bytes == added
+  }
+
+  claim @differs_only_in(old self, entity, component)
+
   from = @locate(entity) else return
   layout = @neighbor(from.layout, component)
   row = @tables[layout].entities.size
