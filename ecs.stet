@@ -43,6 +43,22 @@ pub type World {
   queue: Queue,
   last_serial: Int = 0,
 }
+  // A call that's refused changes nothing.
+  claim every pub method {
+    if fails { identical(self, old self) }
+  }
+  // A destroyed entity's id never comes back to life.
+  claim every pub method {
+    every entity: Entity {
+      if (old self).ids.has_expired(entity)
+          or ((old self).is_alive(entity) and not @is_alive(entity)) {
+        @ids.has_expired(entity)
+      }
+    }
+  }
+  // Changes only wait while a walk is open, and never for an id that's yet to be given out.
+  claim @queue.entries.is_empty() or not @walks.is_empty()
+  claim every entry in @queue.entries { @ids.is_alive(entry.change.entity) }
 
 export fn World.new() -> World {
   World { ids: Ids.new(), storage: Storage.new(), queue: Queue.new() }
@@ -56,6 +72,11 @@ export fn World.define_component(edit self, size: u32) -> Component fails Proble
 // Makes an entity that has no components. During a walk it's alive at once, so that it can be given
 // components, but no query finds it until the queue is applied.
 export fn World.spawn(edit self) -> Entity fails Problem {
+  // The id is a new one.
+  claim if succeeds {
+    @is_alive(result) and not (old self).is_alive(result) and not (old self).ids.has_expired(result)
+  }
+
   entity = @ids.issue() else fail :out_of_ids
   @request(Change { entity, action: :spawn }, [])
   entity
@@ -71,6 +92,14 @@ export fn World.is_alive(self, entity: Entity) -> Bool { @ids.is_alive(entity) }
 
 // Gives an entity a component, or overwrites the one that it has.
 export fn World.add(edit self, entity: Entity, component: Component, value: [u8]) fails Problem {
+  claim succeeds == (@is_alive(entity) and @storage.widths.get(component.index) == value.size)
+  claim if succeeds and @walks.is_empty() and @storage.holds(entity) {
+    @get(entity, component) == value
+  }
+
+  // No other component's bytes are altered, on this entity or any other.
+  claim @storage.differs_only_in(old @storage, entity, component)
+
   @check_alive(entity)
   if value.size != @size_of(component) { fail :wrong_size }
   @request(Change { entity, action: :add(component) }, value)
@@ -78,6 +107,12 @@ export fn World.add(edit self, entity: Entity, component: Component, value: [u8]
 
 // Takes a component away from an entity, if it has it.
 export fn World.remove(edit self, entity: Entity, component: Component) fails Problem {
+  claim succeeds == (@is_alive(entity) and component.index < @storage.widths.size)
+  claim if succeeds and @walks.is_empty() { @get(entity, component) is none }
+
+  // No other component's bytes are altered, on this entity or any other.
+  claim @storage.differs_only_in(old @storage, entity, component)
+
   @check_alive(entity)
   @check_defined(component)
   @request(Change { entity, action: :remove(component) }, [])
@@ -86,6 +121,8 @@ export fn World.remove(edit self, entity: Entity, component: Component) fails Pr
 // Returns a component's bytes, or none if the entity doesn't have it or isn't alive. The bytes may
 // not be aligned, and last only until the next call that edits the world, so copy them out.
 export fn World.get(self, entity: Entity, component: Component) -> [u8]? {
+  claim result == @storage.cell(entity, component)?.bytes
+
   @storage.get(entity, component)
 }
 
@@ -152,18 +189,62 @@ export fn World.set_batch(edit self, walk: Walk, batch: Int, component: Componen
 
 // Ends a walk. If no other is open, this applies the queued changes in order.
 export fn World.end_walk(edit self, walk: Walk) fails Problem {
+  claim succeeds == (old @walks).has(walk)
+
+  // The queue reaches only the entities that it names, by their whole ids.
+  claim every entity: Entity {
+    (old @queue.entries).any(entry => entry.change.entity == entity) or @keeps(old self, entity)
+  }
+
+  // And a queued addition or removal alters no other component.
+  claim every entity: Entity {
+    every component: Component {
+      (old @queue.entries).any(entry => entry.change.concerns(entity, component))
+        or @storage.cell(entity, component) == (old @storage).cell(entity, component)
+    }
+  }
+
   if @walks.swap_remove(walk) is none { fail :unknown_walk }
   if not @walks.is_empty() { return }
 
   queue = replace(edit @queue, Queue.new())
-  for entry in queue.entries { @apply(entry.change, queue.value(entry)) }
+  for done, entry in queue.entries {
+    invariant @queue.entries.is_empty()
+    invariant every entity: Entity {
+      queue.entries[..done].any(applied => applied.change.entity == entity)
+        or @keeps(old self, entity)
+    }
+
+    invariant every entity: Entity {
+      every component: Component {
+        queue.entries[..done].any(applied => applied.change.concerns(entity, component))
+          or @storage.cell(entity, component) == (old @storage).cell(entity, component)
+      }
+    }
+
+    @apply(entry.change, queue.value(entry))
+  }
+}
+
+// Whether an entity is as it was before.
+spec fn World.keeps(self, before: World, entity: Entity) -> Bool {
+  @is_alive(entity) == before.is_alive(entity) and @storage.keeps(before.storage, entity)
 }
 
 fn World.request(edit self, change: Change, value: [u8]) {
+  proved require @is_alive(change.entity)
+
   if @walks.is_empty() { @apply(change, value) } else { @queue.push(change, value) }
 }
 
 fn World.apply(edit self, change: Change, value: [u8]) {
+  proved require @walks.is_empty()
+  claim every other: Entity { other == change.entity or @keeps(old self, other) }
+  claim every component: Component {
+    change.concerns(change.entity, component)
+      or @storage.cell(change.entity, component) == (old @storage).cell(change.entity, component)
+  }
+
   entity = change.entity
   if not @is_alive(entity) { return }  // An earlier change in the queue destroyed it.
 

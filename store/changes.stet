@@ -8,6 +8,14 @@ pub type Action = spawn | destroy | add(Component) | remove(Component)
 // A change names its entity by the whole id, so that it can't reach a later one at the same index.
 pub data Change { entity: Entity, action: Action }
 
+// Whether a change is about this component of this entity, or about the whole entity.
+pub spec fn Change.concerns(self, entity: Entity, component: Component) -> Bool {
+  @entity == entity and match @action {
+    :add(named) | :remove(named) => named == component
+    :spawn | :destroy => true
+  }
+}
+
 pub data Queued { change: Change, start: Size, end: Size }
 
 // The values of the additions share one buffer, so queuing one seldom allocates.
