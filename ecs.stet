@@ -59,6 +59,48 @@ pub type World {
   // Changes only wait while a walk is open, and never for an id that's yet to be given out.
   claim @queue.entries.is_empty() or not @walks.is_empty()
   claim every entry in @queue.entries { @ids.is_alive(entry.change.entity) }
+  // What a standing query remembers is never stale.
+  claim every _, standing in @queries { standing.agrees_with(@storage.tables) }
+  // A query keeps the filter that it was made with.
+  claim every query, _ in @queries { query.serial <= @last_serial }
+  claim every pub method {
+    every query, standing in old @queries {
+      if @queries.get(query) is some(kept) { kept.filter == standing.filter }
+    }
+  }
+  // Nothing gains or loses a component while a walk is open.
+  claim every pub method {
+    @walks.is_empty() or every entity: Entity {
+      every component: Component {
+        (@storage.cell(entity, component) is none)
+          == ((old @storage).cell(entity, component) is none)
+      }
+    }
+  }
+  // Only the living are stored.
+  claim every entity: Entity {
+    if @storage.holds(entity) { @ids.is_alive(entity) }
+  }
+  // An open walk's batches never change.
+  claim every walk, _ in @walks { walk.serial <= @last_serial }
+  claim every pub method {
+    every walk, runs in old @walks {
+      if @walks.has(walk) {
+        @walks.get(walk) == runs
+          and every run in runs { @storage.entities_in(run) == (old @storage).entities_in(run) }
+      }
+    }
+  }
+
+// What it means to match, with no mention of tables.
+spec fn World.matches(self, entity: Entity, filter: Filter, since: Tick) -> Bool {
+  @storage.holds(entity)
+    and (every component in filter.has { @storage.cell(entity, component) is not none })
+    and (every component in filter.lacks { @storage.cell(entity, component) is none })
+    and (filter.changed.is_empty() or any component in filter.changed {
+      @storage.cell(entity, component) is some(cell) and cell.stamp > since.count
+    })
+}
 
 export fn World.new() -> World {
   World { ids: Ids.new(), storage: Storage.new(), queue: Queue.new() }
@@ -139,6 +181,8 @@ export fn World.now(self) -> Tick { Tick { count: @storage.clock } }
 
 // Makes a query that stays current until it's dropped.
 export fn World.create_query(edit self, filter: Filter) -> Query fails Problem {
+  claim if succeeds { @queries.get(result)?.filter == filter }
+
   for component in filter.has + filter.lacks + filter.changed { @check_defined(component) }
   query = Query { serial: @next_serial() }
   @queries[query] = Standing.new(filter)
@@ -157,6 +201,16 @@ export fn World.count(edit self, query: Query, since: Tick) -> Int fails Problem
 
 // Opens a walk over the entities that match a query now. Walks may overlap, and end in any order.
 export fn World.begin_walk(edit self, query: Query, since: Tick) -> Walk fails Problem {
+  claim succeeds == (old @queries).has(query)
+
+  // The batches have each entity that matches exactly once, and no other.
+  claim if succeeds {
+    @walks.get(result) is some(runs) and runs.size == result.batch_count and every entity: Entity {
+      @storage.times_listed(runs, entity)
+        == Int((old self).matches(entity, (old @queries)[query].filter, since))
+    }
+  }
+
   runs = @matching_runs(query, since)
   walk = Walk { serial: @next_serial(), batch_count: runs.size }
   @walks[walk] = runs
@@ -166,6 +220,12 @@ export fn World.begin_walk(edit self, query: Query, since: Tick) -> Walk fails P
 // Returns a batch's entities, which all have the same components. The result lasts only until the
 // next call that edits the world, so copy it out.
 export fn World.batch_entities(self, walk: Walk, batch: Int) -> [Entity] fails Problem {
+  claim if @walks.get(walk) is some(runs) and runs.get(batch) is some(run) {
+    succeeds and result == @storage.entities_in(run)
+  } else {
+    fails
+  }
+
   run = @run_of(walk, batch)
   @storage.tables[run.layout].entities[run.start..run.end]
 }
@@ -265,6 +325,15 @@ fn World.run_of(self, walk: Walk, batch: Int) -> Run fails Problem {
 }
 
 fn World.matching_runs(edit self, query: Query, since: Tick) -> List<Run> fails Problem {
+  claim if succeeds {
+    every entity: Entity {
+      @storage.times_listed(result, entity)
+        == Int((old self).matches(entity, (old @queries)[query].filter, since))
+    }
+  } by {
+    @storage.listed_as_covered(result)
+  }
+
   edit standing = @queries.get(query) else fail :unknown_query
   standing.runs(@storage.tables, since.count)
 }

@@ -1,6 +1,6 @@
 // A standing query remembers which tables match its filter, so it tests each table only once.
 
-import ./tables { Component, Run, Table }
+import ./tables { Component, Run, Table, times_covered }
 
 // An entity matches if it has every component in `has`, and none of those in `lacks`. Unless
 // `changed` is empty, it must also have one of those that was added or written since a given tick.
@@ -10,18 +10,59 @@ pub data Filter {
   changed: List<Component> = [],
 }
 
+pub spec fn Filter.matches_row(self, source: Table, row: Int, since: Int) -> Bool {
+  0 <= row < source.entities.size
+    and @admits(source.components)
+    and (@changed.is_empty() or has_changed(source, row, @changed, since))
+}
+
+spec fn has_changed(source: Table, row: Int, watched: [Component], since: Int) -> Bool {
+  any component in watched {
+    source.cell(row, component) is some(cell) and cell.stamp > since
+  }
+}
+
 // `layouts` has the matches among the first `tested` tables. Tables are only ever added, and keep
 // their components, so those answers stay true.
 pub type Standing { pub readonly filter: Filter, layouts: List<Size> = [], tested: Size = 0 }
+  claim every layout in @layouts { layout < @tested }
+
+// Whether what a query remembers is true of these tables.
+pub spec fn Standing.agrees_with(self, all: [Table]) -> Bool {
+  @tested <= all.size and every layout in 0..@tested {
+    @layouts.count_of(layout) == Int(@filter.admits(all[layout].components))
+  }
+}
 
 pub fn Standing.new(take filter: Filter) -> Standing { Standing { filter } }
 
 // Returns the rows that match now.
 pub fn Standing.runs(edit self, all: [Table], since: Int) -> List<Run> {
+  proved require @agrees_with(all)
+  claim @agrees_with(all) and @filter == old @filter
+  claim every run in result { run.is_inside(all) }
+  claim every layout, source in all {
+    every row in 0..source.entities.size {
+      times_covered(result, layout, row) == Int(@filter.matches_row(source, row, since))
+    }
+  }
+
   @catch_up(all)
 
   var runs = List<Run>()
-  for layout in @layouts {
+  for done, layout in @layouts {
+    invariant every run in runs { run.is_inside(all) }
+    invariant every other, source in all {
+      every row in 0..source.entities.size {
+        times_covered(runs, other, row)
+          == if @filter.matches_row(source, row, since) {
+            @layouts[..done].count_of(other)
+          } else {
+            0
+          }
+      }
+    }
+
     end = all[layout].entities.size
     if end == 0 { continue }
 
@@ -36,13 +77,16 @@ pub fn Standing.runs(edit self, all: [Table], since: Int) -> List<Run> {
 }
 
 fn Standing.catch_up(edit self, all: [Table]) {
+  proved require @agrees_with(all)
+  claim @agrees_with(all) and @tested == all.size and @filter == old @filter
+
   while @tested < all.size {
-    if @filter.admits(all[@tested]) { @layouts.push(@tested) }
+    if @filter.admits(all[@tested].components) { @layouts.push(@tested) }
     @tested += 1
   }
 }
 
-fn Filter.admits(self, candidate: Table) -> Bool {
+fn Filter.admits(self, candidate: [Component]) -> Bool {
   @has.all(wanted => candidate.has(wanted))
     and not @lacks.any(banned => candidate.has(banned))
     and (@changed.is_empty() or @changed.any(watched => candidate.has(watched)))
@@ -50,6 +94,9 @@ fn Filter.admits(self, candidate: Table) -> Bool {
 
 // Says for each row whether one of the watched components has changed.
 fn changed_rows(source: Table, watched: [Component], since: Int) -> List<Bool> {
+  claim result.size == source.entities.size
+  claim every row, is_changed in result { is_changed == has_changed(source, row, watched, since) }
+
   var is_changed = List.filled(source.entities.size, false)
   for component in watched {
     stamps = source.stamps(component) else continue
@@ -61,8 +108,28 @@ fn changed_rows(source: Table, watched: [Component], since: Int) -> List<Bool> {
 
 // Adds a run for each stretch of chosen rows.
 fn push_runs(edit runs: List<Run>, layout: Size, is_chosen: [Bool]) {
+  claim every run in runs {
+    (old runs).has(run) or (run.layout == layout and run.end <= is_chosen.size)
+  }
+
+  claim every other: Int {
+    every row: Int {
+      times_covered(runs, other, row)
+        == times_covered(old runs, other, row) + Int(other == layout and is_chosen.get(row) == true)
+    }
+  }
+
   var start: Size = 0
   for row, chosen in is_chosen {
+    invariant start <= row and every pending in start..row { is_chosen[pending] }
+    invariant every other: Int {
+      every at: Int {
+        times_covered(runs, other, at)
+          == times_covered(old runs, other, at)
+            + Int(other == layout and 0 <= at < start and is_chosen[at])
+      }
+    }
+
     if chosen { continue }
     if start < row { runs.push(Run { layout, start, end: row }) }
     start = row + 1

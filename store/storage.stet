@@ -3,7 +3,7 @@
 
 import ./ids { Entity }
 import ./layouts { Layouts }
-import ./tables { Cell, Component, Run, Table }
+import ./tables { Cell, Component, Run, Table, times_covered }
 
 // The generation says which of an index's entities is there.
 type Location { generation: u32, layout: Size, row: Size }
@@ -62,6 +62,16 @@ pub spec fn Storage.differs_only_in(
 pub spec fn Storage.keeps(self, before: Storage, entity: Entity) -> Bool {
   @holds(entity) == before.holds(entity)
     and every component: Component { @cell(entity, component) == before.cell(entity, component) }
+}
+
+pub spec fn Storage.entities_in(self, run: Run) -> [Entity] {
+  if run.is_inside(@tables) { @tables[run.layout].entities[run.start..run.end] } else { [] }
+}
+
+// How many times an entity appears in the runs' rows.
+pub spec fn Storage.times_listed(self, runs: [Run], entity: Entity) -> Int {
+  opaque
+  runs.sum(run => @entities_in(run).count_of(entity))
 }
 
 pub fn Storage.new() -> Storage {
@@ -179,4 +189,28 @@ fn vacate(edit source: Table, edit locations: [Location?], at: Location) {
   moved = source.entities[source.entities.size - 1]
   source.swap_remove(at.row)
   locations[moved.index] = Location { ..at, generation: moved.generation }
+}
+
+// An entity appears once for each run that includes its own row, since it's in no other.
+pub proof fn Storage.listed_as_covered(self, runs: [Run]) {
+  require every run in runs { run.is_inside(@tables) }
+  claim every entity: Entity {
+    @times_listed(runs, entity)
+      == if @locate(entity) is some(at) { times_covered(runs, at.layout, at.row) } else { 0 }
+  }
+
+  if runs.last() is some(run) {
+    @listed_as_covered(runs[..runs.size - 1])
+    @counted_in_rows(run.layout, run.start, run.end)
+  }
+}
+
+proof fn Storage.counted_in_rows(self, layout: Int, start: Int, end: Int) {
+  require 0 <= layout < @tables.size, 0 <= start <= end <= @tables[layout].entities.size
+  claim every entity: Entity {
+    @tables[layout].entities[start..end].count_of(entity)
+      == Int(@locate(entity) is some(at) and at.layout == layout and start <= at.row < end)
+  }
+
+  if start < end { @counted_in_rows(layout, start, end - 1) }
 }

@@ -12,6 +12,15 @@ pub data Run { layout: Size, start: Size, end: Size } where start < end
 
 pub fn Run.size(self) -> Size { @end - @start }
 
+pub spec fn Run.is_inside(self, all: [Table]) -> Bool {
+  @layout < all.size and @end <= all[@layout].entities.size
+}
+
+// How many of the runs include a row.
+pub spec fn times_covered(runs: [Run], layout: Int, row: Int) -> Int {
+  runs.count(run => run.layout == layout and run.start <= row < run.end)
+}
+
 // `components` names the columns. It's a list of its own so that searching it is quick.
 pub type Table {
   pub readonly components: List<Component>,
