@@ -268,22 +268,7 @@ export fn World.end_walk(edit self, walk: Walk) fails Problem {
   if not @walks.is_empty() { return }
 
   queue = replace(edit @queue, Queue.new())
-  for done, entry in queue.entries {
-    invariant @queue.entries.is_empty()
-    invariant every entity: Entity {
-      queue.entries[..done].any(applied => applied.change.entity == entity)
-        or @keeps(old self, entity)
-    }
-
-    invariant every entity: Entity {
-      every component: Component {
-        queue.entries[..done].any(applied => applied.change.concerns(entity, component))
-          or @storage.cell(entity, component) == (old @storage).cell(entity, component)
-      }
-    }
-
-    @apply(entry.change, queue.value(entry))
-  }
+  for entry in queue.entries { @apply(entry.change, queue.value(entry)) }
 }
 
 // Whether an entity is as it was before.

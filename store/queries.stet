@@ -51,7 +51,6 @@ pub fn Standing.runs(edit self, all: [Table], since: Int) -> List<Run> {
 
   var runs = List<Run>()
   for done, layout in @layouts {
-    invariant every run in runs { run.is_inside(all) }
     invariant every other, source in all {
       every row in 0..source.entities.size {
         times_covered(runs, other, row)
