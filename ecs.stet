@@ -126,6 +126,14 @@ export fn World.spawn(edit self) -> Entity fails Problem {
 
 // Destroys an entity. During a walk it stays alive until the queue is applied.
 export fn World.destroy(edit self, entity: Entity) fails Problem {
+  claim succeeds == (old self).is_alive(entity)
+  claim if succeeds and @walks.is_empty() { not @is_alive(entity) }
+  claim if succeeds {
+    @queued_if_walking(old self, Change { entity, action: :destroy })
+  }
+
+  claim every other: Entity { other == entity or @keeps(old self, other) }
+
   @check_alive(entity)
   @request(Change { entity, action: :destroy }, [])
 }
@@ -137,6 +145,10 @@ export fn World.add(edit self, entity: Entity, component: Component, value: [u8]
   claim succeeds == (@is_alive(entity) and @storage.widths.get(component.index) == value.size)
   claim if succeeds and @walks.is_empty() and @storage.holds(entity) {
     @get(entity, component) == value
+  }
+
+  claim if succeeds {
+    @queued_if_walking(old self, Change { entity, action: :add(component) })
   }
 
   // No other component's bytes are altered, on this entity or any other.
@@ -151,6 +163,9 @@ export fn World.add(edit self, entity: Entity, component: Component, value: [u8]
 export fn World.remove(edit self, entity: Entity, component: Component) fails Problem {
   claim succeeds == (@is_alive(entity) and component.index < @storage.widths.size)
   claim if succeeds and @walks.is_empty() { @get(entity, component) is none }
+  claim if succeeds {
+    @queued_if_walking(old self, Change { entity, action: :remove(component) })
+  }
 
   // No other component's bytes are altered, on this entity or any other.
   claim @storage.differs_only_in(old @storage, entity, component)
@@ -253,13 +268,13 @@ export fn World.end_walk(edit self, walk: Walk) fails Problem {
 
   // The queue reaches only the entities that it names, by their whole ids.
   claim every entity: Entity {
-    (old @queue.entries).any(entry => entry.change.entity == entity) or @keeps(old self, entity)
+    (old @queue).changes().any(change => change.entity == entity) or @keeps(old self, entity)
   }
 
   // And a queued addition or removal alters no other component.
   claim every entity: Entity {
     every component: Component {
-      (old @queue.entries).any(entry => entry.change.concerns(entity, component))
+      (old @queue).changes().any(change => change.concerns(entity, component))
         or @storage.cell(entity, component) == (old @storage).cell(entity, component)
     }
   }
@@ -274,6 +289,11 @@ export fn World.end_walk(edit self, walk: Walk) fails Problem {
 // Whether an entity is as it was before.
 spec fn World.keeps(self, before: World, entity: Entity) -> Bool {
   @is_alive(entity) == before.is_alive(entity) and @storage.keeps(before.storage, entity)
+}
+
+// If a walk is open, the queue has gained this change at its end, and nothing else.
+spec fn World.queued_if_walking(self, before: World, change: Change) -> Bool {
+  @walks.is_empty() or @queue.changes() == before.queue.changes() + [change]
 }
 
 fn World.request(edit self, change: Change, value: [u8]) {

@@ -23,6 +23,8 @@ pub type Queue { pub readonly entries: List<Queued> = [], bytes: List<u8> = [] }
 
 pub fn Queue.new() -> Queue { Queue {} }
 
+pub spec fn Queue.changes(self) -> [Change] { @entries.map(entry => entry.change) }
+
 // The value is empty unless the change is an addition.
 pub fn Queue.push(edit self, change: Change, value: [u8]) {
   start = @bytes.size
