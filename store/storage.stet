@@ -141,6 +141,7 @@ pub fn Storage.erase(edit self, entity: Entity) {
 
 // Gives an entity a component, or overwrites the one that it has.
 pub fn Storage.add(edit self, entity: Entity, component: Component, value: [u8]) {
+  require value.size == @widths[component.index]
   claim if @holds(entity) { @cell(entity, component)?.bytes == value }
   claim @differs_only_in(old self, entity, component)
 

@@ -74,6 +74,10 @@ pub fn Table.stamps(self, component: Component) -> [Int]? {
 
 // Overwrites some rows. Returns false if the table doesn't have the component.
 pub fn Table.write(edit self, run: Run, component: Component, values: [u8], now: Int) -> Bool {
+  require if @components.find(component) is some(at) {
+    values.size == run.size() * @columns[at].width
+  }
+
   claim @components == old @components and @entities == old @entities
   claim result == @components.has(component)
   claim if not result { identical(self, old self) }
@@ -105,6 +109,10 @@ pub fn Table.push_bare(edit self, entity: Entity) {
 // the other table lacks gets `added`.
 pub fn Table.push_from(edit self, source: Table, row: Size, added: [u8], now: Int) {
   require row < source.entities.size
+  require every at, component in @components {
+    added.size == @columns[at].width or source.has(component)
+  }
+
   claim @components == old @components and @entities == old @entities + [source.entities[row]]
   claim every component in @components {
     @cell(old @entities.size, component)
