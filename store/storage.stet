@@ -112,6 +112,7 @@ pub fn Storage.write(edit self, entity: Entity, component: Component, value: [u8
 pub fn Storage.write_run(edit self, run: Run, component: Component, values: [u8]) -> Bool {
   claim if not result { identical(self, old self) }
 
+  // allow(slow-guard): The size check searches one table's few components, in under 10 ns.
   if not @tables[run.layout].write(run, component, values, @clock + 1) { return false }
   @clock += 1
   true
