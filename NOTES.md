@@ -14,3 +14,15 @@
 5. A standing query is never out of date, however long ago it was made.
 6. A component counts as changed since a moment exactly if it was added or written after that moment.
 7. A call that's refused changes nothing.
+
+## Other rules
+- Adding a component that an entity already has overwrites it. Removing one that it lacks does nothing.
+- Changing or destroying a dead entity is refused, and reading one finds nothing. A change that's queued behind its entity's destruction is dropped, so two walkers may destroy the same entity.
+- An entity that's spawned during a walk is alive at once, but has no components and matches no query until the queue is applied. So `set` can't write a component whose addition is still queued.
+- A queued addition overwrites whatever `set` wrote during the walk, and counts as a change from when it's applied.
+- Moving to another table doesn't count as a change to the components that an entity keeps.
+- Writing a batch counts as a change for every entity in it.
+- An empty filter matches every entity. One that both asks for a component and rules it out matches none.
+- A walk's order is unspecified.
+- An id from another world isn't detected if this world has one with the same numbers.
+- A table is kept when it's empty, so memory isn't given back until the world is destroyed.
