@@ -71,6 +71,8 @@ These are proved of the functions in ecs.h, for every call that returns.
 - Nothing gains or loses a component while a walk is open, and nothing is left in the queue when none is.
 - A call that's refused changes nothing.
 
+The generated ecs.h lists `World`'s `every pub method` claims under "not proved". They are proved, for each method, as `stet prove ecs.stet --list-claims` shows. Stet's headers put any claim of that form there. A header from `stet build`, which proves nothing, puts every claim there.
+
 ## What's only tested
 - That a spawned entity can be found, and that queued changes take effect in order, with the bytes that were given.
 - That the right time is recorded for each change.

@@ -35,6 +35,10 @@ pub data Walk { serial: Int, batch_count: Int }
 
 // Each query and walk gets the next serial number, so one that's over is never mistaken for
 // another. A walk keeps the rows that matched at its start, with a run for each batch.
+//
+// `stet prove` proves all of this type's claims, and a release isn't built unless it does. The
+// generated ecs.h still lists those that begin with `every pub method` as "not proved", which is a
+// fault in how Stet writes headers. `stet prove ecs.stet --list-claims` gives the real verdicts.
 pub type World {
   ids: Ids,
   storage: Storage,
