@@ -52,14 +52,17 @@ fn Model.matches(self, filter: Filter, since: Int) -> Set<Entity> {
   }))
 }
 
-// Component n is n bytes long. A Pick chooses among the things that earlier steps made.
-type Kind = u8 where it < 4
+// A Pick chooses among the things that earlier steps made, and a Kind among the components.
 type Pick = u16
+type Kind = u8
+type Width = u16 where it <= 300
 
-fn component_of(kind: Kind) -> Component { Component { index: kind } }
-fn bytes_for(kind: Kind, seed: Int) -> List<u8> { List.filled_by(kind, i => u8.wrap(seed * 3 + i)) }
+fn bytes_for(width: Size, seed: Int) -> List<u8> {
+  List.filled_by(width, i => u8.wrap(seed * 3 + i + i / 256))
+}
 
 type Step =
+  | define(Width)
   | spawn
   | destroy(Pick)
   | add(Pick, Kind)
@@ -67,22 +70,27 @@ type Step =
   | set(Pick, Kind)
   | set_batches(Pick, Kind)
   | create_query(List<Kind>, List<Kind>, List<Kind>)
+  | drop_query(Pick)
   | begin_walk(Pick, Pick)
   | end_walk(Pick)
 
-// `entities` includes the dead, and `ticks` has the world's reading after each step.
+// `widths` is indexed by component. `entities` includes the dead, and `ticks` has the world's
+// reading after each step.
 data Trial {
   world: World,
   model: Model = Model {},
+  widths: List<Size> = [],
   entities: List<Entity> = [],
   queries: List<(Query, Filter)> = [],
+  dropped: List<Query> = [],
   walks: List<(Walk, Set<Entity>)> = [],
+  ended: List<Walk> = [],
   ticks: List<Tick> = [],
 }
 
-fn Trial.new() -> Trial {
+fn Trial.new(widths: [Width]) -> Trial {
   var trial = Trial { world: World.new() }
-  for size in 0..4 { _ = trial.world.define_component(u32(size)) }
+  for width in widths { trial.run(:define(width)) }
   trial.run(:spawn)
   trial.run(:create_query([], [], []))
   trial
@@ -91,8 +99,16 @@ fn Trial.new() -> Trial {
 // Counts back from the newest, since small picks are the commonest.
 fn picked<T: Copy>(items: [T], pick: Pick) -> T { items[items.size - 1 - Int(pick) % items.size] }
 
+fn Trial.component_of(self, kind: Kind) -> Component {
+  Component { index: u32(Int(kind) % @widths.size) }
+}
+
 fn Trial.run(edit self, step: Step) {
   match step {
+    :define(width) => {
+      expect @world.define_component(width) == Component { index: u32(@widths.size) }
+      @widths.push(width)
+    }
     :spawn => {
       entity = @world.spawn()
       expect not @entities.has(entity)
@@ -102,23 +118,30 @@ fn Trial.run(edit self, step: Step) {
     }
     :destroy(pick) => @ask(picked(@entities, pick), :die)
     :add(pick, kind) => {
-      @ask(picked(@entities, pick), :gain(component_of(kind), bytes_for(kind, @model.time)))
+      component = @component_of(kind)
+      bytes = bytes_for(@widths[component.index], @model.time)
+      @ask(picked(@entities, pick), :gain(component, bytes))
     }
-    :remove(pick, kind) => @ask(picked(@entities, pick), :lose(component_of(kind)))
-    :set(pick, kind) => @set(picked(@entities, pick), kind)
+    :remove(pick, kind) => @ask(picked(@entities, pick), :lose(@component_of(kind)))
+    :set(pick, kind) => @set(picked(@entities, pick), @component_of(kind))
     :set_batches(pick, kind) => if not @walks.is_empty() {
-      @set_batches(picked(@walks, pick).0, kind)
+      @set_batches(picked(@walks, pick).0, @component_of(kind))
     }
     :create_query(has, lacks, changed) => {
       filter = Filter {
-        has: has.map(component_of),
-        lacks: lacks.map(component_of),
-        changed: changed.map(component_of),
+        has: has.map(kind => @component_of(kind)),
+        lacks: lacks.map(kind => @component_of(kind)),
+        changed: changed.map(kind => @component_of(kind)),
       }
 
       @queries.push((@world.create_query(filter), filter))
     }
-    :begin_walk(pick, age) => {
+    :drop_query(pick) => if not @queries.is_empty() {
+      (query, _) = @queries.remove(Int(pick) % @queries.size)
+      @world.drop_query(query)
+      @dropped.push(query)
+    }
+    :begin_walk(pick, age) => if not @queries.is_empty() {
       (query, filter) = picked(@queries, pick)
       since = @ticks.size - 1 - Int(age) % @ticks.size
       expected = @model.matches(filter, since)
@@ -126,12 +149,15 @@ fn Trial.run(edit self, step: Step) {
       @walks.push((@world.begin_walk(query, @ticks[since]), expected))
     }
     :end_walk(pick) => if not @walks.is_empty() {
-      @world.end_walk(@walks.remove(Int(pick) % @walks.size).0)
+      (walk, _) = @walks.remove(Int(pick) % @walks.size)
+      @world.end_walk(walk)
+      @ended.push(walk)
     }
   }
 
   if @walks.is_empty() { @model.grant_wishes() }
   @ticks.push(@world.now())
+  @try_misuses()
   @model.time += 1
   @compare()
 }
@@ -154,8 +180,8 @@ fn send(edit world: World, entity: Entity, wish: Wish) {
   }
 }
 
-fn Trial.set(edit self, entity: Entity, kind: Kind) {
-  (component, bytes) = (component_of(kind), bytes_for(kind, @model.time))
+fn Trial.set(edit self, entity: Entity, component: Component) {
+  bytes = bytes_for(@widths[component.index], @model.time)
   if not @model.creatures.has(entity) {
     expect @world.set(entity, component, bytes) fails :dead_entity
   } else if @model.bytes(entity, component) is none {
@@ -166,8 +192,8 @@ fn Trial.set(edit self, entity: Entity, kind: Kind) {
   }
 }
 
-fn Trial.set_batches(edit self, walk: Walk, kind: Kind) {
-  component = component_of(kind)
+fn Trial.set_batches(edit self, walk: Walk, component: Component) {
+  width = @widths[component.index]
   for batch in 0..walk.batch_count {
     entities = copy @world.batch_entities(walk, batch)
     if @model.bytes(entities[0], component) is none {
@@ -178,8 +204,8 @@ fn Trial.set_batches(edit self, walk: Walk, kind: Kind) {
     var before = List<u8>(), after = List<u8>()
     for n, entity in entities {
       before.extend(@model.bytes(entity, component) else panic("a batch's entities differ"))
-      after.extend(bytes_for(kind, @model.time + n))
-      @model.write(entity, component, after.last_items(kind))
+      after.extend(bytes_for(width, @model.time + n))
+      @model.write(entity, component, after.last_items(width))
     }
 
     expect @world.get_batch(walk, batch, component) == before
@@ -187,10 +213,28 @@ fn Trial.set_batches(edit self, walk: Walk, kind: Kind) {
   }
 }
 
+// The model hears nothing of these calls, so it disagrees afterward if one has changed anything.
+fn Trial.try_misuses(edit self) {
+  if @dropped.last() is some(query) {
+    expect @world.begin_walk(query, @world.now()) fails :unknown_query
+    expect @world.drop_query(query) fails :unknown_query
+  }
+
+  if @ended.last() is some(walk) { expect @world.end_walk(walk) fails :unknown_walk }
+
+  if @entities.last() is some(entity) and @model.creatures.has(entity) {
+    undefined = Component { index: u32(@widths.size) }
+    expect @world.add(entity, undefined, []) fails :unknown_component
+
+    newest = Component { index: undefined.index - 1 }
+    expect @world.add(entity, newest, bytes_for(@widths[newest.index] + 1, 0)) fails :wrong_size
+  }
+}
+
 fn Trial.compare(self) {
   for entity in @entities {
     expect @world.is_alive(entity) == @model.creatures.has(entity)
-    for index in 0..4 {
+    for index in 0..=@widths.size {
       component = Component { index: u32(index) }
       expect @world.get(entity, component) == @model.bytes(entity, component)
     }
@@ -204,7 +248,7 @@ fn Trial.compare(self) {
 }
 
 test "the world agrees with the model" (steps: List<Step>) {
-  var trial = Trial.new()
+  var trial = Trial.new([0, 1, 2, 3])
   for step in steps { trial.run(step) }
   while not trial.walks.is_empty() { trial.run(:end_walk(0)) }
 }
@@ -212,12 +256,25 @@ test "the world agrees with the model" (steps: List<Step>) {
 // Generated lists are too short to crowd a table, so this plays longer games.
 test "the world agrees with the model through a long game" {
   set_time_limit(120s)
-  var trial = Trial.new(), rng = random.new(each(0..12))
-  for _ in 0..600 { trial.run(random_step(edit rng)) }
+  var trial = Trial.new([0, 1, 2, 3]), rng = random.new(each(0..12))
+  for _ in 0..600 { trial.run(random_step(edit rng, kinds: 4)) }
 }
 
-fn random_step(edit rng: random.Rng) -> Step {
-  (pick, kind) = (u16(rng.below(24)), u8(rng.below(4)))
+test "the world agrees with the model while components are defined and queries are dropped" {
+  set_time_limit(120s)
+  widths: List<Width> = [0, 1, 4, 7, 16, 33, 64, 300]
+  var trial = Trial.new([12]), rng = random.new(each(0..12))
+  for _ in 0..600 {
+    trial.run(match rng.below(60) {
+      0 => :define(widths[rng.below(widths.size)])
+      1..=2 => :drop_query(u16(rng.below(24)))
+      else => random_step(edit rng, kinds: trial.widths.size)
+    })
+  }
+}
+
+fn random_step(edit rng: random.Rng, kinds: Size) -> Step {
+  (pick, kind) = (u16(rng.below(24)), u8(rng.below(kinds)))
   match rng.below(24) {
     0..=2 => :spawn
     3..=4 => :destroy(pick)
@@ -225,14 +282,14 @@ fn random_step(edit rng: random.Rng) -> Step {
     12..=13 => :remove(pick, kind)
     14..=16 => :set(pick, kind)
     17 => :set_batches(pick, kind)
-    18 => :create_query(few_kinds(edit rng), few_kinds(edit rng), few_kinds(edit rng))
+    18 => :create_query(few_of(edit rng, kinds), few_of(edit rng, kinds), few_of(edit rng, kinds))
     19..=20 => :begin_walk(pick, u16(rng.below(100)))
     else => :end_walk(pick)
   }
 }
 
-fn few_kinds(edit rng: random.Rng) -> List<Kind> {
-  var kinds = List<Kind>()
-  while rng.below(5) < 2 { kinds.push(u8(rng.below(4))) }
-  kinds
+fn few_of(edit rng: random.Rng, kinds: Size) -> List<Kind> {
+  var chosen = List<Kind>()
+  while rng.below(5) < 2 { chosen.push(u8(rng.below(kinds))) }
+  chosen
 }
