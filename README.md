@@ -87,5 +87,5 @@ The generated ecs.h lists `World`'s `every pub method` claims under "not proved"
 | include/ecs.hpp | The C++ interface |
 | ecs.stet | The exports, and the claims behind the list above |
 | store/ | Ids, tables, standing queries and the queue |
-| hosts/cpp/ | A small game (demo.cpp), the C++ tests and the load test. `sh test/hosts.sh` builds and runs all three. |
+| hosts/cpp/ | A small game (demo.cpp), the C++ tests, random games against a plain model, and the load test. `sh test/hosts.sh` builds and runs them all. |
 | tests/model.tests | Generated games, played against a plain model |

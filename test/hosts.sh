@@ -15,6 +15,9 @@ compile() {
 compile tests
 dist/tests
 
+compile model
+dist/model
+
 compile demo
 dist/demo > dist/demo.out
 diff hosts/cpp/demo.expected dist/demo.out
