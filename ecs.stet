@@ -85,6 +85,10 @@ pub type World {
   claim every entity: Entity {
     if @storage.holds(entity) { @ids.is_alive(entity) }
   }
+  // And all of them are, but for those whose spawning is queued. So with no walk open, all are.
+  claim every entity: Entity {
+    if @ids.is_alive(entity) { @storage.holds(entity) != @queue.spawns(entity) }
+  }
   // An open walk's batches never change.
   claim every walk, _ in @walks { walk.serial <= @last_serial }
   claim every pub method {
@@ -98,7 +102,8 @@ pub type World {
 
 // What it means to match, with no mention of tables.
 spec fn World.matches(self, entity: Entity, filter: Filter, since: Tick) -> Bool {
-  @storage.holds(entity)
+  @is_alive(entity)
+    and not @queue.spawns(entity)
     and (every component in filter.has { @storage.cell(entity, component) is not none })
     and (every component in filter.lacks { @storage.cell(entity, component) is none })
     and (filter.changed.is_empty() or any component in filter.changed {
@@ -123,8 +128,17 @@ export fn World.spawn(edit self) -> Entity fails Problem {
     @is_alive(result) and not (old self).is_alive(result) and not (old self).ids.has_expired(result)
   }
 
+  claim if succeeds {
+    @queued_if_walking(old self, Change { entity: result, action: :spawn })
+  }
+
   entity = @ids.issue() else fail :out_of_ids
-  @request(Change { entity, action: :spawn }, [])
+  if @walks.is_empty() {
+    @storage.insert(entity)
+  } else {
+    @queue.push(Change { entity, action: :spawn }, [])
+  }
+
   entity
 }
 
@@ -147,10 +161,7 @@ export fn World.is_alive(self, entity: Entity) -> Bool { @ids.is_alive(entity) }
 // Gives an entity a component, or overwrites the one that it has.
 export fn World.add(edit self, entity: Entity, component: Component, value: [u8]) fails Problem {
   claim succeeds == (@is_alive(entity) and @storage.widths.get(component.index) == value.size)
-  claim if succeeds and @walks.is_empty() and @storage.holds(entity) {
-    @get(entity, component) == value
-  }
-
+  claim if succeeds and @walks.is_empty() { @get(entity, component) == value }
   claim if succeeds {
     @queued_if_walking(old self, Change { entity, action: :add(component) })
   }
@@ -286,8 +297,7 @@ export fn World.end_walk(edit self, walk: Walk) fails Problem {
   if @walks.swap_remove(walk) is none { fail :unknown_walk }
   if not @walks.is_empty() { return }
 
-  queue = replace(edit @queue, Queue.new())
-  for entry in queue.entries { @apply(entry.change, queue.value(entry)) }
+  replace(edit @queue, Queue.new()).apply(edit @ids, edit @storage)
 }
 
 // Whether an entity is as it was before.
@@ -301,30 +311,12 @@ spec fn World.queued_if_walking(self, before: World, change: Change) -> Bool {
 }
 
 fn World.request(edit self, change: Change, value: [u8]) {
-  proved require @is_alive(change.entity)
+  proved require @is_alive(change.entity) and change.action is not :spawn
 
-  if @walks.is_empty() { @apply(change, value) } else { @queue.push(change, value) }
-}
-
-fn World.apply(edit self, change: Change, value: [u8]) {
-  proved require @walks.is_empty()
-  claim every other: Entity { other == change.entity or @keeps(old self, other) }
-  claim every component: Component {
-    change.concerns(change.entity, component)
-      or @storage.cell(change.entity, component) == (old @storage).cell(change.entity, component)
-  }
-
-  entity = change.entity
-  if not @is_alive(entity) { return }  // An earlier change in the queue destroyed it.
-
-  match change.action {
-    :spawn => @storage.insert(entity)
-    :add(component) => @storage.add(entity, component, value)
-    :remove(component) => @storage.remove(entity, component)
-    :destroy => {
-      @storage.erase(entity)
-      @ids.retire(entity)
-    }
+  if @walks.is_empty() {
+    change.apply(value, edit @ids, edit @storage)
+  } else {
+    @queue.push(change, value)
   }
 }
 

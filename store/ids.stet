@@ -29,6 +29,15 @@ pub spec fn Ids.has_expired(self, entity: Entity) -> Bool {
     and not @is_alive(entity)
 }
 
+// Whether every id that had expired before, or has died since, is expired now.
+pub spec fn Ids.follows(self, before: Ids) -> Bool {
+  every entity: Entity {
+    if before.has_expired(entity) or (before.is_alive(entity) and not @is_alive(entity)) {
+      @has_expired(entity)
+    }
+  }
+}
+
 // Returns an id that was never issued before, or none if all 2^32 indexes are taken.
 pub fn Ids.issue(edit self) -> Entity? {
   claim if result is none { identical(self, old self) }
