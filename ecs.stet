@@ -129,7 +129,7 @@ export fn World.spawn(edit self) -> Entity fails Problem {
   }
 
   claim if succeeds {
-    @queued_if_walking(old self, Change { entity: result, action: :spawn })
+    @queued_if_walking(old self, Change { entity: result, action: :spawn }, [])
   }
 
   entity = @ids.issue() else fail :out_of_ids
@@ -147,7 +147,7 @@ export fn World.destroy(edit self, entity: Entity) fails Problem {
   claim succeeds == (old self).is_alive(entity)
   claim if succeeds and @walks.is_empty() { not @is_alive(entity) }
   claim if succeeds {
-    @queued_if_walking(old self, Change { entity, action: :destroy })
+    @queued_if_walking(old self, Change { entity, action: :destroy }, [])
   }
 
   claim every other: Entity { other == entity or @keeps(old self, other) }
@@ -163,7 +163,7 @@ export fn World.add(edit self, entity: Entity, component: Component, value: [u8]
   claim succeeds == (@is_alive(entity) and @storage.widths.get(component.index) == value.size)
   claim if succeeds and @walks.is_empty() { @get(entity, component) == value }
   claim if succeeds {
-    @queued_if_walking(old self, Change { entity, action: :add(component) })
+    @queued_if_walking(old self, Change { entity, action: :add(component) }, value)
   }
 
   // No other component's bytes are altered, on this entity or any other.
@@ -179,7 +179,7 @@ export fn World.remove(edit self, entity: Entity, component: Component) fails Pr
   claim succeeds == (@is_alive(entity) and component.index < @storage.widths.size)
   claim if succeeds and @walks.is_empty() { @get(entity, component) is none }
   claim if succeeds {
-    @queued_if_walking(old self, Change { entity, action: :remove(component) })
+    @queued_if_walking(old self, Change { entity, action: :remove(component) }, [])
   }
 
   // No other component's bytes are altered, on this entity or any other.
@@ -281,6 +281,22 @@ export fn World.set_batch(edit self, walk: Walk, batch: Int, component: Componen
 export fn World.end_walk(edit self, walk: Walk) fails Problem {
   claim succeeds == (old @walks).has(walk)
 
+  // When the last walk ends, all that was asked for happens, and the latest request wins.
+  claim if succeeds and @walks.is_empty() {
+    every entity: Entity {
+      @is_alive(entity) == ((old self).is_alive(entity) and not (old @queue).destroys(entity))
+    }
+  }
+
+  claim if succeeds and @walks.is_empty() {
+    every entity: Entity {
+      every component: Component {
+        not @is_alive(entity)
+          or @storage.shows((old @queue).fate(entity, component), old @storage, entity, component)
+      }
+    }
+  }
+
   // The queue reaches only the entities that it names, by their whole ids.
   claim every entity: Entity {
     (old @queue).changes().any(change => change.entity == entity) or @keeps(old self, entity)
@@ -305,9 +321,10 @@ spec fn World.keeps(self, before: World, entity: Entity) -> Bool {
   @is_alive(entity) == before.is_alive(entity) and @storage.keeps(before.storage, entity)
 }
 
-// If a walk is open, the queue has gained this change at its end, and nothing else.
-spec fn World.queued_if_walking(self, before: World, change: Change) -> Bool {
-  @walks.is_empty() or @queue.changes() == before.queue.changes() + [change]
+// If a walk is open, the queue has gained this change at its end, and nothing else has happened.
+spec fn World.queued_if_walking(self, before: World, change: Change, value: [u8]) -> Bool {
+  @walks.is_empty()
+    or (@queue.extends(before.queue, change, value) and identical(@storage, before.storage))
 }
 
 fn World.request(edit self, change: Change, value: [u8]) {

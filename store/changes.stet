@@ -1,7 +1,7 @@
 // Structural changes, and the queue where they wait while a walk is open.
 
 import ./ids { Entity, Ids }
-import ./storage { Storage }
+import ./storage { Fate, Storage }
 import ./tables { Component }
 
 pub type Action = spawn | destroy | add(Component) | remove(Component)
@@ -32,6 +32,16 @@ pub fn Change.apply(self, value: [u8], edit ids: Ids, edit storage: Storage) {
     identical(storage, old storage)
   }
 
+  claim if ids.is_alive(@entity) {
+    match @action {
+      :add(component) => not storage.holds(@entity)
+        or storage.shows(:written(value), old storage, @entity, component)
+      :remove(component) => storage.shows(:removed, old storage, @entity, component)
+      :spawn => every component: Component { storage.cell(@entity, component) is none }
+      :destroy => true
+    }
+  }
+
   claim every other: Entity { other == @entity or storage.keeps(old storage, other) }
   claim every component: Component {
     @concerns(@entity, component)
@@ -55,6 +65,7 @@ pub data Queued { change: Change, start: Size, end: Size }
 
 // The values of the additions share one buffer, so queuing one seldom allocates.
 pub type Queue { pub readonly entries: List<Queued> = [], bytes: List<u8> = [] }
+  claim every entry in @entries { entry.start <= entry.end <= @bytes.size }
   // Nothing is asked of an entity before it's spawned.
   claim every later, entry in @entries {
     if entry.change.action is :spawn {
@@ -66,6 +77,37 @@ pub fn Queue.new() -> Queue { Queue {} }
 
 pub spec fn Queue.changes(self) -> [Change] { @entries.map(entry => entry.change) }
 
+// The bytes that were given with a change.
+pub spec fn Queue.given(self, at: Int) -> [u8] {
+  entry = @entries.get(at) else return []
+  @bytes.slice(entry.start, entry.end) else []
+}
+
+// Whether this is the earlier queue, with one more change at its end.
+pub spec fn Queue.extends(self, before: Queue, change: Change, value: [u8]) -> Bool {
+  @changes() == before.changes() + [change]
+    and @given(before.entries.size) == value
+    and every at in 0..before.entries.size { @given(at) == before.given(at) }
+}
+
+pub spec fn Queue.destroys(self, entity: Entity) -> Bool {
+  any entry in @entries { entry.change == Change { entity, action: :destroy } }
+}
+
+// What the queue asks for a component. The latest addition or removal decides.
+pub spec fn Queue.fate(self, entity: Entity, component: Component) -> Fate {
+  @fate_after(@entries.size, entity, component)
+}
+
+spec fn Queue.fate_after(self, count: Int, entity: Entity, component: Component) -> Fate {
+  if not 0 < count <= @entries.size { return :kept }
+
+  latest = @entries[count - 1].change
+  if latest == Change { entity, action: :add(component) } { return :written(@given(count - 1)) }
+  if latest == Change { entity, action: :remove(component) } { return :removed }
+  @fate_after(count - 1, entity, component)
+}
+
 pub spec fn Queue.spawns(self, entity: Entity) -> Bool {
   any entry in @entries { entry.change == Change { entity, action: :spawn } }
 }
@@ -74,6 +116,8 @@ pub fn Queue.push(edit self, change: Change, value: [u8]) {
   proved require if change.action is :spawn {
     every entry in @entries { entry.change.entity != change.entity }
   }
+
+  claim @extends(old self, change, value)
 
   start = @bytes.size
   @bytes.extend(value)
@@ -89,6 +133,16 @@ pub fn Queue.apply(self, edit ids: Ids, edit storage: Storage) {
   }
 
   claim every entity: Entity { storage.holds(entity) == ids.is_alive(entity) }
+  claim every entity: Entity {
+    ids.is_alive(entity) == ((old ids).is_alive(entity) and not @destroys(entity))
+  }
+
+  claim every entity: Entity {
+    every component: Component {
+      not ids.is_alive(entity)
+        or storage.shows(@fate(entity, component), old storage, entity, component)
+    }
+  }
 
   for done, entry in @entries {
     invariant every entity: Entity {
@@ -96,6 +150,19 @@ pub fn Queue.apply(self, edit ids: Ids, edit storage: Storage) {
         == (ids.is_alive(entity) and not any at in done..@entries.size {
           @entries[at].change == Change { entity, action: :spawn }
         })
+    }
+
+    invariant every entity: Entity {
+      ids.is_alive(entity)
+        == ((old ids).is_alive(entity)
+          and not any at in 0..done { @entries[at].change == Change { entity, action: :destroy } })
+    }
+
+    invariant every entity: Entity {
+      every component: Component {
+        not ids.is_alive(entity)
+          or storage.shows(@fate_after(done, entity, component), old storage, entity, component)
+      }
     }
 
     entry.change.apply(@value(entry), edit ids, edit storage)

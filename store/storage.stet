@@ -58,6 +58,24 @@ pub spec fn Storage.differs_only_in(
   }
 }
 
+// What a call, or a queue of changes, does to one component of one entity.
+pub spec type Fate = kept | written(List<u8>) | removed
+
+// Whether that's what has become of the component since `before`.
+pub spec fn Storage.shows(
+  self,
+  fate: Fate,
+  before: Storage,
+  entity: Entity,
+  component: Component,
+) -> Bool {
+  match fate {
+    :kept => @cell(entity, component) == before.cell(entity, component)
+    :written(value) => @cell(entity, component)?.bytes == value
+    :removed => @cell(entity, component) is none
+  }
+}
+
 // Whether an entity is as it was before.
 pub spec fn Storage.keeps(self, before: Storage, entity: Entity) -> Bool {
   @holds(entity) == before.holds(entity)
