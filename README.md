@@ -65,18 +65,19 @@ These are the best of 60 runs of hosts/cpp/load.cpp on one machine, with 10,000 
 
 ## What's proved
 These are proved of the functions in ecs.h, for every call that returns.
-- A walk's batches have each entity that matched at its start exactly once, and no other, however old the query is. They stay the same until the walk ends. For `changed`, that goes by the times of change that were recorded.
+- A walk's batches have each entity that matched at its start exactly once, and no other, however old the query is. They stay the same until the walk ends.
 - Adding or removing one component never alters the bytes of another, on any entity, whether it's done at once or from the queue.
 - A queued change reaches no entity but the one that it was asked for. A new entity never gets the id of an earlier one, and a destroyed one never comes back.
 - Nothing gains or loses a component while a walk is open, and nothing is left in the queue when none is.
 - When the last walk ends, each queued destruction happens, and each component of a survivor is as the latest queued `add` or `remove` asked, with the bytes that were given.
+- Nothing has changed since `now()`. A component that's added, or gets new bytes, has changed since every earlier moment.
 - Every living entity can be found by a query, unless its spawning is still queued.
 - A call that's refused changes nothing.
 
 The generated ecs.h lists `World`'s `every pub method` claims under "not proved". They are proved, for each method, as `stet prove ecs.stet --list-claims` shows. Stet's headers put any claim of that form there. A header from `stet build`, which proves nothing, puts every claim there.
 
 ## What's only tested
-- That the right time is recorded for each change.
+- That `set` and a batch's `set` count as a change when the bytes are the same, and only of what they write.
 - The values that `set` writes, the values that a batch reads and writes, and `count`.
 - That entities with the same components share one table.
 - That no call panics. Indexes and sizes are checked at run time, and a check that failed would end the process.

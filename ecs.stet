@@ -89,6 +89,25 @@ pub type World {
   claim every entity: Entity {
     if @ids.is_alive(entity) { @storage.holds(entity) != @queue.spawns(entity) }
   }
+  // Every component has changed since tick 0, and none has changed since the present moment.
+  claim @now().count >= 0
+  claim every entity: Entity {
+    every component: Component {
+      @has_changed(entity, component, Tick { count: 0 })
+          == (@storage.cell(entity, component) is not none)
+        and not @has_changed(entity, component, @now())
+    }
+  }
+  // Time never runs backward, and no component gets new bytes without counting as changed.
+  claim every pub method {
+    @now().count >= (old self).now().count and every entity: Entity {
+      every component: Component {
+        @storage.cell(entity, component) is none
+          or @storage.cell(entity, component) == (old @storage).cell(entity, component)
+          or @has_changed(entity, component, (old self).now())
+      }
+    }
+  }
   // An open walk's batches never change.
   claim every walk, _ in @walks { walk.serial <= @last_serial }
   claim every pub method {
@@ -106,9 +125,12 @@ spec fn World.matches(self, entity: Entity, filter: Filter, since: Tick) -> Bool
     and not @queue.spawns(entity)
     and (every component in filter.has { @storage.cell(entity, component) is not none })
     and (every component in filter.lacks { @storage.cell(entity, component) is none })
-    and (filter.changed.is_empty() or any component in filter.changed {
-      @storage.cell(entity, component) is some(cell) and cell.stamp > since.count
-    })
+    and (filter.changed.is_empty()
+      or any component in filter.changed { @has_changed(entity, component, since) })
+}
+
+spec fn World.has_changed(self, entity: Entity, component: Component, since: Tick) -> Bool {
+  @storage.cell(entity, component) is some(cell) and cell.stamp > since.count
 }
 
 export fn World.new() -> World {
@@ -161,7 +183,10 @@ export fn World.is_alive(self, entity: Entity) -> Bool { @ids.is_alive(entity) }
 // Gives an entity a component, or overwrites the one that it has.
 export fn World.add(edit self, entity: Entity, component: Component, value: [u8]) fails Problem {
   claim succeeds == (@is_alive(entity) and @storage.widths.get(component.index) == value.size)
-  claim if succeeds and @walks.is_empty() { @get(entity, component) == value }
+  claim if succeeds and @walks.is_empty() {
+    @storage.shows(:written(value), old @storage, entity, component)
+  }
+
   claim if succeeds {
     @queued_if_walking(old self, Change { entity, action: :add(component) }, value)
   }

@@ -24,7 +24,7 @@ pub fn Change.apply(self, value: [u8], edit ids: Ids, edit storage: Storage) {
       == ((old ids).is_alive(entity) and not (entity == @entity and @action is :destroy))
   }
 
-  claim ids.follows(old ids)
+  claim ids.follows(old ids) and storage.clock >= (old storage).clock
   claim if (old ids).is_alive(@entity) {
     storage.holds(@entity)
       == (@action is :spawn or (@action is not :destroy and (old storage).holds(@entity)))

@@ -35,6 +35,7 @@ pub type Storage {
         and @locations[entity.index] == Location { generation: entity.generation, layout, row }
     }
   }
+  claim every pub method { @clock >= old @clock }
 
 pub spec fn Storage.holds(self, entity: Entity) -> Bool { @locate(entity) is not none }
 
@@ -61,7 +62,8 @@ pub spec fn Storage.differs_only_in(
 // What a call, or a queue of changes, does to one component of one entity.
 pub spec type Fate = kept | written(List<u8>) | removed
 
-// Whether that's what has become of the component since `before`.
+// Whether that's what has become of the component since `before`. A write has to be stamped with
+// a time in between, even if the bytes are the same.
 pub spec fn Storage.shows(
   self,
   fate: Fate,
@@ -71,7 +73,11 @@ pub spec fn Storage.shows(
 ) -> Bool {
   match fate {
     :kept => @cell(entity, component) == before.cell(entity, component)
-    :written(value) => @cell(entity, component)?.bytes == value
+    :written(value) => {
+      @cell(entity, component) is some(cell)
+        and cell.bytes == value
+        and before.clock < cell.stamp <= @clock
+    }
     :removed => @cell(entity, component) is none
   }
 }
@@ -121,7 +127,11 @@ pub fn Storage.get(self, entity: Entity, component: Component) -> [u8]? {
 pub fn Storage.write(edit self, entity: Entity, component: Component, value: [u8]) -> Bool {
   claim result == ((old self).cell(entity, component) is not none)
   claim @differs_only_in(old self, entity, component)
-  claim if result { @cell(entity, component)?.bytes == value } else { identical(self, old self) }
+  claim if result {
+    @shows(:written(value), old self, entity, component)
+  } else {
+    identical(self, old self)
+  }
 
   at = @locate(entity) else return false
   @write_run(Run { layout: at.layout, start: at.row, end: at.row + 1 }, component, value)
@@ -161,7 +171,7 @@ pub fn Storage.erase(edit self, entity: Entity) {
 // Gives an entity a component, or overwrites the one that it has.
 pub fn Storage.add(edit self, entity: Entity, component: Component, value: [u8]) {
   require value.size == @widths[component.index]
-  claim if @holds(entity) { @cell(entity, component)?.bytes == value }
+  claim if @holds(entity) { @shows(:written(value), old self, entity, component) }
   claim @differs_only_in(old self, entity, component)
 
   if not @write(entity, component, value) { @toggle(entity, component, value) }
@@ -180,7 +190,7 @@ fn Storage.toggle(edit self, entity: Entity, component: Component, added: [u8]) 
   claim if (old self).cell(entity, component) is not none {
     @cell(entity, component) is none
   } else if @holds(entity) {
-    @cell(entity, component)?.bytes == added
+    @shows(:written(added), old self, entity, component)
   }
 
   claim @differs_only_in(old self, entity, component)
