@@ -70,15 +70,15 @@ These are proved of the functions in ecs.h, for every call that returns.
 - A queued change reaches no entity but the one that it was asked for. A new entity never gets the id of an earlier one, and a destroyed one never comes back.
 - Nothing gains or loses a component while a walk is open, and nothing is left in the queue when none is.
 - When the last walk ends, each queued destruction happens, and each component of a survivor is as the latest queued `add` or `remove` asked, with the bytes that were given.
-- Nothing has changed since `now()`. A component that's added, or gets new bytes, has changed since every earlier moment.
+- `set` writes just the bytes that it's given, to the component that it names. A batch's `get` and `set` do the same as `get` and `set` would for each of its entities, in their order.
+- Nothing has changed since `now()`. A component that's added or written, even with the same bytes, has changed since every earlier moment.
 - Every living entity can be found by a query, unless its spawning is still queued.
 - A call that's refused changes nothing.
 
 The generated ecs.h lists `World`'s `every pub method` claims under "not proved". They are proved, for each method, as `stet prove ecs.stet --list-claims` shows. Stet's headers put any claim of that form there. A header from `stet build`, which proves nothing, puts every claim there.
 
 ## What's only tested
-- That `set` and a batch's `set` count as a change when the bytes are the same, and only of what they write.
-- The values that `set` writes, the values that a batch reads and writes, and `count`.
+- `count`.
 - That entities with the same components share one table.
 - That no call panics. Indexes and sizes are checked at run time, and a check that failed would end the process.
 - All of ecs.hpp, including the loop that takes `each` through a walk's batches.

@@ -5,6 +5,7 @@
 // checked at once and then queued, so no row moves under it.
 
 import ./store/changes { Change, Queue }
+import ./store/column { nth_value }
 import ./store/ids { Entity, Ids }
 import ./store/queries { Filter, Standing }
 import ./store/storage { Storage }
@@ -110,6 +111,9 @@ pub type World {
   }
   // An open walk's batches never change.
   claim every walk, _ in @walks { walk.serial <= @last_serial }
+  claim every _, runs in @walks {
+    every run in runs { run.is_inside(@storage.tables) }
+  }
   claim every pub method {
     every walk, runs in old @walks {
       if @walks.has(walk) {
@@ -131,6 +135,11 @@ spec fn World.matches(self, entity: Entity, filter: Filter, since: Tick) -> Bool
 
 spec fn World.has_changed(self, entity: Entity, component: Component, since: Tick) -> Bool {
   @storage.cell(entity, component) is some(cell) and cell.stamp > since.count
+}
+
+// A batch's entities, or none if there's no such batch.
+spec fn World.members(self, walk: Walk, batch: Int) -> [Entity]? {
+  @storage.entities_in(try (try @walks.get(walk)).get(batch))
 }
 
 export fn World.new() -> World {
@@ -225,6 +234,15 @@ export fn World.get(self, entity: Entity, component: Component) -> [u8]? {
 
 // Overwrites a component that an entity has. This takes effect at once, even during a walk.
 export fn World.set(edit self, entity: Entity, component: Component, value: [u8]) fails Problem {
+  claim succeeds
+    == ((old @storage).cell(entity, component) is not none
+      and @storage.widths.get(component.index) == value.size)
+  claim if succeeds {
+    @storage.shows(:written(value), old @storage, entity, component)
+  }
+
+  claim @storage.differs_only_in(old @storage, entity, component)
+
   @check_alive(entity)
   if value.size != @size_of(component) { fail :wrong_size }
   if not @storage.write(entity, component, value) { fail :missing_component }
@@ -275,8 +293,8 @@ export fn World.begin_walk(edit self, query: Query, since: Tick) -> Walk fails P
 // Returns a batch's entities, which all have the same components. The result lasts only until the
 // next call that edits the world, so copy it out.
 export fn World.batch_entities(self, walk: Walk, batch: Int) -> [Entity] fails Problem {
-  claim if @walks.get(walk) is some(runs) and runs.get(batch) is some(run) {
-    succeeds and result == @storage.entities_in(run)
+  claim if @members(walk, batch) is some(entities) {
+    succeeds and result == entities and not result.is_empty()
   } else {
     fails
   }
@@ -289,14 +307,44 @@ export fn World.batch_entities(self, walk: Walk, batch: Int) -> [Entity] fails P
 // not be aligned, and have to be copied out.
 export fn World.get_batch(self, walk: Walk, batch: Int, component: Component) -> [u8]
     fails Problem {
+  spec entities = @members(walk, batch) else []
+  spec width = @storage.widths.get(component.index) else 0
+
+  claim succeeds == any entity in entities { @storage.cell(entity, component) is not none }
+  claim if succeeds {
+    result.size == entities.size * width and every n, entity in entities {
+      @storage.cell(entity, component)?.bytes == nth_value(result, n, width)
+    }
+  }
+
   run = @run_of(walk, batch)
   @check_defined(component)
-  @storage.tables[run.layout].values(run, component) else fail :missing_component
+  @storage.read_run(run, component) else fail :missing_component
 }
 
 // Overwrites one component for all of a batch's entities, as `set` would for each.
 export fn World.set_batch(edit self, walk: Walk, batch: Int, component: Component, values: [u8])
     fails Problem {
+  spec entities = (old self).members(walk, batch) else []
+  spec width = (old @storage).widths.get(component.index) else 0
+
+  claim succeeds
+    == (values.size == entities.size * width
+      and any entity in entities { (old @storage).cell(entity, component) is not none })
+  claim if succeeds {
+    every n, entity in entities {
+      @storage.shows(:written(nth_value(values, n, width)), old @storage, entity, component)
+    }
+  }
+
+  // No other component is written, and no other entity.
+  claim every entity: Entity {
+    every other: Component {
+      (other == component and entities.has(entity))
+        or @storage.shows(:kept, old @storage, entity, other)
+    }
+  }
+
   run = @run_of(walk, batch)
   if values.size != run.size() * @size_of(component) { fail :wrong_size }
   if not @storage.write_run(run, component, values) { fail :missing_component }

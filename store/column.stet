@@ -8,10 +8,16 @@ pub type Column {
 }
   claim @bytes.size == @stamps.size * @width
 
+// One of the values that are packed end to end, counting from 0.
+pub spec fn nth_value(values: [u8], n: Int, width: Int) -> [u8] {
+  opaque
+  values.slice(n * width, (n + 1) * width) else []
+}
+
 // A row's bytes, for claims.
 pub spec fn Column.cell(self, row: Int) -> [u8] {
   opaque
-  @bytes.slice(row * @width, (row + 1) * @width) else []
+  nth_value(@bytes, row, @width)
 }
 
 // The width is the size of one value in bytes. It's 0 for a marker.
@@ -26,6 +32,8 @@ pub fn Column.value(self, row: Size) -> [u8] {
 // Returns the values of the rows from `start` up to `end`.
 pub fn Column.values(self, start: Size, end: Size) -> [u8] {
   require start <= end <= @stamps.size
+  claim result.size == (end - start) * @width
+  claim every row in start..end { @cell(row) == nth_value(result, row - start, @width) }
 
   @bytes[start * @width..end * @width]
 }
@@ -45,7 +53,7 @@ pub fn Column.write(edit self, start: Size, end: Size, values: [u8], stamp: Int)
   claim @width == old @width and @stamps.size == old @stamps.size
   claim every row in 0..@stamps.size {
     if start <= row < end {
-      @stamps[row] == stamp
+      @stamps[row] == stamp and @cell(row) == nth_value(values, row - start, @width)
     } else {
       @stamps[row] == (old @stamps)[row] and @cell(row) == (old self).cell(row)
     }

@@ -1,6 +1,7 @@
 // Keeps each entity in the table for its components, and moves it when it gains or loses one. Every
 // change here takes effect at once.
 
+import ./column { nth_value }
 import ./ids { Entity }
 import ./layouts { Layouts }
 import ./tables { Cell, Component, Run, Table, times_covered }
@@ -19,6 +20,10 @@ pub type Storage {
 }
   claim @tables.size == @layouts.all.size
   claim every layout, stored in @tables { stored.components == @layouts.all[layout] }
+  // A component's values have its own size, in every table.
+  claim every stored in @tables {
+    every component in stored.components { stored.width(component) == @widths.get(component.index) }
+  }
   // Each location leads to its entity's row, and each row's entity has that location. So no entity
   // is in two rows.
   claim every index, location in @locations {
@@ -137,8 +142,42 @@ pub fn Storage.write(edit self, entity: Entity, component: Component, value: [u8
   @write_run(Run { layout: at.layout, start: at.row, end: at.row + 1 }, component, value)
 }
 
+// Returns a component's values for a run, end to end, or none if its entities don't have it.
+pub fn Storage.read_run(self, run: Run, component: Component) -> [u8]? {
+  spec entities = @entities_in(run)
+  spec width = @widths.get(component.index) else 0
+
+  proved require run.is_inside(@tables)
+  claim (result is not none) == any entity in entities { @cell(entity, component) is not none }
+  claim if result is some(values) {
+    values.size == entities.size * width and every n, entity in entities {
+      @cell(entity, component)?.bytes == nth_value(values, n, width)
+    }
+  }
+
+  @tables[run.layout].values(run, component)
+}
+
+// Overwrites those values. Returns false if the entities don't have the component.
 pub fn Storage.write_run(edit self, run: Run, component: Component, values: [u8]) -> Bool {
-  claim if not result { identical(self, old self) }
+  spec entities = (old self).entities_in(run)
+  spec width = (old @widths).get(component.index) else 0
+
+  proved require run.is_inside(@tables)
+  claim result == any entity in entities { (old self).cell(entity, component) is not none }
+  claim if result {
+    every n, entity in entities {
+      @shows(:written(nth_value(values, n, width)), old self, entity, component)
+    }
+  } else {
+    identical(self, old self)
+  }
+
+  claim every entity: Entity {
+    every other: Component {
+      (other == component and entities.has(entity)) or @shows(:kept, old self, entity, other)
+    }
+  }
 
   // allow(slow-guard): The size check searches one table's few components, in under 10 ns.
   if not @tables[run.layout].write(run, component, values, @clock + 1) { return false }

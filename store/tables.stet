@@ -1,7 +1,7 @@
 // A table holds the entities that have exactly the same components, with a row for each entity and
 // a column for each component.
 
-import ./column { Column }
+import ./column { Column, nth_value }
 import ./ids { Entity }
 
 // A kind of component, such as health or velocity.
@@ -29,6 +29,18 @@ pub type Table {
 }
   claim @columns.size == @components.size
   claim every column in @columns { column.stamps.size == @entities.size }
+  claim every pub method {
+    every component: Component { @width(component) == (old self).width(component) }
+  }
+
+// The size of a component's values here, or none if the table doesn't have it.
+pub spec fn Table.width(self, component: Component) -> Int? {
+  opaque
+
+  claim (result is not none) == @components.has(component)
+
+  (try @columns.get(try @components.find(component))).width
+}
 
 // A value's bytes and its stamp, for claims.
 pub spec data Cell { bytes: List<u8>, stamp: Int }
@@ -45,6 +57,7 @@ pub spec fn Table.cell(self, row: Int, component: Component) -> Cell? {
 // `widths` has the size in bytes of each kind of component, by its index.
 pub fn Table.new(components: [Component], widths: [Size]) -> Table {
   claim result.components == components and result.entities.is_empty()
+  claim every component in components { result.width(component) == widths.get(component.index) }
 
   Table { components, columns: components.map(component => Column.new(widths[component.index])) }
 }
@@ -58,6 +71,13 @@ pub fn Table.value(self, row: Size, component: Component) -> [u8]? {
 }
 
 pub fn Table.values(self, run: Run, component: Component) -> [u8]? {
+  claim (result is not none) == @components.has(component)
+  claim if result is some(values) and @width(component) is some(width) {
+    values.size == run.size() * width and every row in run.start..run.end {
+      @cell(row, component)?.bytes == nth_value(values, row - run.start, width)
+    }
+  }
+
   @columns[try @components.find(component)].values(run.start, run.end)
 }
 
@@ -83,6 +103,12 @@ pub fn Table.write(edit self, run: Run, component: Component, values: [u8], now:
   claim if not result { identical(self, old self) }
   claim if result and run.end == run.start + 1 {
     @cell(run.start, component) == Cell { bytes: values, stamp: now }
+  }
+
+  claim if @width(component) is some(width) {
+    every row in run.start..run.end {
+      @cell(row, component) == Cell { bytes: nth_value(values, row - run.start, width), stamp: now }
+    }
   }
 
   claim every row in 0..@entities.size {
