@@ -66,6 +66,7 @@ These are the best of 60 runs of hosts/cpp/load.cpp on one machine, with 10,000 
 ## What's proved
 These are proved of the functions in ecs.h, for every call that returns.
 - A walk's batches have each entity that matched at its start exactly once, and no other, however old the query is. They stay the same until the walk ends.
+- `count` is the number of entities that match.
 - Adding or removing one component never alters the bytes of another, on any entity, whether it's done at once or from the queue.
 - A queued change reaches no entity but the one that it was asked for. A new entity never gets the id of an earlier one, and a destroyed one never comes back.
 - Nothing gains or loses a component while a walk is open, and nothing is left in the queue when none is.
@@ -78,7 +79,6 @@ These are proved of the functions in ecs.h, for every call that returns.
 The generated ecs.h lists `World`'s `every pub method` claims under "not proved". They are proved, for each method, as `stet prove ecs.stet --list-claims` shows. Stet's headers put any claim of that form there. A header from `stet build`, which proves nothing, puts every claim there.
 
 ## What's only tested
-- `count`.
 - That entities with the same components share one table.
 - That no call panics. Indexes and sizes are checked at run time, and a check that failed would end the process.
 - All of ecs.hpp, including the loop that takes `each` through a walk's batches.

@@ -269,7 +269,16 @@ export fn World.drop_query(edit self, query: Query) fails Problem {
 
 // Returns how many entities match a query. `since` only matters if its filter has `changed`.
 export fn World.count(edit self, query: Query, since: Tick) -> Int fails Problem {
-  @matching_runs(query, since).sum(run => run.size())
+  claim succeeds == (old @queries).has(query)
+  claim if succeeds {
+    result == @ids.living().count(entity => @matches(entity, (old @queries)[query].filter, since))
+  }
+
+  runs = @matching_runs(query, since)
+  spec matching =
+    @ids.living().filter(entity => @matches(entity, (old @queries)[query].filter, since))
+  proof @storage.sizes_add_up(runs, matching)
+  runs.sum(run => run.size())
 }
 
 // Opens a walk over the entities that match a query now. Walks may overlap, and end in any order.
@@ -416,6 +425,10 @@ fn World.run_of(self, walk: Walk, batch: Int) -> Run fails Problem {
 }
 
 fn World.matching_runs(edit self, query: Query, since: Tick) -> List<Run> fails Problem {
+  claim if succeeds {
+    every run in result { run.is_inside(@storage.tables) }
+  }
+
   claim if succeeds {
     every entity: Entity {
       @storage.times_listed(result, entity)

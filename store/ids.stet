@@ -22,6 +22,26 @@ pub fn Ids.is_alive(self, entity: Entity) -> Bool {
   @slots.get(entity.index) is some(slot) and slot.is_alive and slot.generation == entity.generation
 }
 
+// Each living entity, once.
+pub spec fn Ids.living(self) -> [Entity] {
+  claim every entity: Entity { result.count_of(entity) == Int(@is_alive(entity)) }
+
+  @living_below(@slots.size)
+}
+
+spec fn Ids.living_below(self, limit: Int) -> [Entity] {
+  claim every entity: Entity {
+    result.count_of(entity) == Int(@is_alive(entity) and entity.index < limit)
+  }
+
+  if limit <= 0 { return [] }
+
+  earlier = @living_below(limit - 1)
+  index = u32.of(limit - 1) else return earlier
+  slot = @slots.get(index) else return earlier
+  if slot.is_alive { earlier + [Entity { index, generation: slot.generation }] } else { earlier }
+}
+
 // Whether an id's time is over. One that hasn't been issued yet is neither alive nor expired.
 pub spec fn Ids.has_expired(self, entity: Entity) -> Bool {
   @slots.get(entity.index) is some(slot)

@@ -283,3 +283,24 @@ proof fn Storage.counted_in_rows(self, layout: Int, start: Int, end: Int) {
 
   if start < end { @counted_in_rows(layout, start, end - 1) }
 }
+
+// If the runs list the same entities as a list does, their sizes add up to its size.
+pub proof fn Storage.sizes_add_up(self, runs: [Run], entities: [Entity]) {
+  require every run in runs { run.is_inside(@tables) }
+  require every entity: Entity { @times_listed(runs, entity) == entities.count_of(entity) }
+  claim runs.sum(run => run.size()) == entities.size
+
+  @listed_end_to_end(runs)
+  permutation_size(runs.flat_map(run => @entities_in(run)), entities)
+}
+
+proof fn Storage.listed_end_to_end(self, runs: [Run]) {
+  spec listed = runs.flat_map(run => @entities_in(run))
+
+  require every run in runs { run.is_inside(@tables) }
+
+  claim listed.size == runs.sum(run => run.size())
+  claim every entity: Entity { listed.count_of(entity) == @times_listed(runs, entity) }
+
+  if not runs.is_empty() { @listed_end_to_end(runs[..runs.size - 1]) }
+}
