@@ -74,7 +74,8 @@ These are proved of the functions in ecs.h, for every call that returns.
 - `set` writes just the bytes that it's given, to the component that it names. A batch's `get` and `set` do the same as `get` and `set` would for each of its entities, in their order.
 - Nothing has changed since `now()`. A component that's added or written, even with the same bytes, has changed since every earlier moment.
 - Every living entity can be found by a query, unless its spawning is still queued.
-- A call that's refused changes nothing.
+- No other call changes an entity or the queue, and a walk or a query lasts until it's ended or dropped.
+- A valid call is accepted, unless all 2^32 ids are taken. A call that's refused changes nothing.
 
 The generated ecs.h lists `World`'s `every pub method` claims under "not proved". They are proved, for each method, as `stet prove ecs.stet --list-claims` shows. Stet's headers put any claim of that form there. A header from `stet build`, which proves nothing, puts every claim there.
 

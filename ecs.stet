@@ -122,6 +122,21 @@ pub type World {
       }
     }
   }
+  // Only the calls that are meant to can change an entity or the queue, or end a walk or a query.
+  claim every pub method except [spawn, destroy, add, remove, set, set_batch, end_walk] {
+    every entity: Entity { @keeps(old self, entity) }
+  }
+  claim every pub method except [spawn, destroy, end_walk] { identical(@ids, old @ids) }
+  claim every pub method except [spawn, destroy, add, remove, end_walk] {
+    identical(@queue, old @queue)
+  }
+  claim every pub method except [begin_walk, end_walk] { identical(@walks, old @walks) }
+  claim every pub method except [create_query, drop_query] {
+    every query: Query { @queries.has(query) == (old @queries).has(query) }
+  }
+  claim every pub method except [define_component] { @storage.widths == old @storage.widths }
+  // No serial number is given twice.
+  claim every pub method { @last_serial >= old @last_serial }
 
 // What it means to match, with no mention of tables.
 spec fn World.matches(self, entity: Entity, filter: Filter, since: Tick) -> Bool {
@@ -148,12 +163,19 @@ export fn World.new() -> World {
 
 // Defines a kind of component, whose values are `size` bytes long. A marker has a size of 0.
 export fn World.define_component(edit self, size: u32) -> Component fails Problem {
+  claim succeeds == (old @storage.widths.size < 1 << 32)
+  claim if succeeds {
+    result.index == old @storage.widths.size and @storage.widths == old @storage.widths + [size]
+  }
+
   @storage.define(size) else fail :out_of_ids
 }
 
 // Makes an entity that has no components. During a walk it's alive at once, so that it can be given
 // components, but no query finds it until the queue is applied.
 export fn World.spawn(edit self) -> Entity fails Problem {
+  claim fails == (old @ids).is_exhausted()
+
   // The id is a new one.
   claim if succeeds {
     @is_alive(result) and not (old self).is_alive(result) and not (old self).ids.has_expired(result)
@@ -161,6 +183,11 @@ export fn World.spawn(edit self) -> Entity fails Problem {
 
   claim if succeeds {
     @queued_if_walking(old self, Change { entity: result, action: :spawn }, [])
+  }
+
+  claim if succeeds {
+    (every component: Component { @storage.cell(result, component) is none })
+      and every other: Entity { other == result or @keeps(old self, other) }
   }
 
   entity = @ids.issue() else fail :out_of_ids
@@ -176,7 +203,7 @@ export fn World.spawn(edit self) -> Entity fails Problem {
 // Destroys an entity. During a walk it stays alive until the queue is applied.
 export fn World.destroy(edit self, entity: Entity) fails Problem {
   claim succeeds == (old self).is_alive(entity)
-  claim if succeeds and @walks.is_empty() { not @is_alive(entity) }
+  claim if succeeds { @is_alive(entity) == not @walks.is_empty() }
   claim if succeeds {
     @queued_if_walking(old self, Change { entity, action: :destroy }, [])
   }
@@ -254,7 +281,17 @@ export fn World.now(self) -> Tick { Tick { count: @storage.clock } }
 
 // Makes a query that stays current until it's dropped.
 export fn World.create_query(edit self, filter: Filter) -> Query fails Problem {
-  claim if succeeds { @queries.get(result)?.filter == filter }
+  claim succeeds == every component in filter.has + filter.lacks + filter.changed {
+    component.index < @storage.widths.size
+  }
+
+  claim if succeeds {
+    @queries.get(result)?.filter == filter
+      and old @last_serial < result.serial
+      and every other: Query {
+        other == result or @queries.has(other) == (old @queries).has(other)
+      }
+  }
 
   for component in filter.has + filter.lacks + filter.changed { @check_defined(component) }
   query = Query { serial: @next_serial() }
@@ -264,6 +301,11 @@ export fn World.create_query(edit self, filter: Filter) -> Query fails Problem {
 
 // Frees a query.
 export fn World.drop_query(edit self, query: Query) fails Problem {
+  claim succeeds == (old @queries).has(query)
+  claim every other: Query {
+    @queries.has(other) == (other != query and (old @queries).has(other))
+  }
+
   if @queries.swap_remove(query) is none { fail :unknown_query }
 }
 
@@ -284,6 +326,11 @@ export fn World.count(edit self, query: Query, since: Tick) -> Int fails Problem
 // Opens a walk over the entities that match a query now. Walks may overlap, and end in any order.
 export fn World.begin_walk(edit self, query: Query, since: Tick) -> Walk fails Problem {
   claim succeeds == (old @queries).has(query)
+  claim if succeeds {
+    old @last_serial < result.serial and every other: Walk {
+      other == result or @walks.has(other) == (old @walks).has(other)
+    }
+  }
 
   // The batches have each entity that matches exactly once, and no other.
   claim if succeeds {
@@ -362,6 +409,13 @@ export fn World.set_batch(edit self, walk: Walk, batch: Int, component: Componen
 // Ends a walk. If no other is open, this applies the queued changes in order.
 export fn World.end_walk(edit self, walk: Walk) fails Problem {
   claim succeeds == (old @walks).has(walk)
+  claim every other: Walk {
+    @walks.has(other) == (other != walk and (old @walks).has(other))
+  }
+
+  // The queue goes on waiting while another walk is open.
+  claim @walks.is_empty()
+    or (identical(@queue, old @queue) and every entity: Entity { @keeps(old self, entity) })
 
   // When the last walk ends, all that was asked for happens, and the latest request wins.
   claim if succeeds and @walks.is_empty() {

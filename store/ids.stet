@@ -58,8 +58,11 @@ pub spec fn Ids.follows(self, before: Ids) -> Bool {
   }
 }
 
+pub spec fn Ids.is_exhausted(self) -> Bool { @vacant.is_empty() and @slots.size >= 1 << 32 }
+
 // Returns an id that was never issued before, or none if all 2^32 indexes are taken.
 pub fn Ids.issue(edit self) -> Entity? {
+  claim (result is none) == (old self).is_exhausted()
   claim if result is none { identical(self, old self) }
   claim every entity: Entity {
     @is_alive(entity) == (result == entity or (old self).is_alive(entity))
