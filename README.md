@@ -76,12 +76,12 @@ These are proved of the functions in ecs.h, for every call that returns.
 - Every living entity can be found by a query, unless its spawning is still queued.
 - No other call changes an entity or the queue, and a walk or a query lasts until it's ended or dropped.
 - A valid call is accepted, unless all 2^32 ids are taken. A call that's refused changes nothing.
+- No index, size or sum is ever out of range, whatever ids and bytes a game passes. The exceptions are the world's counters of changes and serial numbers, which would end the process at 2^63.
 
 The generated ecs.h lists `World`'s `every pub method` claims under "not proved". They are proved, for each method, as `stet prove ecs.stet --list-claims` shows. Stet's headers put any claim of that form there. A header from `stet build`, which proves nothing, puts every claim there.
 
 ## What's only tested
 - That entities with the same components share one table.
-- That no call panics. Indexes and sizes are checked at run time, and a check that failed would end the process.
 - All of ecs.hpp, including the loop that takes `each` through a walk's batches.
 
 ## Where things are

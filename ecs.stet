@@ -4,6 +4,10 @@
 // `spawn`, `destroy`, `add` and `remove` are the structural changes. While a walk is open they're
 // checked at once and then queued, so no row moves under it.
 
+// A panic would end the game's process, so every index, size and sum has to be proved, here and in
+// store/.
+must only panic explicitly
+
 import ./store/changes { Change, Queue }
 import ./store/column { nth_value }
 import ./store/ids { Entity, Ids }
@@ -64,6 +68,7 @@ pub type World {
   // Changes only wait while a walk is open, and never for an id that's yet to be given out.
   claim @queue.entries.is_empty() or not @walks.is_empty()
   claim every entry in @queue.entries { @ids.is_alive(entry.change.entity) }
+  claim @queue.fits(@storage.widths)
   // What a standing query remembers is never stale.
   claim every _, standing in @queries { standing.agrees_with(@storage.tables) }
   // A query keeps the filter that it was made with.
@@ -402,7 +407,7 @@ export fn World.set_batch(edit self, walk: Walk, batch: Int, component: Componen
   }
 
   run = @run_of(walk, batch)
-  if values.size != run.size() * @size_of(component) { fail :wrong_size }
+  if run.size().checked_mul(@size_of(component)) != values.size { fail :wrong_size }
   if not @storage.write_run(run, component, values) { fail :missing_component }
 }
 
@@ -465,6 +470,7 @@ spec fn World.queued_if_walking(self, before: World, change: Change, value: [u8]
 
 fn World.request(edit self, change: Change, value: [u8]) {
   proved require @is_alive(change.entity) and change.action is not :spawn
+  proved require change.fits(value, @storage.widths)
 
   if @walks.is_empty() {
     change.apply(value, edit @ids, edit @storage)

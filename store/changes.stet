@@ -17,8 +17,19 @@ pub spec fn Change.concerns(self, entity: Entity, component: Component) -> Bool 
   }
 }
 
+// If the change is an addition, its component is defined and the value has the right size.
+pub spec fn Change.fits(self, value: [u8], widths: [Size]) -> Bool {
+  if @action is :add(component) { widths.get(component.index) == value.size } else { true }
+}
+
 // The value is empty unless the change is an addition.
 pub fn Change.apply(self, value: [u8], edit ids: Ids, edit storage: Storage) {
+  proved require @fits(value, storage.widths)
+  proved require every entity: Entity {
+    if storage.holds(entity) { ids.is_alive(entity) }
+  }
+
+  proved require if @action is :spawn { not storage.holds(@entity) }
   claim every entity: Entity {
     ids.is_alive(entity)
       == ((old ids).is_alive(entity) and not (entity == @entity and @action is :destroy))
@@ -83,6 +94,10 @@ pub spec fn Queue.given(self, at: Int) -> [u8] {
   @bytes.slice(entry.start, entry.end) else []
 }
 
+pub spec fn Queue.fits(self, widths: [Size]) -> Bool {
+  every at, entry in @entries { entry.change.fits(@given(at), widths) }
+}
+
 // Whether this is the earlier queue, with one more change at its end.
 pub spec fn Queue.extends(self, before: Queue, change: Change, value: [u8]) -> Bool {
   @changes() == before.changes() + [change]
@@ -124,10 +139,9 @@ pub fn Queue.push(edit self, change: Change, value: [u8]) {
   @entries.push(Queued { change, start, end: @bytes.size })
 }
 
-fn Queue.value(self, entry: Queued) -> [u8] { @bytes[entry.start..entry.end] }
-
 // Makes the changes, in order.
 pub fn Queue.apply(self, edit ids: Ids, edit storage: Storage) {
+  proved require @fits(storage.widths)
   proved require every entity: Entity {
     storage.holds(entity) == (ids.is_alive(entity) and not @spawns(entity))
   }
@@ -165,6 +179,6 @@ pub fn Queue.apply(self, edit ids: Ids, edit storage: Storage) {
       }
     }
 
-    entry.change.apply(@value(entry), edit ids, edit storage)
+    entry.change.apply(@bytes[entry.start..entry.end], edit ids, edit storage)
   }
 }

@@ -24,7 +24,8 @@ pub spec fn Column.cell(self, row: Int) -> [u8] {
 pub fn Column.new(width: Size) -> Column { Column { width } }
 
 pub fn Column.value(self, row: Size) -> [u8] {
-  claim result == @cell(row)
+  proved require row < @stamps.size
+  claim result == @cell(row) and result.size == @width
 
   @values(row, row + 1)
 }

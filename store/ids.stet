@@ -12,6 +12,7 @@ type Slot { generation: u32, is_alive: Bool }
 
 pub type Ids { slots: List<Slot> = [], vacant: List<u32> = [] }
   claim every index in @vacant { index < @slots.size and not @slots[index].is_alive }
+  claim every index in @vacant { @slots[index].generation < last_generation }
   claim every j in 0..@vacant.size {
     every i in 0..j { @vacant[i] != @vacant[j] }
   }
@@ -24,12 +25,14 @@ pub fn Ids.is_alive(self, entity: Entity) -> Bool {
 
 // Each living entity, once.
 pub spec fn Ids.living(self) -> [Entity] {
+  claim result.size <= @slots.size
   claim every entity: Entity { result.count_of(entity) == Int(@is_alive(entity)) }
 
   @living_below(@slots.size)
 }
 
 spec fn Ids.living_below(self, limit: Int) -> [Entity] {
+  claim result.size <= max(limit, 0)
   claim every entity: Entity {
     result.count_of(entity) == Int(@is_alive(entity) and entity.index < limit)
   }

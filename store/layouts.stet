@@ -13,10 +13,17 @@ pub type Layouts {
   neighbors: Map<(Size, Component), Size> = Map(),
 }
   claim @all.size > 0 and @all[bare].is_empty()
+  claim every layout in @all { is_in_order(layout) }
   claim every layout, number in @numbers { number < @all.size and @all[number] == layout }
   claim every key, to in @neighbors {
     key.0 < @all.size and to < @all.size and differ_by(@all[key.0], @all[to], key.1)
   }
+
+pub spec fn is_in_order(layout: [Component]) -> Bool {
+  every j in 0..layout.size {
+    every i in 0..j { layout[i].index < layout[j].index }
+  }
+}
 
 // Whether two layouts differ in this component, and in no other.
 pub spec fn differ_by(a: [Component], b: [Component], component: Component) -> Bool {
@@ -47,6 +54,7 @@ pub fn Layouts.toggle(edit self, from: Size, component: Component) -> Size {
 }
 
 fn Layouts.number_of(edit self, take layout: List<Component>) -> Size {
+  proved require is_in_order(layout)
   claim result < @all.size and @all[result] == old layout
   claim @all == if result < old @all.size { old @all } else { old @all + [old layout] }
 
@@ -58,7 +66,8 @@ fn Layouts.number_of(edit self, take layout: List<Component>) -> Size {
 }
 
 fn toggled(layout: [Component], component: Component) -> List<Component> {
-  claim differ_by(layout, result, component)
+  proved require is_in_order(layout)
+  claim differ_by(layout, result, component) and is_in_order(result)
 
   if layout.has(component) { return layout.filter(other => other != component) }
 

@@ -130,6 +130,7 @@ pub fn Storage.get(self, entity: Entity, component: Component) -> [u8]? {
 
 // Overwrites a value. Returns false if the entity doesn't have the component.
 pub fn Storage.write(edit self, entity: Entity, component: Component, value: [u8]) -> Bool {
+  proved require @widths.get(component.index) == value.size
   claim result == ((old self).cell(entity, component) is not none)
   claim @differs_only_in(old self, entity, component)
   claim if result {
@@ -163,7 +164,7 @@ pub fn Storage.write_run(edit self, run: Run, component: Component, values: [u8]
   spec entities = (old self).entities_in(run)
   spec width = (old @widths).get(component.index) else 0
 
-  proved require run.is_inside(@tables)
+  proved require run.is_inside(@tables) and values.size == run.size() * width
   claim result == any entity in entities { (old self).cell(entity, component) is not none }
   claim if result {
     every n, entity in entities {
@@ -179,9 +180,11 @@ pub fn Storage.write_run(edit self, run: Run, component: Component, values: [u8]
     }
   }
 
+  now = @clock.checked_add(1) else panic("a world makes fewer than 2^63 changes")
+
   // allow(slow-guard): The size check searches one table's few components, in under 10 ns.
-  if not @tables[run.layout].write(run, component, values, @clock + 1) { return false }
-  @clock += 1
+  if not @tables[run.layout].write(run, component, values, now) { return false }
+  @clock = now
   true
 }
 
@@ -209,7 +212,7 @@ pub fn Storage.erase(edit self, entity: Entity) {
 
 // Gives an entity a component, or overwrites the one that it has.
 pub fn Storage.add(edit self, entity: Entity, component: Component, value: [u8]) {
-  require value.size == @widths[component.index]
+  require @widths.get(component.index) == value.size
   claim if @holds(entity) { @shows(:written(value), old self, entity, component) }
   claim @differs_only_in(old self, entity, component)
 
@@ -226,6 +229,7 @@ pub fn Storage.remove(edit self, entity: Entity, component: Component) {
 // Moves an entity to the table that differs from its own by one component. If it gains that
 // component, `added` is the value.
 fn Storage.toggle(edit self, entity: Entity, component: Component, added: [u8]) {
+  proved require @cell(entity, component) is not none or @widths.get(component.index) == added.size
   claim if (old self).cell(entity, component) is not none {
     @cell(entity, component) is none
   } else if @holds(entity) {
@@ -248,6 +252,8 @@ fn Storage.toggle(edit self, entity: Entity, component: Component, added: [u8]) 
 
 // Finds the layout that differs by one component, and makes its table if it's new.
 fn Storage.neighbor(edit self, from: Size, component: Component) -> Size {
+  proved require from < @tables.size and component.index < @widths.size
+
   layout = @layouts.toggle(from, component)
   if layout == @tables.size { @tables.push(Table.new(@layouts.all[layout], @widths)) }
   layout
@@ -255,6 +261,9 @@ fn Storage.neighbor(edit self, from: Size, component: Component) -> Size {
 
 // Removes a row, and records where the table's last entity went.
 fn vacate(edit source: Table, edit locations: [Location?], at: Location) {
+  proved require at.row < source.entities.size
+  proved require every entity in source.entities { entity.index < locations.size }
+
   moved = source.entities[source.entities.size - 1]
   source.swap_remove(at.row)
   locations[moved.index] = Location { ..at, generation: moved.generation }

@@ -28,6 +28,7 @@ pub type Table {
   columns: List<Column>,
 }
   claim @columns.size == @components.size
+  claim every at, component in @components { @components.find(component) == at }
   claim every column in @columns { column.stamps.size == @entities.size }
   claim every pub method {
     every component: Component { @width(component) == (old self).width(component) }
@@ -56,6 +57,8 @@ pub spec fn Table.cell(self, row: Int, component: Component) -> Cell? {
 
 // `widths` has the size in bytes of each kind of component, by its index.
 pub fn Table.new(components: [Component], widths: [Size]) -> Table {
+  proved require every at, component in components { components.find(component) == at }
+  proved require every component in components { component.index < widths.size }
   claim result.components == components and result.entities.is_empty()
   claim every component in components { result.width(component) == widths.get(component.index) }
 
@@ -65,12 +68,14 @@ pub fn Table.new(components: [Component], widths: [Size]) -> Table {
 pub fn Table.has(self, component: Component) -> Bool { @components.has(component) }
 
 pub fn Table.value(self, row: Size, component: Component) -> [u8]? {
+  proved require row < @entities.size
   claim result == @cell(row, component)?.bytes
 
   @columns[try @components.find(component)].value(row)
 }
 
 pub fn Table.values(self, run: Run, component: Component) -> [u8]? {
+  proved require run.end <= @entities.size
   claim (result is not none) == @components.has(component)
   claim if result is some(values) and @width(component) is some(width) {
     values.size == run.size() * width and every row in run.start..run.end {
@@ -98,6 +103,7 @@ pub fn Table.write(edit self, run: Run, component: Component, values: [u8], now:
     values.size == run.size() * @columns[at].width
   }
 
+  proved require run.end <= @entities.size
   claim @components == old @components and @entities == old @entities
   claim result == @components.has(component)
   claim if not result { identical(self, old self) }
@@ -136,7 +142,11 @@ pub fn Table.push_bare(edit self, entity: Entity) {
 pub fn Table.push_from(edit self, source: Table, row: Size, added: [u8], now: Int) {
   require row < source.entities.size
   require every at, component in @components {
-    added.size == @columns[at].width or source.has(component)
+    @columns.get(at)?.width == added.size or source.has(component)
+  }
+
+  proved require every component in @components {
+    not source.has(component) or source.width(component) == @width(component)
   }
 
   claim @components == old @components and @entities == old @entities + [source.entities[row]]
