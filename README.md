@@ -73,6 +73,7 @@ These are proved of the functions in ecs.h, for every call that returns.
 - When the last walk ends, each queued destruction happens, and each component of a survivor is as the latest queued `add` or `remove` asked, with the bytes that were given.
 - `set` writes just the bytes that it's given, to the component that it names. A batch's `get` and `set` do the same as `get` and `set` would for each of its entities, in their order.
 - Nothing has changed since `now()`. A component that's added or written, even with the same bytes, has changed since every earlier moment.
+- Two entities share a table exactly if they have the same components.
 - Every living entity can be found by a query, unless its spawning is still queued.
 - No other call changes an entity or the queue, and a walk or a query lasts until it's ended or dropped.
 - A valid call is accepted, unless all 2^32 ids are taken. A call that's refused changes nothing.
@@ -81,7 +82,6 @@ These are proved of the functions in ecs.h, for every call that returns.
 The generated ecs.h lists `World`'s `every pub method` claims under "not proved". They are proved, for each method, as `stet prove ecs.stet --list-claims` shows. Stet's headers put any claim of that form there. A header from `stet build`, which proves nothing, puts every claim there.
 
 ## What's only tested
-- That entities with the same components share one table.
 - All of ecs.hpp, including the loop that takes `each` through a walk's batches.
 
 ## Where things are

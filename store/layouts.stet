@@ -15,6 +15,7 @@ pub type Layouts {
   claim @all.size > 0 and @all[bare].is_empty()
   claim every layout in @all { is_in_order(layout) }
   claim every layout, number in @numbers { number < @all.size and @all[number] == layout }
+  claim every number, layout in @all { @numbers.get(layout) == number }
   claim every key, to in @neighbors {
     key.0 < @all.size and to < @all.size and differ_by(@all[key.0], @all[to], key.1)
   }
@@ -74,4 +75,26 @@ fn toggled(layout: [Component], component: Component) -> List<Component> {
   var grown = copy layout
   grown.insert(layout.count(other => other.index < component.index), component)
   grown
+}
+
+// A set of components has only one number.
+pub proof fn Layouts.are_distinct(self, a: Int, b: Int) {
+  require 0 <= a < @all.size, 0 <= b < @all.size
+  require every component: Component { @all[a].has(component) == @all[b].has(component) }
+  claim a == b
+
+  has_one_spelling(@all[a], @all[b])
+}
+
+proof fn has_one_spelling(a: [Component], b: [Component]) {
+  require is_in_order(a), is_in_order(b)
+  require every component: Component { a.has(component) == b.has(component) }
+  claim a == b
+
+  if a.last() is some(last) { prove b.has(last) }
+  if b.last() is some(last) { prove a.has(last) }
+  if a.size > 0 and b.size > 0 {
+    prove a[a.size - 1] == b[b.size - 1]
+    has_one_spelling(a[..a.size - 1], b[..b.size - 1])
+  }
 }

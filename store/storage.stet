@@ -269,6 +269,26 @@ fn vacate(edit source: Table, edit locations: [Location?], at: Location) {
   locations[moved.index] = Location { ..at, generation: moved.generation }
 }
 
+// Two entities share a table exactly if they have the same components.
+pub proof fn Storage.packs_alike_together(self, a: Entity, b: Entity) {
+  spec are_alike = every component: Component {
+    (@cell(a, component) is none) == (@cell(b, component) is none)
+  }
+
+  require @holds(a), @holds(b)
+
+  claim are_alike == any stored in @tables { stored.entities.has(a) and stored.entities.has(b) }
+
+  if are_alike and @locate(a) is some(first) and @locate(b) is some(second) {
+    prove every component: Component {
+      @tables[first.layout].components.has(component) == (@cell(a, component) is not none)
+        and @tables[second.layout].components.has(component) == (@cell(b, component) is not none)
+    }
+
+    @layouts.are_distinct(first.layout, second.layout)
+  }
+}
+
 // An entity appears once for each run that includes its own row, since it's in no other.
 pub proof fn Storage.listed_as_covered(self, runs: [Run]) {
   require every run in runs { run.is_inside(@tables) }
