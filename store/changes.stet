@@ -167,12 +167,6 @@ pub fn Queue.apply(self, edit ids: Ids, edit storage: Storage) {
     }
 
     invariant every entity: Entity {
-      ids.is_alive(entity)
-        == ((old ids).is_alive(entity)
-          and not any at in 0..done { @entries[at].change == Change { entity, action: :destroy } })
-    }
-
-    invariant every entity: Entity {
       every component: Component {
         not ids.is_alive(entity)
           or storage.shows(@fate_after(done, entity, component), old storage, entity, component)

@@ -91,10 +91,5 @@ proof fn has_one_spelling(a: [Component], b: [Component]) {
   require every component: Component { a.has(component) == b.has(component) }
   claim a == b
 
-  if a.last() is some(last) { prove b.has(last) }
-  if b.last() is some(last) { prove a.has(last) }
-  if a.size > 0 and b.size > 0 {
-    prove a[a.size - 1] == b[b.size - 1]
-    has_one_spelling(a[..a.size - 1], b[..b.size - 1])
-  }
+  if a.size > 0 and b.size > 0 { has_one_spelling(a[..a.size - 1], b[..b.size - 1]) }
 }

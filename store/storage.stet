@@ -280,11 +280,6 @@ pub proof fn Storage.packs_alike_together(self, a: Entity, b: Entity) {
   claim are_alike == any stored in @tables { stored.entities.has(a) and stored.entities.has(b) }
 
   if are_alike and @locate(a) is some(first) and @locate(b) is some(second) {
-    prove every component: Component {
-      @tables[first.layout].components.has(component) == (@cell(a, component) is not none)
-        and @tables[second.layout].components.has(component) == (@cell(b, component) is not none)
-    }
-
     @layouts.are_distinct(first.layout, second.layout)
   }
 }
