@@ -243,6 +243,8 @@ fn Storage.toggle(edit self, entity: Entity, component: Component, added: [u8]) 
   row = @tables[layout].entities.size
   @clock += 1
   @tables.edit_two(from.layout, layout, (edit source, edit target) => {
+    // allow(slow-guard): The size check costs 10 to 25 ns a move. The thorough tests need it, since
+    // they call `push_from` with bytes of the wrong size.
     target.push_from(source, from.row, added, @clock)
   })
 
@@ -253,6 +255,8 @@ fn Storage.toggle(edit self, entity: Entity, component: Component, added: [u8]) 
 // Finds the layout that differs by one component, and makes its table if it's new.
 fn Storage.neighbor(edit self, from: Size, component: Component) -> Size {
   proved require from < @tables.size and component.index < @widths.size
+  claim result < @tables.size
+    and layouts.differ_by(@tables[from].components, @tables[result].components, component)
 
   layout = @layouts.toggle(from, component)
   if layout == @tables.size { @tables.push(Table.new(@layouts.all[layout], @widths)) }

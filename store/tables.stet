@@ -146,7 +146,7 @@ pub fn Table.push_from(edit self, source: Table, row: Size, added: [u8], now: In
   }
 
   proved require every component in @components {
-    not source.has(component) or source.width(component) == @width(component)
+    @width(component) == (source.width(component) else added.size)
   }
 
   claim @components == old @components and @entities == old @entities + [source.entities[row]]
