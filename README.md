@@ -38,7 +38,7 @@ out/game
 
 | Call | What it does | During a walk |
 |-|-|-|
-| `define<T>()` | Defines a component. T is any trivially copyable struct, and an empty one is a marker. | At once |
+| `define<T>()` | Defines a component. T is a trivially copyable struct with a default constructor, and an empty one is a marker. | At once |
 | `spawn()`, `destroy(e)` | Makes or destroys an entity. An id is never used again. | Queued, but `spawn` returns the id at once |
 | `add(e, c, value)`, `remove(e, c)` | Gives an entity a component, or takes it away. | Queued |
 | `get(e, c)`, `has(e, c)`, `is_alive(e)` | Reads an entity. `get` returns an optional copy. | Doesn't see what's queued |
@@ -65,24 +65,44 @@ These are the best of 60 runs of hosts/cpp/load.cpp on one machine, with 10,000 
 
 ## What's proved
 These are proved of the functions in ecs.h, for every call that returns.
+
+**Walks and queries**
 - A walk's batches have each entity that matched at its start exactly once, and no other, however old the query is. They stay the same until the walk ends.
 - `count` is the number of entities that match.
+- A query considers every living entity, apart from those whose spawning is still queued.
+- A walk or a query lasts until it's ended or dropped, and its id is never used again.
+
+**Entities and components**
 - Adding or removing one component never alters the bytes of another, on any entity, whether it's done at once or from the queue.
-- A queued change reaches no entity but the one that it was asked for. A new entity never gets the id of an earlier one, and a destroyed one never comes back.
-- Nothing gains or loses a component while a walk is open, and nothing is left in the queue when none is.
-- When the last walk ends, each queued destruction happens, and each component of a survivor is as the latest queued `add` or `remove` asked, with the bytes that were given.
-- `set` writes just the bytes that it's given, to the component that it names. A batch's `get` and `set` do the same as `get` and `set` would for each of its entities, in their order.
-- Nothing has changed since `now()`. A component that's added or written, even with the same bytes, has changed since every earlier moment.
+- `add` and `set` store the bytes that they're given, and `get` returns them until that component is written again, removed or destroyed.
+- A batch's `get` and `set` do what `get` and `set` would for each of its entities, in their order.
+- A new entity has no components, and never gets the id of an earlier one. A destroyed one never comes back.
 - Two entities share a table exactly if they have the same components.
-- Every living entity can be found by a query, unless its spawning is still queued.
-- No other call changes an entity or the queue, and a walk or a query lasts until it's ended or dropped.
-- A valid call is accepted, unless all 2^32 ids are taken. A call that's refused changes nothing.
-- No index, size or sum is ever out of range, whatever ids and bytes a game passes. The exceptions are the world's counters of changes and serial numbers, which would end the process at 2^63.
+
+**The queue**
+- Nothing gains or loses a component while a walk is open, and nothing is left in the queue when none is.
+- When the last walk ends, each queued spawning and destruction happens. Each component of a survivor is then as its latest queued `add` or `remove` asked, with the bytes that were given.
+- A queued change reaches no entity but the one that it was asked for.
+
+**Changes**
+- Nothing has changed since `now()`, and time never runs backward.
+- A component that's added or written, even with the same bytes, has changed since every earlier moment. A queued `add` counts from when it's applied. Nothing else alters a component's time of change.
+
+**Refusals and panics**
+- A valid call is accepted, unless it needs an entity's or a component's id and all 2^32 are taken. A call that's refused changes nothing.
+- No index, size or sum goes out of range, whatever ids and bytes a game passes, apart from the two counters below.
 
 The generated ecs.h lists `World`'s `every pub method` claims under "not proved". They are proved, for each method, as `stet prove ecs.stet --list-claims` shows. Stet's headers put any claim of that form there. A header from `stet build`, which proves nothing, puts every claim there.
 
+## Where the proofs stop
+- They're about the Stet source, and not the machine code or the C that wraps it.
+- They assume that the game passes true pointers and sizes, uses a world from one thread at a time, and copies bytes out of the library before it passes them back.
+- The counters of changes and of serial numbers are checked at run time, and would end the process at 2^63. So would running out of memory.
+
 ## What's only tested
-- All of ecs.hpp, including the loop that takes `each` through a walk's batches.
+- All of ecs.hpp, including the loop that takes `each` through a walk's batches, and the end of a walk that's left early. It's tested with g++, under sanitizers.
+- Which reason is given for a refusal.
+- That every call finishes.
 
 ## Where things are
 | Path | What it has |

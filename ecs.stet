@@ -163,6 +163,9 @@ spec fn World.members(self, walk: Walk, batch: Int) -> [Entity]? {
 }
 
 export fn World.new() -> World {
+  claim result.walks.is_empty() and result.queries.is_empty()
+  claim every entity: Entity { not result.is_alive(entity) }
+
   World { ids: Ids.new(), storage: Storage.new(), queue: Queue.new() }
 }
 
