@@ -160,6 +160,18 @@ pub fn Table.push_from(edit self, source: Table, row: Size, added: [u8], now: In
   }
 
   for at, component in @components {
+    // The columns that are done have gained the row, and the rest are as they were.
+    invariant every later in at..@columns.size { identical(@columns[later], (old @columns)[later]) }
+
+    // A fresh search doesn't find this one by itself.
+    invariant every done in 0..at {
+      @columns[done].stamps.size == @entities.size + 1
+        and Cell {
+          bytes: @columns[done].cell(@entities.size),
+          stamp: @columns[done].stamps[@entities.size],
+        } == (source.cell(row, @components[done]) else Cell { bytes: added, stamp: now })
+    }
+
     if source.components.find(component) is some(from) {
       @columns[at].push(source.columns[from].value(row), source.columns[from].stamps[row])
     } else {
