@@ -18,6 +18,9 @@ dist/tests
 compile model
 dist/model
 
+compile memory
+dist/memory
+
 compile demo
 dist/demo > dist/demo.out
 diff hosts/cpp/demo.expected dist/demo.out
