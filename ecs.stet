@@ -140,6 +140,9 @@ pub type World {
     every query: Query { @queries.has(query) == (old @queries).has(query) }
   }
   claim every pub method except [define_component] { @storage.widths == old @storage.widths }
+  // Empty tables don't pile up, so neither memory nor a walk's time grows with a game's length.
+  claim @storage.tables.count(stored => stored.entities.is_empty())
+    <= @storage.tables.count(stored => not stored.entities.is_empty()) + 1024
   // No serial number is given twice.
   claim every pub method { @last_serial >= old @last_serial }
 
