@@ -14,6 +14,7 @@
 5. A standing query is never out of date, however long ago it was made.
 6. A component counts as changed since a moment exactly if it was added or written after that moment.
 7. A call that's refused changes nothing.
+8. Memory and a walk's time don't grow with how long a game has been played.
 
 ## Other rules
 - Adding a component that an entity already has overwrites it. Removing one that it lacks does nothing.
@@ -25,4 +26,3 @@
 - An empty filter matches every entity. One that both asks for a component and rules it out matches none.
 - A walk's order is unspecified.
 - An id from another world isn't detected if this world has one with the same numbers.
-- A table is kept when it's empty, so memory isn't given back until the world is destroyed.

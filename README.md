@@ -63,6 +63,8 @@ These are the best of 60 runs of hosts/cpp/load.cpp on one machine, with 10,000 
 | Testing whether it changed | 7 ns |
 | Adding or removing a component during a walk | 230 to 480 ns |
 
+Empty tables are kept for reuse, up to the limit below. If a game keeps passing through more sets of components than that, its tables have to be made again, and adding or removing takes up to four times as long.
+
 ## What's proved
 These are proved of the functions in ecs.h, for every call that returns.
 
@@ -78,6 +80,7 @@ These are proved of the functions in ecs.h, for every call that returns.
 - A batch's `get` and `set` do what `get` and `set` would for each of its entities, in their order.
 - A new entity has no components, and never gets the id of an earlier one. A destroyed one never comes back.
 - Two entities share a table exactly if they have the same components.
+- Empty tables never outnumber the others by more than 1,024.
 
 **The queue**
 - Nothing gains or loses a component while a walk is open, and nothing is left in the queue when none is.
@@ -110,5 +113,5 @@ The generated ecs.h lists `World`'s `every pub method` claims under "not proved"
 | include/ecs.hpp | The C++ interface |
 | ecs.stet | The exports, and the claims behind the list above |
 | store/ | Ids, tables, standing queries and the queue |
-| hosts/cpp/ | A small game (demo.cpp), the C++ tests, random games against a plain model, and the load test. `sh test/hosts.sh` builds and runs them all. |
+| hosts/cpp/ | A small game (demo.cpp), the C++ tests, random games against a plain model, and tests of memory and load. `sh test/hosts.sh` builds and runs them all. |
 | tests/model.tests | Generated games, played against a plain model |

@@ -461,6 +461,7 @@ export fn World.end_walk(edit self, walk: Walk) fails Problem {
   if not @walks.is_empty() { return }
 
   replace(edit @queue, Queue.new()).apply(edit @ids, edit @storage)
+  tidy(edit @storage, edit @queries)
 }
 
 // Whether an entity is as it was before.
@@ -480,8 +481,29 @@ fn World.request(edit self, change: Change, value: [u8]) {
 
   if @walks.is_empty() {
     change.apply(value, edit @ids, edit @storage)
+    tidy(edit @storage, edit @queries)
   } else {
     @queue.push(change, value)
+  }
+}
+
+// Drops just enough empty tables, so that no one call has a backlog to clear. This renumbers
+// others, so no walk may be open.
+fn tidy(edit storage: Storage, edit queries: Map<Query, Standing>) {
+  proved require every _, standing in queries { standing.agrees_with(storage.tables) }
+  claim not storage.has_too_many_tables()
+  claim storage.clock == (old storage).clock and storage.widths == (old storage).widths
+  claim every entity: Entity { storage.keeps(old storage, entity) }
+  claim every _, standing in queries { standing.agrees_with(storage.tables) }
+  claim every query: Query {
+    queries.get(query)?.filter == (old queries).get(query)?.filter
+  }
+
+  while storage.has_too_many_tables() {
+    invariant every _, standing in queries { standing.agrees_with(storage.tables) }
+
+    dropped = storage.drop_empty_table()
+    for _, edit standing in queries { standing.follow_drop(storage.tables, dropped) }
   }
 }
 

@@ -1,4 +1,4 @@
-// Numbers each set of components that an entity has had. Such a set is a layout, and has a table.
+// Numbers the sets of components that have a table. Such a set is a layout.
 
 import ./tables { Component }
 
@@ -6,7 +6,7 @@ import ./tables { Component }
 pub const bare = 0
 
 // Each layout is in order of index, so that a set has only one spelling. `neighbors` remembers the
-// answers of `toggle`.
+// answers of `toggle`, until a number changes.
 pub type Layouts {
   pub readonly all: List<List<Component>>,
   numbers: Map<List<Component>, Size>,
@@ -52,6 +52,19 @@ pub fn Layouts.toggle(edit self, from: Size, component: Component) -> Size {
   number = @number_of(toggled(@all[from], component))
   @neighbors[(from, component)] = number
   number
+}
+
+// Forgets a layout, and gives its number to the last one.
+pub fn Layouts.swap_remove(edit self, number: Size) {
+  proved require bare < number < @all.size
+  claim @all.size == old @all.size - 1
+  claim every kept in 0..@all.size {
+    @all[kept] == (old @all)[if kept == number { @all.size } else { kept }]
+  }
+
+  @neighbors.clear()
+  @numbers.swap_remove(@all.swap_remove(number))
+  if number < @all.size { @numbers[@all[number]] = number }
 }
 
 fn Layouts.number_of(edit self, take layout: List<Component>) -> Size {

@@ -22,19 +22,41 @@ spec fn has_changed(source: Table, row: Int, watched: [Component], since: Int) -
   }
 }
 
-// `layouts` has the matches among the first `tested` tables. Tables are only ever added, and keep
-// their components, so those answers stay true.
-pub type Standing { pub readonly filter: Filter, layouts: List<Size> = [], tested: Size = 0 }
+// `layouts` has the matches among the first `tested` tables. A table keeps its components, so those
+// answers stay true until one is dropped.
+pub type Standing { pub readonly filter: Filter, layouts: Set<Size> = Set(), tested: Size = 0 }
   claim every layout in @layouts { layout < @tested }
 
 // Whether what a query remembers is true of these tables.
 pub spec fn Standing.agrees_with(self, all: [Table]) -> Bool {
   @tested <= all.size and every layout in 0..@tested {
-    @layouts.count_of(layout) == Int(@filter.admits(all[layout].components))
+    @layouts.has(layout) == @filter.admits(all[layout].components)
   }
 }
 
 pub fn Standing.new(take filter: Filter) -> Standing { Standing { filter } }
+
+// Call this once a table has been dropped, and the last one has taken its place.
+pub fn Standing.follow_drop(edit self, all: [Table], dropped: Size) {
+  proved require @tested <= all.size + 1 and every layout in 0..min(@tested, all.size) {
+    layout == dropped or @layouts.has(layout) == @filter.admits(all[layout].components)
+  }
+
+  claim @agrees_with(all) and @filter == old @filter
+
+  if @tested > all.size {
+    @tested = all.size
+    @layouts.swap_remove(all.size)
+  }
+
+  if dropped >= @tested { return }
+
+  if @filter.admits(all[dropped].components) {
+    @layouts.add(dropped)
+  } else {
+    @layouts.swap_remove(dropped)
+  }
+}
 
 // Returns the rows that match now.
 pub fn Standing.runs(edit self, all: [Table], since: Int) -> List<Run> {
@@ -50,15 +72,11 @@ pub fn Standing.runs(edit self, all: [Table], since: Int) -> List<Run> {
   @catch_up(all)
 
   var runs = List<Run>()
-  for done, layout in @layouts {
+  for layout in @layouts {
     invariant every other, source in all {
       every row in 0..source.entities.size {
         times_covered(runs, other, row)
-          == if @filter.matches_row(source, row, since) {
-            @layouts[..done].count_of(other)
-          } else {
-            0
-          }
+          == Int(@filter.matches_row(source, row, since) and not _rest.has(other))
       }
     }
 
@@ -80,7 +98,7 @@ fn Standing.catch_up(edit self, all: [Table]) {
   claim @agrees_with(all) and @tested == all.size and @filter == old @filter
 
   while @tested < all.size {
-    if @filter.admits(all[@tested].components) { @layouts.push(@tested) }
+    if @filter.admits(all[@tested].components) { @layouts.add(@tested) }
     @tested += 1
   }
 }

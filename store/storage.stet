@@ -6,6 +6,10 @@ import ./ids { Entity }
 import ./layouts { Layouts }
 import ./tables { Cell, Component, Run, Table, times_covered }
 
+// An empty table saves work if its layout comes back, but there's no end of layouts. So empty
+// tables may outnumber the others by this many, which is a megabyte or two.
+const spare_tables = 1024
+
 // The generation says which of an index's entities is there.
 type Location { generation: u32, layout: Size, row: Size }
 
@@ -17,7 +21,10 @@ pub type Storage {
   pub readonly clock: Int = 0,
   layouts: Layouts,
   locations: List<Location?> = [],
+  occupied_tables: Size = 0,
+  last_dropped: Size = 0,
 }
+  claim @occupied_tables == @tables.count(stored => not stored.entities.is_empty())
   claim @tables.size == @layouts.all.size
   claim every layout, stored in @tables { stored.components == @layouts.all[layout] }
   // A component's values have its own size, in every table.
@@ -195,6 +202,7 @@ pub fn Storage.insert(edit self, entity: Entity) {
   claim every other: Entity { other == entity or @keeps(old self, other) }
 
   row = @tables[layouts.bare].entities.size
+  if row == 0 { @occupied_tables += 1 }
   @tables[layouts.bare].push_bare(entity)
   @locations.grow_to(Int(entity.index) + 1, none)
   @locations[entity.index] = Location { generation: entity.generation, layout: layouts.bare, row }
@@ -207,6 +215,7 @@ pub fn Storage.erase(edit self, entity: Entity) {
 
   at = @locate(entity) else return
   vacate(edit @tables[at.layout], edit @locations, at)
+  if @tables[at.layout].entities.is_empty() { @occupied_tables -= 1 }
   @locations[entity.index] = none
 }
 
@@ -241,6 +250,7 @@ fn Storage.toggle(edit self, entity: Entity, component: Component, added: [u8]) 
   from = @locate(entity) else return
   layout = @neighbor(from.layout, component)
   row = @tables[layout].entities.size
+  if row == 0 { @occupied_tables += 1 }
   @clock += 1
   @tables.edit_two(from.layout, layout, (edit source, edit target) => {
     // allow(slow-guard): The size check costs 10 to 25 ns a move. The thorough tests need it, since
@@ -249,6 +259,7 @@ fn Storage.toggle(edit self, entity: Entity, component: Component, added: [u8]) 
   })
 
   vacate(edit @tables[from.layout], edit @locations, from)
+  if @tables[from.layout].entities.is_empty() { @occupied_tables -= 1 }
   @locations[entity.index] = Location { ..from, layout, row }
 }
 
@@ -261,6 +272,63 @@ fn Storage.neighbor(edit self, from: Size, component: Component) -> Size {
   layout = @layouts.toggle(from, component)
   if layout == @tables.size { @tables.push(Table.new(@layouts.all[layout], @widths)) }
   layout
+}
+
+pub fn Storage.has_too_many_tables(self) -> Bool {
+  @tables.size - @occupied_tables > @occupied_tables + spare_tables
+}
+
+// Drops an empty table, and moves the last table into its place, which is the result.
+pub fn Storage.drop_empty_table(edit self) -> Size {
+  proved require @has_too_many_tables()
+  claim @tables.size == old @tables.size - 1
+  claim every layout, stored in @tables {
+    layout == result or stored.components == (old @tables)[layout].components
+  }
+
+  claim @clock == old @clock and @widths == old @widths
+  claim every entity: Entity { @keeps(old self, entity) }
+
+  layout = @next_empty_table()
+  @last_dropped = layout
+  @layouts.swap_remove(layout)
+  @tables.swap_remove(layout)
+  if layout < @tables.size { relocate(@tables[layout].entities, layout, edit @locations) }
+  layout
+}
+
+// Goes round the tables in turn, so that a new one isn't the first to go. Most are empty, so it
+// seldom goes far.
+fn Storage.next_empty_table(self) -> Size {
+  proved require @has_too_many_tables()
+  claim layouts.bare < result < @tables.size and @tables[result].entities.is_empty()
+
+  var layout = @last_dropped
+  loop {
+    layout = if layout + 1 < @tables.size { layout + 1 } else { layouts.bare + 1 }
+    if @tables[layout].entities.is_empty() { return layout }
+  }
+}
+
+// Records that a table's entities are in the same rows, under its new number.
+fn relocate(entities: [Entity], layout: Size, edit locations: [Location?]) {
+  proved require every row, entity in entities {
+    locations.get(entity.index) is some(some(at))
+      and at.row == row
+      and at.generation == entity.generation
+  }
+
+  claim every row, entity in entities {
+    locations[entity.index] == Location { generation: entity.generation, layout, row }
+  }
+
+  claim every index, location in locations {
+    location == (old locations)[index] or any entity in entities { entity.index == index }
+  }
+
+  for row, entity in entities {
+    locations[entity.index] = Location { generation: entity.generation, layout, row }
+  }
 }
 
 // Removes a row, and records where the table's last entity went.

@@ -273,6 +273,31 @@ test "the world agrees with the model while components are defined and queries a
   }
 }
 
+// An entity that the model never hears of goes through every set of the first 11 components, which
+// leaves enough empty tables for the world to drop them.
+fn Trial.litter(edit self) {
+  stray = @world.spawn()
+  for step in 1..1 << 11 {
+    component = Component { index: u32(step.trailing_zeros()) }
+    if ((step ^ (step >> 1)) >> component.index & 1) == 1 {
+      @world.add(stray, component, bytes_for(@widths[component.index], 0))
+    } else {
+      @world.remove(stray, component)
+    }
+  }
+
+  @world.destroy(stray)
+}
+
+test "the world agrees with the model while empty tables are dropped" {
+  set_time_limit(120s)
+  var trial = Trial.new([0, 1, 2, 3, 0, 4, 0, 7, 0, 16, 0]), rng = random.new(each(0..4))
+  for _ in 0..10 {
+    for _ in 0..40 { trial.run(random_step(edit rng, kinds: 6)) }
+    trial.litter()
+  }
+}
+
 fn random_step(edit rng: random.Rng, kinds: Size) -> Step {
   (pick, kind) = (u16(rng.below(24)), u8(rng.below(kinds)))
   match rng.below(24) {
