@@ -66,9 +66,20 @@ void statuses_come_and_go() {
   }
 }
 
+// The crowd is only ever in one table, and there are too few tables for any to be dropped.
+void a_crowd_moves_together() {
+  Game game(2000, 8);
+  for (int frame = 0; frame < 100; ++frame) {
+    ecs::Component<Status> status = game.some_status();
+    game.each(game.everyone, [&](ecs::Entity one) { game.toggle(one, status); });
+    expect_under(2 << 20, "a crowd that moves together");
+  }
+}
+
 }  // namespace
 
 int main() {
   ecs_use_allocator(&counting_allocator);
   statuses_come_and_go();
+  a_crowd_moves_together();
 }
