@@ -2,6 +2,7 @@
 #include <cstdio>
 #include <cstdlib>
 #include <random>
+#include <string>
 #include <unordered_map>
 
 #include "ecs.hpp"
@@ -30,9 +31,10 @@ const ecs_Allocator counting_allocator = {
     [](void* block) { std::free(forget(block)); },
 };
 
-void expect_under(std::size_t limit, const char* game) {
+void expect_under(std::size_t limit, const std::string& game) {
   if (0 < bytes_held && bytes_held < limit) return;
-  std::fprintf(stderr, "memory.cpp: %s holds %zu bytes, not under %zu\n", game, bytes_held, limit);
+  std::fprintf(stderr, "memory.cpp: %s holds %zu bytes, not under %zu\n", game.c_str(), bytes_held,
+               limit);
   std::exit(1);
 }
 
@@ -76,10 +78,51 @@ void a_crowd_moves_together() {
   }
 }
 
+// Does something to all of the creatures, to all but a few stragglers, or to some. Half the time
+// that's in a walk, and so is queued.
+template <class Act>
+void do_to_some(Game& game, Act act) {
+  const unsigned percents[] = {100, 100, 99, 99, 99, 99, 99, 10};
+  unsigned percent = percents[game.rng() % 8];
+  auto visit = [&](ecs::Entity one) {
+    if (game.rng() % 100 < percent) act(one);
+  };
+  if (game.rng() % 2) return game.each(game.everyone, visit);
+
+  std::vector<ecs::Entity> crowd;
+  game.each(game.everyone, [&](ecs::Entity one) { crowd.push_back(one); });
+  for (ecs::Entity one : crowd) visit(one);
+}
+
+// Whatever has happened, the world holds no more than its creatures and their tables account for.
+void memory_follows_what_is_alive(unsigned seed) {
+  Game game(0, seed % 2 ? 8 : 24);
+  game.rng.seed(seed);
+  for (int turn = 0; turn < 120; ++turn) {
+    unsigned roll = game.rng() % 40;
+    if (roll == 0) {
+      do_to_some(game, [&](ecs::Entity one) { game.destroy(one); });
+    } else if (roll == 1) {
+      do_to_some(game, [&](ecs::Entity one) { game.toggle(one, game.some_status()); });
+    } else if (game.count(game.everyone) < 1000) {
+      for (int n = 1000 + game.rng() % 1000; n > 0; --n) game.add(game.spawn(), game.body);
+    } else {
+      ecs::Component<Status> status = game.some_status();
+      do_to_some(game, [&](ecs::Entity one) { game.toggle(one, status); });
+    }
+
+    std::size_t tables = 0;
+    game.each_batch(game.everyone, [&](ecs::Batch) { ++tables; });
+    std::size_t limit = (4 << 20) + 4096 * tables + 8 * sizeof(Body) * game.count(game.everyone);
+    expect_under(limit, "the game with seed " + std::to_string(seed));
+  }
+}
+
 }  // namespace
 
 int main() {
   ecs_use_allocator(&counting_allocator);
+  for (unsigned seed = 0; seed < 6; ++seed) memory_follows_what_is_alive(seed);
   statuses_come_and_go();
   a_crowd_moves_together();
 }
