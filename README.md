@@ -106,6 +106,7 @@ The generated ecs.h lists `World`'s `every pub method` claims under "not proved"
 - All of ecs.hpp, including the loop that takes `each` through a walk's batches, and the end of a walk that's left early. It's tested with g++, under sanitizers.
 - Which reason is given for a refusal.
 - That every call finishes.
+- That memory is given back when entities leave a table.
 
 ## Where things are
 | Path | What it has |

@@ -66,6 +66,13 @@ pub fn Column.write(edit self, start: Size, end: Size, values: [u8], stamp: Int)
   @stamps[start..end].fill(stamp)
 }
 
+pub fn Column.shrink_to_fit(edit self) {
+  claim identical(self, old self)
+
+  @bytes.shrink_to_fit()
+  @stamps.shrink_to_fit()
+}
+
 // Removes a row, and moves the last row into the gap.
 pub fn Column.swap_remove(edit self, row: Size) {
   require row < @stamps.size

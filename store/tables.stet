@@ -21,11 +21,16 @@ pub spec fn times_covered(runs: [Run], layout: Int, row: Int) -> Int {
   runs.count(run => run.layout == layout and run.start <= row < run.end)
 }
 
-// `components` names the columns. It's a list of its own so that searching it is quick.
+// Room for this few rows isn't worth giving back.
+const spare_rows = 16
+
+// `components` names the columns. It's a list of its own so that searching it is quick. `peak_rows`
+// stands for how much room the lists have, and is brought up to date when a row is removed.
 pub type Table {
   pub readonly components: List<Component>,
   pub readonly entities: List<Entity> = [],
   columns: List<Column>,
+  peak_rows: Size = 0,
 }
   claim @columns.size == @components.size
   claim every at, component in @components { @components.find(component) == at }
@@ -192,6 +197,19 @@ pub fn Table.swap_remove(edit self, row: Size) {
       and every component: Component { @cell(kept, component) == (old self).cell(was, component) }
   }
 
+  @peak_rows = max(@peak_rows, @entities.size)
   for edit column in @columns { column.swap_remove(row) }
   @entities.swap_remove(row)
+
+  // Shrinking copies the rows that are left, so it waits until three times as many have gone.
+  if @peak_rows > spare_rows and @entities.size <= @peak_rows / 4 { @shrink_to_fit() }
+}
+
+// Gives back the room that a crowd has left behind.
+fn Table.shrink_to_fit(edit self) {
+  claim identical(self, Table { ..old self, peak_rows: @entities.size })
+
+  for edit column in @columns { column.shrink_to_fit() }
+  @entities.shrink_to_fit()
+  @peak_rows = @entities.size
 }
