@@ -74,6 +74,15 @@ void another_worlds_component_cannot_overrun_a_value() {
   EXPECT(is_refused(ecs_Problem_wrong_size, [&] { game.set(wolf, foreign, {}); }));
 }
 
+void a_component_that_was_never_defined_is_not_the_first_one() {
+  struct Mana { int points; };
+  Game game;
+  ecs::Entity wolf = game.spawn_with_health(9);
+  ecs::Component<Mana> mana{};
+  EXPECT(is_refused(ecs_Problem_unknown_component, [&] { game.add(wolf, mana, {5}); }));
+  EXPECT(game.get(wolf, game.health)->points == 9);
+}
+
 void a_query_stays_current() {
   Game game;
   ecs::Query active = game.create_query(ecs::Filter().has(game.health).lacks(game.frozen));
@@ -169,6 +178,7 @@ int main() {
   values_survive_a_move_between_tables();
   a_refusal_is_an_exception();
   another_worlds_component_cannot_overrun_a_value();
+  a_component_that_was_never_defined_is_not_the_first_one();
   a_query_stays_current();
   a_visitor_can_change_the_world();
   a_walk_that_is_left_early_still_ends();
