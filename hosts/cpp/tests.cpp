@@ -83,6 +83,43 @@ void a_component_that_was_never_defined_is_not_the_first_one() {
   EXPECT(game.get(wolf, game.health)->points == 9);
 }
 
+// The world has a first entity, component and query, for an id that's unset to be mistaken for.
+void no_call_takes_an_unset_id_for_a_real_one() {
+  Game game;
+  ecs::Entity wolf = game.spawn_with_health(9);
+  ecs::Query all = game.create_query({});
+  ecs::Tick start = game.now();
+
+  ecs::Component<Health> unset{};
+  EXPECT(!game.has(wolf, unset) && !game.get(wolf, unset));
+  auto is_unknown = [](auto call) { return is_refused(ecs_Problem_unknown_component, call); };
+  EXPECT(is_unknown([&] { game.add(wolf, unset); }));
+  EXPECT(is_unknown([&] { game.set(wolf, unset, {}); }));
+  EXPECT(is_unknown([&] { game.remove(wolf, unset); }));
+  EXPECT(is_unknown([&] { game.create_query(ecs::Filter().has(unset)); }));
+  EXPECT(is_unknown([&] { game.create_query(ecs::Filter().lacks(unset)); }));
+  EXPECT(is_unknown([&] { game.create_query(ecs::Filter().changed(unset)); }));
+  game.each_batch(all, [&](ecs::Batch batch) {
+    EXPECT(is_unknown([&] { batch.get(unset); }));
+    EXPECT(is_unknown([&] { batch.set(unset, {Health{1}}); }));
+  });
+
+  ecs::Entity nobody{};
+  EXPECT(!game.is_alive(nobody) && !game.has(nobody, game.health));
+  EXPECT(!game.get(nobody, game.health));
+  EXPECT(is_refused(ecs_Problem_dead_entity, [&] { game.add(nobody, game.health); }));
+  EXPECT(is_refused(ecs_Problem_dead_entity, [&] { game.set(nobody, game.health, {}); }));
+  EXPECT(is_refused(ecs_Problem_dead_entity, [&] { game.remove(nobody, game.health); }));
+  EXPECT(is_refused(ecs_Problem_dead_entity, [&] { game.destroy(nobody); }));
+
+  ecs::Query unmade{};
+  EXPECT(is_refused(ecs_Problem_unknown_query, [&] { game.count(unmade); }));
+  EXPECT(is_refused(ecs_Problem_unknown_query, [&] { game.each(unmade, [](ecs::Entity) {}); }));
+  EXPECT(is_refused(ecs_Problem_unknown_query, [&] { game.drop_query(unmade); }));
+
+  EXPECT(game.now().count == start.count && game.get(wolf, game.health)->points == 9);
+}
+
 void a_query_stays_current() {
   Game game;
   ecs::Query active = game.create_query(ecs::Filter().has(game.health).lacks(game.frozen));
@@ -178,6 +215,7 @@ int main() {
   values_survive_a_move_between_tables();
   a_refusal_is_an_exception();
   another_worlds_component_cannot_overrun_a_value();
+  no_call_takes_an_unset_id_for_a_real_one();
   a_component_that_was_never_defined_is_not_the_first_one();
   a_query_stays_current();
   a_visitor_can_change_the_world();
