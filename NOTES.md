@@ -26,4 +26,5 @@
 - An empty filter matches every entity. One that both asks for a component and rules it out matches none.
 - A walk's order is unspecified.
 - A table gives back its spare room once three quarters of its entities have left. About 40 bytes for each of the most entities ever alive at once are kept until the world is destroyed.
+- An `Entity{}`, a `Query{}` or a `Component<T>{}` refers to nothing. But ecs.h's plain `ecs_Component{}` is the first component that was defined.
 - An id from another world isn't detected if this world has one with the same numbers.

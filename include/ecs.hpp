@@ -62,6 +62,11 @@ template <class T>
 struct Component : ecs_Component {
   static_assert(std::is_trivially_copyable_v<T>, "components are stored as plain bytes");
   static constexpr std::size_t size = std::is_empty_v<T> ? 0 : sizeof(T);
+
+  // Until it's assigned from World::define, it's unknown to the world. An index of 0 would make it
+  // the first component that was defined.
+  constexpr Component() : ecs_Component{UINT32_MAX} {}
+  constexpr explicit Component(ecs_Component defined) : ecs_Component(defined) {}
 };
 
 // What a query asks for, as in Filter().has(position, velocity).lacks(frozen).
@@ -201,7 +206,8 @@ class World {
   // Each call defines a new kind of component, even for the same T.
   template <class T>
   Component<T> define() {
-    return {detail::checked(ecs_World_define_component(&world_, Component<T>::size)).ok};
+    auto defined = detail::checked(ecs_World_define_component(&world_, Component<T>::size));
+    return Component<T>(defined.ok);
   }
 
   Entity spawn() { return detail::checked(ecs_World_spawn(&world_)).ok; }
