@@ -55,6 +55,23 @@ void values_survive_a_move_between_tables() {
   EXPECT(velocity.x == 1.5 && velocity.y == -2 && velocity.z == 3);
 }
 
+// Some math libraries do this, so that a vector can be passed as an array of floats.
+struct Direction {
+  float x, y, z;
+  float* operator&() { return &x; }
+  const float* operator&() const { return &x; }
+};
+
+void a_component_may_overload_its_address() {
+  Game game;
+  auto facing = game.define<Direction>();
+  ecs::Entity wolf = game.spawn();
+  game.add(wolf, facing, {1, 2, 3});
+  EXPECT(game.get(wolf, facing)->z == 3);
+  game.set(wolf, facing, {4, 5, 6});
+  EXPECT(game.get(wolf, facing)->z == 6);
+}
+
 void a_refusal_is_an_exception() {
   Game game;
   ecs::Entity wolf = game.spawn();
@@ -213,6 +230,7 @@ void batches_are_read_and_written_whole() {
 
 int main() {
   values_survive_a_move_between_tables();
+  a_component_may_overload_its_address();
   a_refusal_is_an_exception();
   another_worlds_component_cannot_overrun_a_value();
   no_call_takes_an_unset_id_for_a_real_one();
