@@ -7,6 +7,7 @@
 #include <cstddef>
 #include <cstdint>
 #include <cstring>
+#include <memory>
 #include <optional>
 #include <stdexcept>
 #include <string>
@@ -217,7 +218,8 @@ class World {
   // Overwrites the component if the entity has it already.
   template <class T>
   void add(Entity entity, Component<T> component, const T& value = {}) {
-    detail::checked(ecs_World_add(&world_, &entity, &component, detail::bytes_of(&value)));
+    ecs_Bytes bytes = detail::bytes_of(std::addressof(value));
+    detail::checked(ecs_World_add(&world_, &entity, &component, bytes));
   }
 
   // Does nothing if the entity doesn't have the component.
@@ -236,14 +238,15 @@ class World {
     ecs_BytesOrNone found = ecs_World_get(&world_, &entity, &component);
     if (!found.is_some) return std::nullopt;
     T value{};
-    detail::copy_out(found.value, &value);
+    detail::copy_out(found.value, std::addressof(value));
     return value;
   }
 
   // Overwrites a component that the entity has.
   template <class T>
   void set(Entity entity, Component<T> component, const T& value) {
-    detail::checked(ecs_World_set(&world_, &entity, &component, detail::bytes_of(&value)));
+    ecs_Bytes bytes = detail::bytes_of(std::addressof(value));
+    detail::checked(ecs_World_set(&world_, &entity, &component, bytes));
   }
 
   // The query stays current until it's dropped.
