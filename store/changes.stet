@@ -158,6 +158,21 @@ pub fn Queue.apply(self, edit ids: Ids, edit storage: Storage) {
     }
   }
 
+  claim ids.follows(old ids)
+  claim storage.clock >= (old storage).clock and storage.widths == (old storage).widths
+
+  // What no change names is left alone.
+  claim every entity: Entity {
+    @changes().any(change => change.entity == entity) or storage.keeps(old storage, entity)
+  }
+
+  claim every entity: Entity {
+    every component: Component {
+      @changes().any(change => change.concerns(entity, component))
+        or storage.cell(entity, component) == (old storage).cell(entity, component)
+    }
+  }
+
   for done, entry in @entries {
     invariant every entity: Entity {
       storage.holds(entity)
