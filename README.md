@@ -49,7 +49,7 @@ out/game
 | `each(q, [since,] visit)` | Walks over the matches. `visit` may return false to stop. | Walks can nest |
 | `each_batch(q, [since,] visit)` | The same, in batches whose `get` and `set` copy a component for many entities at once. | Walks can nest |
 
-The queue is applied in order when the last open walk ends, even if it ends by an exception. A call that's refused, such as a change to a dead entity, throws `ecs::Error`. A game without exceptions can call the generated out/ecs.h directly.
+The queue is applied in order when the last open walk ends, even if it ends by an exception. So a queued `add` overwrites whatever `set` wrote during the walk, even after it. A call that's refused, such as a change to a dead entity, throws `ecs::Error`. A game without exceptions can call the generated out/ecs.h directly. There, copy what `get` returns before you pass it to `add` or `set`, or the wrong bytes may be stored.
 
 Use a world from one thread at a time, and only with the ids that it gave out. Running out of memory in the library ends the process. NOTES.md has the finer rules.
 
@@ -58,12 +58,12 @@ These are the best of 60 runs of hosts/cpp/load.cpp on one machine, with 10,000 
 
 | For each entity | Time |
 |-|-|
-| Reading and writing a component, by batch | 6 ns |
-| The same, one entity at a time | 50 ns |
-| Testing whether it changed | 7 ns |
-| Adding or removing a component during a walk | 230 to 480 ns |
+| Reading and writing a component, by batch | 4 ns |
+| The same, one entity at a time | 30 ns |
+| Testing whether it changed | 5 ns |
+| Adding or removing a component during a walk | 190 to 290 ns |
 
-Empty tables are kept for reuse, up to the limit below. If a game keeps passing through more sets of components than that, its tables have to be made again, and adding or removing takes up to four times as long.
+Empty tables are kept for reuse, up to the limit below. If a game keeps passing through more sets of components than that, its tables have to be made again, and adding or removing takes about three times as long.
 
 ## What's proved
 These are proved of the functions in ecs.h, for every call that returns.
@@ -76,7 +76,7 @@ These are proved of the functions in ecs.h, for every call that returns.
 
 **Entities and components**
 - Adding or removing one component never alters the bytes of another, on any entity, whether it's done at once or from the queue.
-- `add` and `set` store the bytes that they're given, and `get` returns them until that component is written again, removed or destroyed.
+- `set`, and an `add` outside a walk, store the bytes that they're given, and `get` returns them until that component is written again, removed or destroyed.
 - A batch's `get` and `set` do what `get` and `set` would for each of its entities, in their order.
 - A new entity has no components, and never gets the id of an earlier one. A destroyed one never comes back.
 - Two entities share a table exactly if they have the same components.
