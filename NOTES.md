@@ -1,12 +1,7 @@
 # Notes
 
 ## Open questions about the spec
-- **Does losing a component count as a change?** For now it doesn't: "changed" means added or written, even with the same bytes. A game that has to react to a loss can add a marker component.
-- **If a query watches several components, must all of them have changed?** For now one is enough.
-- **Are writes queued during a walk too?** For now only structural changes are: spawning, destroying, adding and removing. Writing a component that an entity already has takes effect at once.
-- **Should a queued `add` overwrite a later `set`?** For now it does. On an entity that has health, `add(e, health, 100)` and then `set(e, health, 5)` leave 5 outside a walk, but 100 inside one, so the write is lost with no error. The alternative is for `set` to replace the queued bytes too.
-- **Should an id from another world be refused?** For now it isn't if this world has one with the same numbers, so `b.destroy(entity_of_a)` destroys one of b's. Refusing it would need a world's number in every id.
-- **Is an entity still visited if it's destroyed earlier in the same walk?** For now it is, since it matched at the start. It's alive until the walk ends.
+None.
 
 ## Rules that must always hold
 1. A walk visits each entity that matched at its start exactly once, and visits no other.
@@ -16,9 +11,17 @@
 5. A standing query is never out of date, however long ago it was made.
 6. A component counts as changed since a moment exactly if it was added or written after that moment.
 7. A call that's refused changes nothing.
-8. Memory and a walk's time don't grow with how long a game has been played.
+8. Memory and a walk's time don't grow with how long a game has been played. That includes a watch's memory, even if it's never read.
+9. A game that starts with an empty set, and for each of a watch's reports removes the departures and then adds the arrivals, has exactly the entities that match at that read. It never removes one that's absent or adds one that's present.
+10. A departure's values are the ones that this entity had as it left, never later ones or another entity's.
 
 ## Other rules
+- Losing a component isn't a change. "Changed" means added or written, even with the same bytes.
+- If a query asks for changes in several components, a change in one is enough.
+- Only spawning, destroying, adding and removing are queued during a walk. A write takes effect at once.
+- A queued `add` overwrites a write that's made during its walk, even a later one.
+- An id from another world needn't be detected, so `b.destroy(entity_of_a)` may destroy one of b's.
+- An entity that's destroyed during a walk is still visited, and is alive until the queue is applied.
 - Adding a component that an entity already has overwrites it. Removing one that it lacks does nothing.
 - Changing or destroying a dead entity is refused, and reading one finds nothing. A change that's queued behind its entity's destruction is dropped, so two walkers may destroy the same entity.
 - An entity that's spawned during a walk is alive at once, but has no components and matches no query until the queue is applied. So `set` can't write a component whose addition is still queued.
@@ -27,4 +30,17 @@
 - An empty filter matches every entity. One that both asks for a component and rules it out matches none.
 - A walk's order is unspecified.
 - A table gives back its spare room once three quarters of its entities have left. About 40 bytes for each of the most entities ever alive at once are kept until the world is destroyed.
-- An `Entity{}`, a `Query{}` or a `Component<T>{}` refers to nothing. But ecs.h's plain `ecs_Component{}` is the first component that was defined.
+- An `Entity{}`, a `Query{}`, a `Watch{}` or a `Component<T>{}` refers to nothing. But ecs.h's plain `ecs_Component{}` is the first component that was defined.
+
+### Watches
+- A watch's arrivals are the entities that match now, and haven't matched without a break since its previous read. At the first read, that's all that match.
+- Its departures are the entities that matched at the previous read and have stopped matching at any time since, by losing a component, gaining one that's ruled out, or being destroyed.
+- An entity is in each list at most once, in no set order. One that left and came back is in both. One that came and went between two reads is in neither.
+- A departure has the entity's own id, and the value that each of the filter's required components had just before the entity first stopped matching.
+- Writing a component, adding over one that's there, or gaining or losing one that the filter doesn't name, is neither an arrival nor a departure.
+- Queued changes count when they're applied, one at a time and in order, so a queued removal and then an addition is a break.
+- Watches are independent, even with the same filter.
+- A report stays the same whatever the game then does, even if it drops the watch or destroys the world. Reading changes no entity and no time of change.
+- These are refused: a watch whose filter asks for changed components or names an undefined one, reading or dropping a watch that was dropped or never made, and asking a departure for a component that its filter doesn't require.
+- After the first, a read takes time in proportion to what has happened since the previous one. A game with no watches pays nothing for them.
+- A watch keeps room for the most arrivals that it has had at once, until it's read or dropped.
