@@ -14,6 +14,7 @@ import ./store/ids { Entity, Ids }
 import ./store/queries { Filter, Standing }
 import ./store/storage { Storage }
 import ./store/tables { Component, Run }
+import ./store/watches { Watch, Watcher, announce }
 
 // Why a call was refused. A call that's refused changes nothing.
 pub table Problem   | message: Str {
@@ -25,6 +26,8 @@ pub table Problem   | message: Str {
   unknown_walk      | "the walk has ended, or never began"
   unknown_batch     | "the walk has no such batch"
   out_of_ids        | "all 2^32 ids are taken"
+  unknown_watch     | "the watch was dropped, or never made"
+  changed_in_watch  | "a watch can't ask for changed components"
 }
 
 export fn describe(problem: Problem) -> Str { problem.message }
@@ -38,7 +41,10 @@ pub data Query { serial: Int }
 // An open walk. Its entities come in batches, which are numbered from 0, and are never empty.
 pub data Walk { serial: Int, batch_count: Int }
 
-// Each query and walk gets the next serial number, so one that's over is never mistaken for
+// Who entered and left a watch's filter between two reads. It shares nothing with its world.
+pub type Report { arrived: List<Entity>, departed: List<Entity> }
+
+// Each query, walk and watch gets the next serial number, so one that's over is never mistaken for
 // another. A walk keeps the rows that matched at its start, with a run for each batch.
 //
 // `stet prove` proves all of this type's claims, and a release isn't built unless it does. The
@@ -49,6 +55,7 @@ pub type World {
   storage: Storage,
   queries: Map<Query, Standing> = Map(),
   walks: Map<Walk, List<Run>> = Map(),
+  watchers: Map<Watch, Watcher> = Map(),
   queue: Queue,
   last_serial: Int = 0,
 }
@@ -202,10 +209,12 @@ export fn World.spawn(edit self) -> Entity fails Problem {
   }
 
   entity = @ids.issue() else fail :out_of_ids
+  change = Change { entity, action: :spawn }
   if @walks.is_empty() {
+    announce(change, @storage, edit @watchers)
     @storage.insert(entity)
   } else {
-    @queue.push(Change { entity, action: :spawn }, [])
+    @queue.push(change, [])
   }
 
   entity
@@ -460,9 +469,37 @@ export fn World.end_walk(edit self, walk: Walk) fails Problem {
   if @walks.swap_remove(walk) is none { fail :unknown_walk }
   if not @walks.is_empty() { return }
 
-  replace(edit @queue, Queue.new()).apply(edit @ids, edit @storage)
+  replace(edit @queue, Queue.new()).apply(edit @ids, edit @storage, edit @watchers)
   tidy(edit @storage, edit @queries)
 }
+
+// Makes a watch, which keeps track of who enters and leaves a filter until it's dropped.
+export fn World.create_watch(edit self, filter: Filter) -> Watch fails Problem {
+  if not filter.changed.is_empty() { fail :changed_in_watch }
+  for component in filter.has + filter.lacks { @check_defined(component) }
+  watch = Watch { serial: @next_serial() }
+  @watchers[watch] = Watcher.new(filter, @storage)
+  watch
+}
+
+// Frees a watch. Its reports are still good.
+export fn World.drop_watch(edit self, watch: Watch) fails Problem {
+  if @watchers.swap_remove(watch) is none { fail :unknown_watch }
+}
+
+// Reports what has happened since the watch's previous read. Queued changes haven't happened yet.
+export fn World.read_watch(edit self, watch: Watch) -> Report fails Problem {
+  edit watcher = @watchers.get(watch) else fail :unknown_watch
+  (arrived, departed) = watcher.drain()
+  Report { arrived, departed }
+}
+
+// The entities that matched at this read, and hadn't without a break since the previous one.
+export fn Report.arrivals(self) -> [Entity] { @arrived }
+
+// The entities that matched at the previous read, and stopped at some time since. One that came
+// back is an arrival too, so handle these first.
+export fn Report.departures(self) -> [Entity] { @departed }
 
 // Whether an entity is as it was before.
 spec fn World.keeps(self, before: World, entity: Entity) -> Bool {
@@ -480,7 +517,7 @@ fn World.request(edit self, change: Change, value: [u8]) {
   proved require change.fits(value, @storage.widths)
 
   if @walks.is_empty() {
-    change.apply(value, edit @ids, edit @storage)
+    change.apply(value, edit @ids, edit @storage, edit @watchers)
     tidy(edit @storage, edit @queries)
   } else {
     @queue.push(change, value)

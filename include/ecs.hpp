@@ -37,6 +37,7 @@ namespace ecs {
 // Entity{} is never alive.
 using Entity = ecs_Entity;
 using Query = ecs_Query;
+using Watch = ecs_Watch;
 
 // A moment, from World::now(). Everything has changed since Tick{}.
 using Tick = ecs_Tick;
@@ -70,7 +71,7 @@ struct Component : ecs_Component {
   constexpr explicit Component(ecs_Component defined) : ecs_Component(defined) {}
 };
 
-// What a query asks for, as in Filter().has(position, velocity).lacks(frozen).
+// What a query or a watch asks for, as in Filter().has(position, velocity).lacks(frozen).
 class Filter {
  public:
   // The entity has all of these.
@@ -96,6 +97,16 @@ class Filter {
 
  private:
   friend class World;
+
+  // A capacity of 0 tells the library that a list is only lent.
+  ecs_Filter lend() {
+    ecs_Filter lent{};
+    lent.has = {has_.data(), has_.size(), 0};
+    lent.lacks = {lacks_.data(), lacks_.size(), 0};
+    lent.changed = {changed_.data(), changed_.size(), 0};
+    return lent;
+  }
+
   std::vector<ecs_Component> has_, lacks_, changed_;
 };
 
@@ -118,11 +129,6 @@ void copy_out(ecs_Bytes bytes, T* values, std::size_t count = 1) {
   // The sizes can differ if the component was defined in another world.
   if (bytes.size != count * Component<T>::size) throw Error(ecs_Problem_wrong_size);
   if (bytes.size > 0) std::memcpy(static_cast<void*>(values), bytes.data, bytes.size);
-}
-
-// A capacity of 0 tells the library that the list is only lent.
-inline ecs_ComponentList lend(std::vector<ecs_Component>& components) {
-  return {components.data(), components.size(), 0};
 }
 
 // A visitor returns nothing, or else a bool that says whether to go on.
@@ -151,6 +157,17 @@ class OpenWalk {
  private:
   ecs_World* world_;
   ecs_Walk walk_;
+};
+
+// Frees the library's side of a report.
+struct OwnedReport {
+  OwnedReport(ecs_World* world, Watch watch)
+      : handle(checked(ecs_World_read_watch(world, &watch)).ok) {}
+  ~OwnedReport() { ecs_drop_Report(&handle); }
+  OwnedReport(const OwnedReport&) = delete;
+  OwnedReport& operator=(const OwnedReport&) = delete;
+
+  ecs_Report handle;
 };
 
 }  // namespace detail
@@ -194,6 +211,25 @@ class Batch {
   ecs_World* world_;
   ecs_Walk walk_;
   std::int64_t number_;
+};
+
+// An entity that matched at a watch's previous read, and has stopped at some time since.
+class Departure {
+ public:
+  Entity entity() const { return entity_; }
+
+ private:
+  friend class World;
+  explicit Departure(Entity entity) : entity_(entity) {}
+
+  Entity entity_;
+};
+
+// Who left and entered a watch's filter between two reads, in no set order. An entity that left and
+// came back is in both lists, so handle the departures first. It may outlive its watch and world.
+struct Report {
+  std::vector<Departure> departures;
+  std::vector<Entity> arrivals;
 };
 
 // Use a world from one thread at a time, and only with the ids that it gave out.
@@ -251,10 +287,7 @@ class World {
 
   // The query stays current until it's dropped.
   Query create_query(Filter filter) {
-    ecs_Filter lent{};
-    lent.has = detail::lend(filter.has_);
-    lent.lacks = detail::lend(filter.lacks_);
-    lent.changed = detail::lend(filter.changed_);
+    ecs_Filter lent = filter.lend();
     return detail::checked(ecs_World_create_query(&world_, &lent)).ok;
   }
 
@@ -296,6 +329,27 @@ class World {
     for (std::int64_t number = 0; number < open.walk().batch_count; ++number) {
       if (!detail::goes_on(visit, Batch(&world_, open.walk(), number))) return;
     }
+  }
+
+  // The watch keeps track of who enters and leaves the filter, which can't have `changed`.
+  Watch create_watch(Filter filter) {
+    ecs_Filter lent = filter.lend();
+    return detail::checked(ecs_World_create_watch(&world_, &lent)).ok;
+  }
+
+  void drop_watch(Watch watch) { detail::checked(ecs_World_drop_watch(&world_, &watch)); }
+
+  // Reports what has happened since the previous read. At the first, all that match are arrivals.
+  Report read_watch(Watch watch) {
+    detail::OwnedReport owned(&world_, watch);
+    ecs_EntitySlice departed = ecs_Report_departures(&owned.handle);
+    ecs_EntitySlice arrived = ecs_Report_arrivals(&owned.handle);
+    Report report{{}, {arrived.data, arrived.data + arrived.size}};
+    report.departures.reserve(departed.size);
+    for (std::size_t n = 0; n < departed.size; ++n) {
+      report.departures.push_back(Departure(departed.data[n]));
+    }
+    return report;
   }
 
  private:

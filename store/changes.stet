@@ -3,6 +3,7 @@
 import ./ids { Entity, Ids }
 import ./storage { Fate, Storage }
 import ./tables { Component }
+import ./watches { Watch, Watcher, announce }
 
 pub type Action = spawn | destroy | add(Component) | remove(Component)
 
@@ -23,7 +24,13 @@ pub spec fn Change.fits(self, value: [u8], widths: [Size]) -> Bool {
 }
 
 // The value is empty unless the change is an addition.
-pub fn Change.apply(self, value: [u8], edit ids: Ids, edit storage: Storage) {
+pub fn Change.apply(
+  self,
+  value: [u8],
+  edit ids: Ids,
+  edit storage: Storage,
+  edit watchers: Map<Watch, Watcher>,
+) {
   proved require @fits(value, storage.widths)
   proved require every entity: Entity {
     if storage.holds(entity) { ids.is_alive(entity) }
@@ -61,6 +68,7 @@ pub fn Change.apply(self, value: [u8], edit ids: Ids, edit storage: Storage) {
 
   if not ids.is_alive(@entity) { return }  // An earlier change in the queue destroyed it.
 
+  announce(self, storage, edit watchers)
   match @action {
     :spawn => storage.insert(@entity)
     :add(component) => storage.add(@entity, component, value)
@@ -140,7 +148,7 @@ pub fn Queue.push(edit self, change: Change, value: [u8]) {
 }
 
 // Makes the changes, in order.
-pub fn Queue.apply(self, edit ids: Ids, edit storage: Storage) {
+pub fn Queue.apply(self, edit ids: Ids, edit storage: Storage, edit watchers: Map<Watch, Watcher>) {
   proved require @fits(storage.widths)
   proved require every entity: Entity {
     storage.holds(entity) == (ids.is_alive(entity) and not @spawns(entity))
@@ -188,6 +196,6 @@ pub fn Queue.apply(self, edit ids: Ids, edit storage: Storage) {
       }
     }
 
-    entry.change.apply(@bytes[entry.start..entry.end], edit ids, edit storage)
+    entry.change.apply(@bytes[entry.start..entry.end], edit ids, edit storage, edit watchers)
   }
 }

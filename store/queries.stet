@@ -103,7 +103,7 @@ fn Standing.catch_up(edit self, all: [Table]) {
   }
 }
 
-fn Filter.admits(self, candidate: [Component]) -> Bool {
+pub fn Filter.admits(self, candidate: [Component]) -> Bool {
   @has.all(wanted => candidate.has(wanted))
     and not @lacks.any(banned => candidate.has(banned))
     and (@changed.is_empty() or @changed.any(watched => candidate.has(watched)))

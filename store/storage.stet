@@ -128,6 +128,11 @@ fn Storage.locate(self, entity: Entity) -> Location? {
   if location.generation == entity.generation { location } else { none }
 }
 
+// Returns none if the entity isn't stored.
+pub fn Storage.components_of(self, entity: Entity) -> [Component]? {
+  @tables[(try @locate(entity)).layout].components
+}
+
 pub fn Storage.get(self, entity: Entity, component: Component) -> [u8]? {
   claim result == @cell(entity, component)?.bytes
 

@@ -100,11 +100,12 @@ void a_component_that_was_never_defined_is_not_the_first_one() {
   EXPECT(game.get(wolf, game.health)->points == 9);
 }
 
-// The world has a first entity, component and query, for an id that's unset to be mistaken for.
+// The world has a first entity, component, query and watch, for an unset id to be mistaken for.
 void no_call_takes_an_unset_id_for_a_real_one() {
   Game game;
   ecs::Entity wolf = game.spawn_with_health(9);
   ecs::Query all = game.create_query({});
+  game.create_watch({});
   ecs::Tick start = game.now();
 
   ecs::Component<Health> unset{};
@@ -116,6 +117,8 @@ void no_call_takes_an_unset_id_for_a_real_one() {
   EXPECT(is_unknown([&] { game.create_query(ecs::Filter().has(unset)); }));
   EXPECT(is_unknown([&] { game.create_query(ecs::Filter().lacks(unset)); }));
   EXPECT(is_unknown([&] { game.create_query(ecs::Filter().changed(unset)); }));
+  EXPECT(is_unknown([&] { game.create_watch(ecs::Filter().has(unset)); }));
+  EXPECT(is_unknown([&] { game.create_watch(ecs::Filter().lacks(unset)); }));
   game.each_batch(all, [&](ecs::Batch batch) {
     EXPECT(is_unknown([&] { batch.get(unset); }));
     EXPECT(is_unknown([&] { batch.set(unset, {Health{1}}); }));
@@ -133,6 +136,9 @@ void no_call_takes_an_unset_id_for_a_real_one() {
   EXPECT(is_refused(ecs_Problem_unknown_query, [&] { game.count(unmade); }));
   EXPECT(is_refused(ecs_Problem_unknown_query, [&] { game.each(unmade, [](ecs::Entity) {}); }));
   EXPECT(is_refused(ecs_Problem_unknown_query, [&] { game.drop_query(unmade); }));
+
+  EXPECT(is_refused(ecs_Problem_unknown_watch, [&] { game.read_watch(ecs::Watch{}); }));
+  EXPECT(is_refused(ecs_Problem_unknown_watch, [&] { game.drop_watch(ecs::Watch{}); }));
 
   EXPECT(game.now().count == start.count && game.get(wolf, game.health)->points == 9);
 }
@@ -226,6 +232,25 @@ void batches_are_read_and_written_whole() {
   EXPECT(is_refused(ecs_Problem_unknown_walk, [&] { kept->get(game.health); }));
 }
 
+void a_watch_reports_who_left_and_entered() {
+  Game game;
+  ecs::Entity wolf = game.spawn_with_health(9);
+  ecs::Watch active = game.create_watch(ecs::Filter().has(game.health).lacks(game.frozen));
+  ecs::Report first = game.read_watch(active);
+  EXPECT(first.departures.empty() && first.arrivals == std::vector{wolf});
+
+  game.add(wolf, game.frozen);
+  ecs::Entity lamb = game.spawn_with_health(3);
+  ecs::Report second = game.read_watch(active);
+  EXPECT(second.departures.size() == 1 && second.departures[0].entity() == wolf);
+  EXPECT(second.arrivals == std::vector{lamb});
+
+  game.drop_watch(active);
+  EXPECT(is_refused(ecs_Problem_unknown_watch, [&] { game.read_watch(active); }));
+  EXPECT(is_refused(ecs_Problem_changed_in_watch,
+                    [&] { game.create_watch(ecs::Filter().changed(game.health)); }));
+}
+
 }  // namespace
 
 int main() {
@@ -240,4 +265,5 @@ int main() {
   a_walk_that_is_left_early_still_ends();
   a_walk_finds_what_changed_since_a_tick();
   batches_are_read_and_written_whole();
+  a_watch_reports_who_left_and_entered();
 }

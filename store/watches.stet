@@ -1,0 +1,70 @@
+// A watch hears of each structural change, and remembers who has entered and left its filter since
+// it was last read.
+
+import ./changes { Action, Change }
+import ./ids { Entity }
+import ./queries { Filter }
+import ./storage { Storage }
+import ./tables { Component }
+
+// A watch, from `create_watch`.
+pub data Watch { serial: Int }
+
+// An entity that leaves is forgotten if it's in `arrived`, since the game never heard of it. So
+// `arrived` only has entities that match now, and `departed` ones that matched at the last read.
+pub type Watcher {
+  pub readonly filter: Filter,
+  pub readonly arrived: Set<Entity>,
+  pub readonly departed: List<Entity> = [],
+}
+
+// All that match already are arrivals.
+pub fn Watcher.new(take filter: Filter, storage: Storage) -> Watcher {
+  var arrived = Set<Entity>()
+  for stored in storage.tables {
+    if filter.admits(stored.components) { arrived.extend(stored.entities) }
+  }
+
+  Watcher { filter, arrived }
+}
+
+// Returns the arrivals and the departures, and starts again with none. Their room goes with them.
+pub fn Watcher.drain(edit self) -> (List<Entity>, List<Entity>) {
+  (replace(edit @arrived, Set()).into_list(), @departed.take())
+}
+
+// Call this just before a change is made to a living entity.
+pub fn announce(change: Change, storage: Storage, edit watchers: Map<Watch, Watcher>) {
+  for _, edit watcher in watchers { watcher.observe(change, storage) }
+}
+
+fn Watcher.observe(edit self, change: Change, storage: Storage) {
+  entity = change.entity
+  components = storage.components_of(entity)
+  matches_now = components is some(present) and @filter.admits(present)
+  if matches_now == will_match(@filter, components, change.action) { return }
+
+  if not matches_now {
+    @arrived.add(entity)
+  } else if not @arrived.swap_remove(entity) {
+    @departed.push(entity)
+  }
+}
+
+// Whether an entity will match after an action. It has no list of components until it's stored.
+fn will_match(filter: Filter, components: [Component]?, action: Action) -> Bool {
+  match action {
+    :spawn => filter.has.is_empty()
+    :destroy => false
+    :add(gained) => {
+      components is some(present)
+        and filter.has.all(wanted => wanted == gained or present.has(wanted))
+        and not filter.lacks.any(banned => banned == gained or present.has(banned))
+    }
+    :remove(lost) => {
+      components is some(present)
+        and filter.has.all(wanted => wanted != lost and present.has(wanted))
+        and not filter.lacks.any(banned => banned != lost and present.has(banned))
+    }
+  }
+}
