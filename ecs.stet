@@ -13,7 +13,7 @@ import ./store/column { nth_value }
 import ./store/ids { Entity, Ids }
 import ./store/queries { Filter, Standing }
 import ./store/storage { Storage }
-import ./store/tables { Component, Run }
+import ./store/tables { Component, Run, Table }
 import ./store/watches { Watch, Watcher, announce }
 
 // Why a call was refused. A call that's refused changes nothing.
@@ -28,6 +28,8 @@ pub table Problem   | message: Str {
   out_of_ids        | "all 2^32 ids are taken"
   unknown_watch     | "the watch was dropped, or never made"
   changed_in_watch  | "a watch can't ask for changed components"
+  unknown_departure | "the report has no such departure"
+  not_required      | "the watch's filter doesn't require the component"
 }
 
 export fn describe(problem: Problem) -> Str { problem.message }
@@ -42,7 +44,7 @@ pub data Query { serial: Int }
 pub data Walk { serial: Int, batch_count: Int }
 
 // Who entered and left a watch's filter between two reads. It shares nothing with its world.
-pub type Report { arrived: List<Entity>, departed: List<Entity> }
+pub type Report { arrived: List<Entity>, departed: Table }
 
 // Each query, walk and watch gets the next serial number, so one that's over is never mistaken for
 // another. A walk keeps the rows that matched at its start, with a run for each batch.
@@ -490,7 +492,7 @@ export fn World.drop_watch(edit self, watch: Watch) fails Problem {
 // Reports what has happened since the watch's previous read. Queued changes haven't happened yet.
 export fn World.read_watch(edit self, watch: Watch) -> Report fails Problem {
   edit watcher = @watchers.get(watch) else fail :unknown_watch
-  (arrived, departed) = watcher.drain()
+  (arrived, departed) = watcher.drain(@storage.widths)
   Report { arrived, departed }
 }
 
@@ -499,7 +501,14 @@ export fn Report.arrivals(self) -> [Entity] { @arrived }
 
 // The entities that matched at the previous read, and stopped at some time since. One that came
 // back is an arrival too, so handle these first.
-export fn Report.departures(self) -> [Entity] { @departed }
+export fn Report.departures(self) -> [Entity] { @departed.entities }
+
+// Returns the bytes that one of `departures`, counting from 0, had for a required component just
+// before it first stopped matching. They may not be aligned, and last as long as the report.
+export fn Report.get(self, departure: Int, component: Component) -> [u8] fails Problem {
+  if not 0 <= departure < @departed.entities.size { fail :unknown_departure }
+  @departed.value(departure, component) else fail :not_required
+}
 
 // Whether an entity is as it was before.
 spec fn World.keeps(self, before: World, entity: Entity) -> Bool {

@@ -12,6 +12,7 @@
 #include <stdexcept>
 #include <string>
 #include <type_traits>
+#include <utility>
 #include <vector>
 
 // ecs.h would otherwise hide its types, and g++ would warn about each struct of a game's that holds
@@ -159,7 +160,7 @@ class OpenWalk {
   ecs_Walk walk_;
 };
 
-// Frees the library's side of a report.
+// The library's side of a report, which its departures share.
 struct OwnedReport {
   OwnedReport(ecs_World* world, Watch watch)
       : handle(checked(ecs_World_read_watch(world, &watch)).ok) {}
@@ -216,13 +217,25 @@ class Batch {
 // An entity that matched at a watch's previous read, and has stopped at some time since.
 class Departure {
  public:
-  Entity entity() const { return entity_; }
+  Entity entity() const { return ecs_Report_departures(&report_->handle).data[number_]; }
+
+  // Returns the value that a component had just before the entity first stopped matching. It has to
+  // be one that the watch's filter requires.
+  template <class T>
+  T get(Component<T> component) const {
+    ecs_Bytes found = detail::checked(ecs_Report_get(&report_->handle, number_, &component)).ok;
+    T value{};
+    detail::copy_out(found, std::addressof(value));
+    return value;
+  }
 
  private:
   friend class World;
-  explicit Departure(Entity entity) : entity_(entity) {}
+  Departure(std::shared_ptr<const detail::OwnedReport> report, std::int64_t number)
+      : report_(std::move(report)), number_(number) {}
 
-  Entity entity_;
+  std::shared_ptr<const detail::OwnedReport> report_;
+  std::int64_t number_;
 };
 
 // Who left and entered a watch's filter between two reads, in no set order. An entity that left and
@@ -341,14 +354,12 @@ class World {
 
   // Reports what has happened since the previous read. At the first, all that match are arrivals.
   Report read_watch(Watch watch) {
-    detail::OwnedReport owned(&world_, watch);
-    ecs_EntitySlice departed = ecs_Report_departures(&owned.handle);
-    ecs_EntitySlice arrived = ecs_Report_arrivals(&owned.handle);
+    auto owned = std::make_shared<const detail::OwnedReport>(&world_, watch);
+    ecs_EntitySlice departed = ecs_Report_departures(&owned->handle);
+    ecs_EntitySlice arrived = ecs_Report_arrivals(&owned->handle);
     Report report{{}, {arrived.data, arrived.data + arrived.size}};
     report.departures.reserve(departed.size);
-    for (std::size_t n = 0; n < departed.size; ++n) {
-      report.departures.push_back(Departure(departed.data[n]));
-    }
+    for (std::size_t n = 0; n < departed.size; ++n) report.departures.push_back(Departure(owned, n));
     return report;
   }
 

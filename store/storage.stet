@@ -140,6 +140,12 @@ pub fn Storage.get(self, entity: Entity, component: Component) -> [u8]? {
   @tables[at.layout].value(at.row, component)
 }
 
+// Adds an entity to a table that isn't one of these, with its values for that table's components.
+pub fn Storage.copy_row(self, entity: Entity, edit target: Table) {
+  at = @locate(entity) else panic("only a stored entity is copied")
+  target.push_from(@tables[at.layout], at.row, [], @clock)
+}
+
 // Overwrites a value. Returns false if the entity doesn't have the component.
 pub fn Storage.write(edit self, entity: Entity, component: Component, value: [u8]) -> Bool {
   proved require @widths.get(component.index) == value.size

@@ -5,17 +5,18 @@ import ./changes { Action, Change }
 import ./ids { Entity }
 import ./queries { Filter }
 import ./storage { Storage }
-import ./tables { Component }
+import ./tables { Component, Table }
 
 // A watch, from `create_watch`.
 pub data Watch { serial: Int }
 
 // An entity that leaves is forgotten if it's in `arrived`, since the game never heard of it. So
 // `arrived` only has entities that match now, and `departed` ones that matched at the last read.
+// `departed` has a copy of each one's row as it left, with just the components that are required.
 pub type Watcher {
   pub readonly filter: Filter,
   pub readonly arrived: Set<Entity>,
-  pub readonly departed: List<Entity> = [],
+  pub readonly departed: Table,
 }
 
 // All that match already are arrivals.
@@ -25,12 +26,16 @@ pub fn Watcher.new(take filter: Filter, storage: Storage) -> Watcher {
     if filter.admits(stored.components) { arrived.extend(stored.entities) }
   }
 
-  Watcher { filter, arrived }
+  // A filter may name a component twice, but a table has one column for each.
+  var required = List<Component>()
+  for component in filter.has { required.push_unique(component) }
+  Watcher { filter, arrived, departed: Table.new(required, storage.widths) }
 }
 
 // Returns the arrivals and the departures, and starts again with none. Their room goes with them.
-pub fn Watcher.drain(edit self) -> (List<Entity>, List<Entity>) {
-  (replace(edit @arrived, Set()).into_list(), @departed.take())
+pub fn Watcher.drain(edit self, widths: [Size]) -> (List<Entity>, Table) {
+  emptied = Table.new(@departed.components, widths)
+  (replace(edit @arrived, Set()).into_list(), replace(edit @departed, emptied))
 }
 
 // Call this just before a change is made to a living entity.
@@ -47,7 +52,7 @@ fn Watcher.observe(edit self, change: Change, storage: Storage) {
   if not matches_now {
     @arrived.add(entity)
   } else if not @arrived.swap_remove(entity) {
-    @departed.push(entity)
+    storage.copy_row(entity, edit @departed)
   }
 }
 

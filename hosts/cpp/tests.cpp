@@ -251,6 +251,42 @@ void a_watch_reports_who_left_and_entered() {
                     [&] { game.create_watch(ecs::Filter().changed(game.health)); }));
 }
 
+void a_departure_outlives_its_report_and_its_world() {
+  auto game = std::make_unique<Game>();
+  auto health = game->health;
+  auto velocity = game->velocity;
+  auto frozen = game->frozen;
+  ecs::Entity wolf = game->spawn_with_health(9);
+  game->add(wolf, velocity, {1.5, -2, 3});
+  game->add(wolf, frozen);
+  ecs::Watch statues = game->create_watch(ecs::Filter().has(frozen, velocity));
+  game->read_watch(statues);
+  game->destroy(wolf);
+
+  ecs::Departure departure = game->read_watch(statues).departures.at(0);
+  game.reset();
+  EXPECT(departure.entity() == wolf && departure.get(velocity).z == 3);
+  departure.get(frozen);
+  EXPECT(is_refused(ecs_Problem_not_required, [&] { departure.get(health); }));
+  EXPECT(is_refused(ecs_Problem_not_required, [&] { departure.get(ecs::Component<Health>{}); }));
+}
+
+void a_game_can_change_the_world_while_it_goes_through_a_report() {
+  Game game;
+  std::vector<ecs::Entity> pack;
+  for (int n = 0; n < 100; ++n) pack.push_back(game.spawn_with_health(n));
+  ecs::Watch living = game.create_watch(ecs::Filter().has(game.health));
+  for (ecs::Entity wolf : game.read_watch(living).arrivals) game.destroy(wolf);
+
+  for (const ecs::Departure& departure : game.read_watch(living).departures) {
+    game.spawn_with_health(-1);
+    EXPECT(pack.at(departure.get(game.health).points) == departure.entity());
+  }
+
+  ecs::Report next = game.read_watch(living);
+  EXPECT(next.departures.empty() && next.arrivals.size() == 100);
+}
+
 }  // namespace
 
 int main() {
@@ -266,4 +302,6 @@ int main() {
   a_walk_finds_what_changed_since_a_tick();
   batches_are_read_and_written_whole();
   a_watch_reports_who_left_and_entered();
+  a_departure_outlives_its_report_and_its_world();
+  a_game_can_change_the_world_while_it_goes_through_a_report();
 }
