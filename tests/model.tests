@@ -5,26 +5,38 @@ import ../ecs { Query, Tick, Walk, World }
 import ../store/ids { Entity }
 import ../store/queries { Filter }
 import ../store/tables { Component }
+import ../store/watches { Watch }
 
 // The model's time is the number of the step.
 data Part { bytes: List<u8>, changed_at: Int }
 data Creature { is_findable: Bool = false, parts: Map<Component, Part> = Map() }
 type Wish = appear | die | gain(Component, List<u8>) | lose(Component)
 
+// `seen` has those that matched at the last read, and `left` has each of them that has stopped
+// since, as it was just before it first did.
+data Lookout { filter: Filter, seen: Set<Entity> = Set(), left: Map<Entity, Creature> = Map() }
+
 data Model {
   creatures: Map<Entity, Creature> = Map(),
   wishes: List<(Entity, Wish)> = [],
+  lookouts: Map<Watch, Lookout> = Map(),
   time: Int = 0,
 }
 
 fn Model.grant_wishes(edit self) {
   for (entity, wish) in @wishes.take() {
     edit creature = @creatures.get(entity) else continue
+    before = copy creature
     match wish {
       :appear => creature.is_findable = true
       :gain(component, bytes) => creature.parts[component] = Part { bytes, changed_at: @time }
       :lose(component) => _ = creature.parts.swap_remove(component)
       :die => _ = @creatures.swap_remove(entity)
+    }
+
+    for _, edit lookout in @lookouts {
+      if @creatures.get(entity) is some(after) and after.matches(lookout.filter, 0) { continue }
+      if lookout.seen.has(entity) and not lookout.left.has(entity) { lookout.left[entity] = before }
     }
   }
 }
@@ -38,17 +50,17 @@ fn Model.write(edit self, entity: Entity, component: Component, bytes: [u8]) {
   creature.parts[component] = Part { bytes, changed_at: @time }
 }
 
+fn Creature.matches(self, filter: Filter, since: Int) -> Bool {
+  @is_findable
+    and filter.has.all(component => @parts.has(component))
+    and filter.lacks.all(component => not @parts.has(component))
+    and (filter.changed.is_empty()
+      or @parts.any((component, part) => filter.changed.has(component) and part.changed_at > since))
+}
+
 fn Model.matches(self, filter: Filter, since: Int) -> Set<Entity> {
   Set.of(@creatures.filter_map((entity, creature) => {
-    parts = creature.parts
-    is_match = creature.is_findable
-      and filter.has.all(component => parts.has(component))
-      and filter.lacks.all(component => not parts.has(component))
-      and (filter.changed.is_empty()
-        or parts.any(
-          (component, part) => filter.changed.has(component) and part.changed_at > since
-        ))
-    if is_match { entity } else { none }
+    if creature.matches(filter, since) { entity } else { none }
   }))
 }
 
@@ -73,9 +85,12 @@ type Step =
   | drop_query(Pick)
   | begin_walk(Pick, Pick)
   | end_walk(Pick)
+  | create_watch(List<Kind>, List<Kind>)
+  | read_watch(Pick)
+  | drop_watch(Pick)
 
 // `widths` is indexed by component. `entities` includes the dead, and `ticks` has the world's
-// reading after each step.
+// reading after each step. A watch comes with the set that a game would keep from its reports.
 data Trial {
   world: World,
   model: Model = Model {},
@@ -85,6 +100,8 @@ data Trial {
   dropped: List<Query> = [],
   walks: List<(Walk, Set<Entity>)> = [],
   ended: List<Walk> = [],
+  watches: List<(Watch, Set<Entity>)> = [],
+  dropped_watches: List<Watch> = [],
   ticks: List<Tick> = [],
 }
 
@@ -93,6 +110,7 @@ fn Trial.new(widths: [Width]) -> Trial {
   for width in widths { trial.run(:define(width)) }
   trial.run(:spawn)
   trial.run(:create_query([], [], []))
+  trial.run(:create_watch([1], []))
   trial
 }
 
@@ -152,6 +170,23 @@ fn Trial.run(edit self, step: Step) {
       (walk, _) = @walks.remove(Int(pick) % @walks.size)
       @world.end_walk(walk)
       @ended.push(walk)
+    }
+    :create_watch(has, lacks) => {
+      filter = Filter {
+        has: has.map(kind => @component_of(kind)),
+        lacks: lacks.map(kind => @component_of(kind)),
+      }
+
+      watch = @world.create_watch(filter)
+      @watches.push((watch, Set()))
+      @model.lookouts[watch] = Lookout { filter }
+    }
+    :read_watch(pick) => if not @watches.is_empty() { @read_watch(Int(pick) % @watches.size) }
+    :drop_watch(pick) => if not @watches.is_empty() {
+      (watch, _) = @watches.remove(Int(pick) % @watches.size)
+      @world.drop_watch(watch)
+      @model.lookouts.swap_remove(watch)
+      @dropped_watches.push(watch)
     }
   }
 
@@ -213,6 +248,36 @@ fn Trial.set_batches(edit self, walk: Walk, component: Component) {
   }
 }
 
+fn Trial.read_watch(edit self, at: Size) {
+  watch = @watches[at].0
+  lookout = @model.lookouts[watch]
+  matching = @model.matches(lookout.filter, 0)
+  unbroken = lookout.seen.difference(Set.of(lookout.left.keys()))
+  moment = @world.now()
+  report = @world.read_watch(watch)
+  expect @world.now() == moment
+  expect Set.of(report.arrivals()) == matching.difference(unbroken)
+  expect Set.of(report.departures()) == Set.of(lookout.left.keys())
+  for n, entity in report.departures() {
+    for index in 0..=@widths.size {
+      component = Component { index: u32(index) }
+      if lookout.filter.has.has(component) {
+        expect report.get(n, component) == lookout.left[entity].parts[component].bytes
+      } else {
+        expect report.get(n, component) fails :not_required
+      }
+    }
+  }
+
+  // The game never removes one that's absent or adds one that's present, and ends up with the
+  // matches.
+  edit mirror = @watches[at].1
+  for entity in report.departures() { expect mirror.swap_remove(entity) }
+  for entity in report.arrivals() { expect mirror.add(entity) }
+  expect mirror == matching
+  @model.lookouts[watch] = Lookout { filter: lookout.filter, seen: matching }
+}
+
 // The model hears nothing of these calls, so it disagrees afterward if one has changed anything.
 fn Trial.try_misuses(edit self) {
   if @dropped.last() is some(query) {
@@ -221,6 +286,11 @@ fn Trial.try_misuses(edit self) {
   }
 
   if @ended.last() is some(walk) { expect @world.end_walk(walk) fails :unknown_walk }
+
+  if @dropped_watches.last() is some(watch) {
+    expect @world.read_watch(watch) fails :unknown_watch
+    expect @world.drop_watch(watch) fails :unknown_watch
+  }
 
   if @entities.last() is some(entity) and @model.creatures.has(entity) {
     undefined = Component { index: u32(@widths.size) }
@@ -251,6 +321,7 @@ test "the world agrees with the model" (steps: List<Step>) {
   var trial = Trial.new([0, 1, 2, 3])
   for step in steps { trial.run(step) }
   while not trial.walks.is_empty() { trial.run(:end_walk(0)) }
+  for at in 0..trial.watches.size { trial.read_watch(at) }
 }
 
 // Generated lists are too short to crowd a table, so this plays longer games.
@@ -269,6 +340,19 @@ test "the world agrees with the model while components are defined and queries a
       0 => :define(widths[rng.below(widths.size)])
       1..=2 => :drop_query(u16(rng.below(24)))
       else => random_step(edit rng, kinds: trial.widths.size)
+    })
+  }
+}
+
+test "the world agrees with the model while watches are made, read and dropped" {
+  set_time_limit(120s)
+  var trial = Trial.new([0, 1, 7, 33]), rng = random.new(each(0..12))
+  for _ in 0..800 {
+    trial.run(match rng.below(60) {
+      0..=1 => :create_watch(few_of(edit rng, 4), few_of(edit rng, 4))
+      2 => :drop_watch(u16(rng.below(24)))
+      3..=14 => :read_watch(u16(rng.below(24)))
+      else => random_step(edit rng, kinds: 4)
     })
   }
 }
@@ -295,6 +379,7 @@ test "the world agrees with the model while empty tables are dropped" {
   for _ in 0..10 {
     for _ in 0..40 { trial.run(random_step(edit rng, kinds: 6)) }
     trial.litter()
+    trial.run(:read_watch(0))
   }
 }
 
