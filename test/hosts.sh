@@ -27,3 +27,6 @@ diff hosts/cpp/demo.expected dist/demo.out
 
 compile load
 dist/load 100000
+
+compile watch_load
+dist/watch_load 1000000

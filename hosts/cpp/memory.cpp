@@ -1,7 +1,10 @@
 // Tests that a world's memory depends on what's in it, and not on how long it has been played.
 #include <cstdio>
 #include <cstdlib>
+#include <deque>
+#include <map>
 #include <random>
+#include <set>
 #include <string>
 #include <unordered_map>
 
@@ -38,8 +41,15 @@ void expect_under(std::size_t limit, const std::string& game) {
   std::exit(1);
 }
 
+void expect(bool holds, const char* what) {
+  if (holds) return;
+  std::fprintf(stderr, "memory.cpp: wrong %s\n", what);
+  std::exit(1);
+}
+
 struct Body { char bytes[100]; };
 struct Status {};
+struct Sprite { int number; };
 
 struct Game : ecs::World {
   ecs::Component<Body> body = define<Body>();
@@ -118,6 +128,63 @@ void memory_follows_what_is_alive(unsigned seed) {
   }
 }
 
+// One watch is read only at the start and the end, and the other never is.
+void sprites_are_replaced_a_million_times() {
+  ecs::World world;
+  auto sprite = world.define<Sprite>();
+  ecs::Filter visible = ecs::Filter().has(sprite).lacks(world.define<Status>());
+  std::deque<ecs::Entity> alive;
+  int number = 0;
+  auto spawn = [&] {
+    alive.push_back(world.spawn());
+    world.add(alive.back(), sprite, {++number});
+  };
+
+  std::multimap<ecs::Entity, int> originals;
+  while (alive.size() < 5000) {
+    spawn();
+    originals.emplace(alive.back(), number);
+  }
+  ecs::Watch watch = world.create_watch(visible);
+  world.read_watch(watch);
+  world.create_watch(visible);
+
+  std::size_t early = 0;
+  for (int round = 1; round <= 1'000'000; ++round) {
+    world.destroy(alive.front());
+    alive.pop_front();
+    spawn();
+    if (round == 100'000) early = bytes_held;
+  }
+  expect_under(early + early / 100, "a game whose sprites are replaced");
+
+  ecs::Report report = world.read_watch(watch);
+  std::multimap<ecs::Entity, int> departed;
+  for (const auto& one : report.departures) departed.emplace(one.entity(), one.get(sprite).number);
+  expect(departed == originals, "departures");
+  std::multiset<ecs::Entity> arrived(report.arrivals.begin(), report.arrivals.end());
+  expect(arrived == std::multiset<ecs::Entity>(alive.begin(), alive.end()), "arrivals");
+}
+
+// The same creatures keep leaving and coming back. One watch is read once, one in each frame, and
+// one is made and dropped in each.
+void a_watched_crowd_blinks() {
+  Game game(200, 1);
+  ecs::Filter visible = ecs::Filter().has(game.body).lacks(game.statuses[0]);
+  game.read_watch(game.create_watch(visible));
+  ecs::Watch followed = game.create_watch(visible);
+
+  std::size_t early = 0;
+  for (int frame = 1; frame <= 1000; ++frame) {
+    ecs::Watch brief = game.create_watch(visible);
+    game.each(game.everyone, [&](ecs::Entity one) { game.toggle(one, game.statuses[0]); });
+    game.read_watch(followed);
+    game.drop_watch(brief);
+    if (frame == 100) early = bytes_held;
+  }
+  expect_under(early + early / 100, "a watched crowd that blinks");
+}
+
 }  // namespace
 
 int main() {
@@ -125,4 +192,6 @@ int main() {
   for (unsigned seed = 0; seed < 6; ++seed) memory_follows_what_is_alive(seed);
   statuses_come_and_go();
   a_crowd_moves_together();
+  sprites_are_replaced_a_million_times();
+  a_watched_crowd_blinks();
 }
