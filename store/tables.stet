@@ -143,8 +143,8 @@ pub fn Table.push_bare(edit self, entity: Entity) {
 }
 
 // Adds a copy of another table's row, with its stamps, since moving isn't a change. A column that
-// the other table lacks gets `added`.
-pub fn Table.push_from(edit self, source: Table, row: Size, added: [u8], now: Int) {
+// the other table lacks gets `added`. It's inline since every move between tables comes here.
+pub inline fn Table.push_from(edit self, source: Table, row: Size, added: [u8], now: Int) {
   require row < source.entities.size
   require every at, component in @components {
     @columns.get(at)?.width == added.size or source.has(component)

@@ -38,8 +38,9 @@ pub fn Watcher.drain(edit self, widths: [Size]) -> (List<Entity>, Table) {
   (replace(edit @arrived, Set()).into_list(), replace(edit @departed, emptied))
 }
 
-// Call this just before a change is made to a living entity.
-pub fn announce(change: Change, storage: Storage, edit watchers: Map<Watch, Watcher>) {
+// Call this just before a change is made to a living entity. It's inline so that a game with no
+// watches doesn't pay for a call.
+pub inline fn announce(change: Change, storage: Storage, edit watchers: Map<Watch, Watcher>) {
   for _, edit watcher in watchers { watcher.observe(change, storage) }
 }
 
