@@ -1,6 +1,6 @@
 # ecs
 
-An entity and component store for a game in C++, written in Stet. It packs entities that have the same components into shared tables, keeps standing queries current, and postpones the structural changes that are made during a walk.
+An entity and component store for a game in C++, written in Stet. It packs entities that have the same components into shared tables, keeps standing queries current, reports who has entered and left a filter, and postpones the structural changes that are made during a walk.
 
 ## Using it
 Put this in game.cpp.
@@ -48,10 +48,29 @@ out/game
 | `count(q, [since])` | Counts the matches. | Doesn't see what's queued |
 | `each(q, [since,] visit)` | Walks over the matches. `visit` may return false to stop. | Walks can nest |
 | `each_batch(q, [since,] visit)` | The same, in batches whose `get` and `set` copy a component for many entities at once. | Walks can nest |
+| `create_watch(filter)`, `drop_watch(w)` | Makes or frees a watch for entities that have all of `has` and none of `lacks`. | At once |
+| `read_watch(w)` | Returns a report of who has left and entered since the previous read. | Doesn't see what's queued |
 
 The queue is applied in order when the last open walk ends, even if it ends by an exception. So a queued `add` overwrites whatever `set` wrote during the walk, even after it. A call that's refused, such as a change to a dead entity, throws `ecs::Error`. A game without exceptions can call the generated out/ecs.h directly. There, copy what `get` returns before you pass it to `add` or `set`, or the wrong bytes may be stored.
 
 Use a world from one thread at a time, and only with the ids that it gave out. Running out of memory in the library ends the process. NOTES.md has the finer rules.
+
+### Watches
+A watch keeps what a game has outside the world, such as sprites or physics bodies, in step with its entities.
+```cpp
+ecs::Watch visible = world.create_watch(ecs::Filter().has(sprite).lacks(hidden));
+
+// In each frame:
+ecs::Report report = world.read_watch(visible);
+for (const ecs::Departure& departure : report.departures) {
+  renderer.release(departure.entity(), departure.get(sprite));  // Even if it was destroyed.
+}
+for (ecs::Entity entity : report.arrivals) renderer.show(entity, *world.get(entity, sprite));
+```
+- At the first read, all that match are arrivals.
+- An entity that left and came back is in both lists, so handle the departures first. One that came and went between two reads is in neither.
+- A departure's `get` returns the value that the entity had just before it first stopped matching. It's refused for a component that isn't in the filter's `has`.
+- A report is the game's to keep. It stays the same while the game changes entities, drops the watch or destroys the world. With ecs.h alone, free it by `ecs_drop_Report`.
 
 ## Speed
 These are the best of 60 runs of hosts/cpp/load.cpp on one machine, with 10,000 entities in 256 tables, and about five components of 16 bytes on each.
@@ -62,6 +81,8 @@ These are the best of 60 runs of hosts/cpp/load.cpp on one machine, with 10,000 
 | The same, one entity at a time | 30 ns |
 | Testing whether it changed | 5 ns |
 | Adding or removing a component during a walk | 190 to 290 ns |
+
+A frame that replaces ten sprites and reads a watch takes about 2 microseconds, whether there are 100 sprites or a million (hosts/cpp/watch_load.cpp). Each spawning, destruction, addition and removal is tested against every watch's filter, so drop a watch that's no longer needed.
 
 Empty tables are kept for reuse, up to the limit below. If a game keeps passing through more sets of components than that, its tables have to be made again, and adding or removing takes about three times as long.
 

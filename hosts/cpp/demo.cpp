@@ -1,21 +1,33 @@
 // A small game. Creatures run across a field that's on fire in the middle, and those that burn to
 // death leave ashes.
 #include <cstdio>
+#include <set>
 
 #include "ecs.hpp"
 
 struct Position { float x; };
 struct Velocity { float x; };
 struct Health { int points; };
+struct Sprite { int handle; };
 struct Burning {};
+
+// This stands for what a game keeps outside the world.
+struct Renderer {
+  std::set<int> on_screen;
+
+  void show(Sprite sprite) { on_screen.insert(sprite.handle); }
+  void release(Sprite sprite) { on_screen.erase(sprite.handle); }
+};
 
 constexpr float fire_start = 100, fire_end = 120;
 
 struct Game {
+  Renderer renderer;
   ecs::World world;
   ecs::Component<Position> position = world.define<Position>();
   ecs::Component<Velocity> velocity = world.define<Velocity>();
   ecs::Component<Health> health = world.define<Health>();
+  ecs::Component<Sprite> sprite = world.define<Sprite>();
   ecs::Component<Burning> burning = world.define<Burning>();
 
   ecs::Query movers = world.create_query(ecs::Filter().has(position, velocity));
@@ -23,6 +35,7 @@ struct Game {
   ecs::Query props = world.create_query(ecs::Filter().has(position).lacks(health));
   ecs::Query ablaze = world.create_query(ecs::Filter().has(position, health, burning));
   ecs::Query hurt = world.create_query(ecs::Filter().changed(health));
+  ecs::Watch drawn = world.create_watch(ecs::Filter().has(sprite));
   ecs::Tick last_report{};
 
   Game() {
@@ -31,6 +44,7 @@ struct Game {
       world.add(creature, position, {float(n % 100)});
       world.add(creature, velocity, {float(2 + n % 7)});
       world.add(creature, health, {3 + n % 9});
+      world.add(creature, sprite, {n});
     }
     last_report = world.now();
   }
@@ -69,10 +83,17 @@ struct Game {
     });
   }
 
+  // A dead creature's sprite is gone from the world, but its departure still has the handle.
+  void draw() {
+    ecs::Report news = world.read_watch(drawn);
+    for (const ecs::Departure& departure : news.departures) renderer.release(departure.get(sprite));
+    for (ecs::Entity arrival : news.arrivals) renderer.show(*world.get(arrival, sprite));
+  }
+
   void report(int frame) {
-    std::printf("frame %d: %zu alive, %zu burning, %zu newly hurt, %zu ashes\n", frame,
+    std::printf("frame %d: %zu alive, %zu burning, %zu newly hurt, %zu ashes, %zu drawn\n", frame,
                 world.count(creatures), world.count(ablaze), world.count(hurt, last_report),
-                world.count(props));
+                world.count(props), renderer.on_screen.size());
     last_report = world.now();
   }
 };
@@ -83,6 +104,7 @@ int main() {
     game.move();
     game.ignite();
     game.burn();
+    game.draw();
     if (frame % 20 == 0) game.report(frame);
   }
 }
