@@ -136,6 +136,7 @@ pub type World {
       }
     }
   }
+  claim every _, watcher in @watchers { watcher.fits(@storage.widths) }
   // Only the calls that are meant to can change an entity or the queue, or end a walk or a query.
   claim every pub method except [spawn, destroy, add, remove, set, set_batch, end_walk] {
     every entity: Entity { @keeps(old self, entity) }

@@ -32,6 +32,7 @@ pub fn Change.apply(
   edit watchers: Map<Watch, Watcher>,
 ) {
   proved require @fits(value, storage.widths)
+  proved require every _, watcher in watchers { watcher.fits(storage.widths) }
   proved require every entity: Entity {
     if storage.holds(entity) { ids.is_alive(entity) }
   }
@@ -65,6 +66,8 @@ pub fn Change.apply(
     @concerns(@entity, component)
       or storage.cell(@entity, component) == (old storage).cell(@entity, component)
   }
+
+  claim every _, watcher in watchers { watcher.fits(storage.widths) }
 
   if not ids.is_alive(@entity) { return }  // An earlier change in the queue destroyed it.
 
@@ -150,6 +153,7 @@ pub fn Queue.push(edit self, change: Change, value: [u8]) {
 // Makes the changes, in order.
 pub fn Queue.apply(self, edit ids: Ids, edit storage: Storage, edit watchers: Map<Watch, Watcher>) {
   proved require @fits(storage.widths)
+  proved require every _, watcher in watchers { watcher.fits(storage.widths) }
   proved require every entity: Entity {
     storage.holds(entity) == (ids.is_alive(entity) and not @spawns(entity))
   }
@@ -180,6 +184,8 @@ pub fn Queue.apply(self, edit ids: Ids, edit storage: Storage, edit watchers: Ma
         or storage.cell(entity, component) == (old storage).cell(entity, component)
     }
   }
+
+  claim every _, watcher in watchers { watcher.fits(storage.widths) }
 
   for done, entry in @entries {
     invariant every entity: Entity {

@@ -130,6 +130,13 @@ fn Storage.locate(self, entity: Entity) -> Location? {
 
 // Returns none if the entity isn't stored.
 pub fn Storage.components_of(self, entity: Entity) -> [Component]? {
+  claim (result is not none) == @holds(entity)
+  claim if result is some(present) {
+    every component: Component {
+      present.has(component) == (@cell(entity, component) is not none)
+    }
+  }
+
   @tables[(try @locate(entity)).layout].components
 }
 
@@ -142,6 +149,22 @@ pub fn Storage.get(self, entity: Entity, component: Component) -> [u8]? {
 
 // Adds an entity to a table that isn't one of these, with its values for that table's components.
 pub fn Storage.copy_row(self, entity: Entity, edit target: Table) {
+  spec row = (old target).entities.size
+
+  proved require @holds(entity) and every component in target.components {
+    @cell(entity, component) is not none and target.width(component) == @widths.get(component.index)
+  }
+
+  claim target.components == (old target).components
+  claim target.entities == (old target).entities + [entity]
+  claim every component in target.components {
+    target.width(component) == (old target).width(component)
+      and target.cell(row, component) == @cell(entity, component)
+      and every kept in 0..row {
+        target.cell(kept, component) == (old target).cell(kept, component)
+      }
+  }
+
   at = @locate(entity) else panic("only a stored entity is copied")
   target.push_from(@tables[at.layout], at.row, [], @clock)
 }

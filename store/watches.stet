@@ -18,9 +18,24 @@ pub type Watcher {
   pub readonly arrived: Set<Entity>,
   pub readonly departed: Table,
 }
+  claim @filter.changed.is_empty()
+  claim every component: Component {
+    @departed.components.has(component) == @filter.has.has(component)
+  }
+
+// Whether its required components are defined, and it keeps their values at these sizes.
+pub spec fn Watcher.fits(self, widths: [Size]) -> Bool {
+  every component in @departed.components {
+    @departed.width(component) == widths.get(component.index)
+  }
+}
 
 // All that match already are arrivals.
 pub fn Watcher.new(take filter: Filter, storage: Storage) -> Watcher {
+  proved require filter.changed.is_empty()
+  proved require every component in filter.has { component.index < storage.widths.size }
+  claim result.filter == old filter and result.fits(storage.widths)
+
   var arrived = Set<Entity>()
   for stored in storage.tables {
     if filter.admits(stored.components) { arrived.extend(stored.entities) }
@@ -34,6 +49,9 @@ pub fn Watcher.new(take filter: Filter, storage: Storage) -> Watcher {
 
 // Returns the arrivals and the departures, and starts again with none. Their room goes with them.
 pub fn Watcher.drain(edit self, widths: [Size]) -> (List<Entity>, Table) {
+  proved require @fits(widths)
+  claim @filter == old @filter and @fits(widths)
+
   emptied = Table.new(@departed.components, widths)
   (replace(edit @arrived, Set()).into_list(), replace(edit @departed, emptied))
 }
@@ -41,10 +59,16 @@ pub fn Watcher.drain(edit self, widths: [Size]) -> (List<Entity>, Table) {
 // Call this just before a change is made to a living entity. It's inline so that a game with no
 // watches doesn't pay for a call.
 pub inline fn announce(change: Change, storage: Storage, edit watchers: Map<Watch, Watcher>) {
+  proved require every _, watcher in watchers { watcher.fits(storage.widths) }
+  claim every _, watcher in watchers { watcher.fits(storage.widths) }
+
   for _, edit watcher in watchers { watcher.observe(change, storage) }
 }
 
 fn Watcher.observe(edit self, change: Change, storage: Storage) {
+  proved require @fits(storage.widths)
+  claim @filter == old @filter and @fits(storage.widths)
+
   entity = change.entity
   components = storage.components_of(entity)
   matches_now = components is some(present) and @filter.admits(present)
