@@ -11,7 +11,7 @@ must only panic explicitly
 import ./store/changes { Change, Queue }
 import ./store/column { nth_value }
 import ./store/ids { Entity, Ids }
-import ./store/queries { Filter, Standing }
+import ./store/queries { Filter, Standing, finds_alike }
 import ./store/storage { Storage }
 import ./store/tables { Component, Run, Table }
 import ./store/watches { Watch, Watcher, announce }
@@ -136,7 +136,16 @@ pub type World {
       }
     }
   }
-  claim every _, watcher in @watchers { watcher.fits(@storage.widths) }
+  // A watch is never stale. It keeps its filter, and only a read changes whom it has reported.
+  claim every watch, watcher in @watchers {
+    watch.serial <= @last_serial and watcher.agrees_with(@storage)
+  }
+  claim every pub method except [read_watch] { @watches_follow(old self) }
+  // An entity stays for as long as it matches. `end_walk` says the same of each queued change.
+  claim every pub method except [read_watch, end_walk] { @keeps_stayers_that_match(old self) }
+  claim every pub method except [create_watch, drop_watch] {
+    every watch: Watch { @watchers.has(watch) == (old @watchers).has(watch) }
+  }
   // Only the calls that are meant to can change an entity or the queue, or end a walk or a query.
   claim every pub method except [spawn, destroy, add, remove, set, set_batch, end_walk] {
     every entity: Entity { @keeps(old self, entity) }
@@ -176,7 +185,7 @@ spec fn World.members(self, walk: Walk, batch: Int) -> [Entity]? {
 }
 
 export fn World.new() -> World {
-  claim result.walks.is_empty() and result.queries.is_empty()
+  claim result.walks.is_empty() and result.queries.is_empty() and result.watchers.is_empty()
   claim every entity: Entity { not result.is_alive(entity) }
 
   World { ids: Ids.new(), storage: Storage.new(), queue: Queue.new() }
@@ -296,6 +305,7 @@ export fn World.set(edit self, entity: Entity, component: Component, value: [u8]
   @check_alive(entity)
   if value.size != @size_of(component) { fail :wrong_size }
   if not @storage.write(entity, component, value) { fail :missing_component }
+  prove finds_alike(@storage, old @storage)
 }
 
 // Returns the present moment. Whatever is added or written from here on has changed since it, and
@@ -427,6 +437,7 @@ export fn World.set_batch(edit self, walk: Walk, batch: Int, component: Componen
   run = @run_of(walk, batch)
   if run.size().checked_mul(@size_of(component)) != values.size { fail :wrong_size }
   if not @storage.write_run(run, component, values) { fail :missing_component }
+  prove finds_alike(@storage, old @storage)
 }
 
 // Ends a walk. If no other is open, this applies the queued changes in order.
@@ -469,6 +480,16 @@ export fn World.end_walk(edit self, walk: Walk) fails Problem {
     }
   }
 
+  // Each queued change counts for a watch, even if a later one undoes it.
+  claim every watch, watcher in @watchers {
+    (old @watchers).get(watch) is some(before) and every entity: Entity {
+      is_ejected =
+        @walks.is_empty() and (old @queue).ejects(old @queue.entries.size, entity, before.filter)
+      watcher.has_stayed(@storage, entity)
+        == (before.has_stayed(old @storage, entity) and not is_ejected)
+    }
+  }
+
   if @walks.swap_remove(walk) is none { fail :unknown_walk }
   if not @walks.is_empty() { return }
 
@@ -478,6 +499,21 @@ export fn World.end_walk(edit self, walk: Walk) fails Problem {
 
 // Makes a watch, which keeps track of who enters and leaves a filter until it's dropped.
 export fn World.create_watch(edit self, filter: Filter) -> Watch fails Problem {
+  claim succeeds
+    == (filter.changed.is_empty()
+      and every component in filter.has + filter.lacks { component.index < @storage.widths.size })
+
+  claim if succeeds {
+    old @last_serial < result.serial and @keeps_watches_but(old self, result)
+  }
+
+  // A game's set starts empty.
+  claim if succeeds {
+    @watchers.get(result) is some(watcher)
+      and watcher.filter == filter
+      and every entity: Entity { not watcher.has_reported(@storage, entity) }
+  }
+
   if not filter.changed.is_empty() { fail :changed_in_watch }
   for component in filter.has + filter.lacks { @check_defined(component) }
   watch = Watch { serial: @next_serial() }
@@ -487,11 +523,45 @@ export fn World.create_watch(edit self, filter: Filter) -> Watch fails Problem {
 
 // Frees a watch. Its reports are still good.
 export fn World.drop_watch(edit self, watch: Watch) fails Problem {
+  claim succeeds == (old @watchers).has(watch)
+  claim not @watchers.has(watch) and @keeps_watches_but(old self, watch)
+
   if @watchers.swap_remove(watch) is none { fail :unknown_watch }
 }
 
 // Reports what has happened since the watch's previous read. Queued changes haven't happened yet.
 export fn World.read_watch(edit self, watch: Watch) -> Report fails Problem {
+  claim succeeds == (old @watchers).has(watch)
+  claim identical(@storage, old @storage) and @keeps_watches_but(old self, watch)
+
+  // Each list has just the entities that it should, once each.
+  claim if succeeds {
+    (old @watchers).get(watch) is some(before) and every entity: Entity {
+      has_stayed = before.has_stayed(@storage, entity)
+      result.arrivals().count_of(entity)
+          == Int(@matches(entity, before.filter, @now()) and not has_stayed)
+        and result.departures().count_of(entity)
+          == Int(before.has_reported(@storage, entity) and not has_stayed)
+    }
+  }
+
+  // A game that removes the departures from its set, and then adds the arrivals, never removes one
+  // that's absent or adds one that's present. It then has exactly those that match.
+  claim if succeeds {
+    (old @watchers).get(watch) is some(before)
+      and @watchers.get(watch) is some(after)
+      and after.filter == before.filter
+      and every entity: Entity {
+        remaining =
+          Int(before.has_reported(@storage, entity)) - result.departures().count_of(entity)
+        is_match = @matches(entity, before.filter, @now())
+        remaining >= 0
+          and remaining + result.arrivals().count_of(entity) == Int(is_match)
+          and after.has_reported(@storage, entity) == is_match
+          and after.has_stayed(@storage, entity) == is_match
+      }
+  }
+
   edit watcher = @watchers.get(watch) else fail :unknown_watch
   (arrived, departed) = watcher.drain(@storage.widths)
   Report { arrived, departed }
@@ -516,6 +586,31 @@ spec fn World.keeps(self, before: World, entity: Entity) -> Bool {
   @is_alive(entity) == before.is_alive(entity) and @storage.keeps(before.storage, entity)
 }
 
+// Whether each watch has its filter still, and has reported the same entities.
+spec fn World.watches_follow(self, before: World) -> Bool {
+  every watch, was in before.watchers {
+    if @watchers.get(watch) is some(kept) { kept.follows(@storage, was, before.storage) }
+  }
+}
+
+// Whether those that have stayed in each watch are just those that had before, and still match.
+spec fn World.keeps_stayers_that_match(self, before: World) -> Bool {
+  every watch, was in before.watchers {
+    if @watchers.get(watch) is some(kept) {
+      every entity: Entity {
+        kept.has_stayed(@storage, entity)
+          == (was.has_stayed(before.storage, entity) and kept.filter.finds(@storage, entity))
+      }
+    }
+  }
+}
+
+spec fn World.keeps_watches_but(self, before: World, watch: Watch) -> Bool {
+  every other: Watch {
+    other == watch or identical(@watchers.get(other), before.watchers.get(other))
+  }
+}
+
 // If a walk is open, the queue has gained this change at its end, and nothing else has happened.
 spec fn World.queued_if_walking(self, before: World, change: Change, value: [u8]) -> Bool {
   @walks.is_empty()
@@ -525,6 +620,7 @@ spec fn World.queued_if_walking(self, before: World, change: Change, value: [u8]
 fn World.request(edit self, change: Change, value: [u8]) {
   proved require @is_alive(change.entity) and change.action is not :spawn
   proved require change.fits(value, @storage.widths)
+  claim @watches_follow(old self) and @keeps_stayers_that_match(old self)
 
   if @walks.is_empty() {
     change.apply(value, edit @ids, edit @storage, edit @watchers)
@@ -541,6 +637,7 @@ fn tidy(edit storage: Storage, edit queries: Map<Query, Standing>) {
   claim not storage.has_too_many_tables()
   claim storage.clock == (old storage).clock and storage.widths == (old storage).widths
   claim every entity: Entity { storage.keeps(old storage, entity) }
+  claim finds_alike(storage, old storage)
   claim every _, standing in queries { standing.agrees_with(storage.tables) }
   claim every query: Query {
     queries.get(query)?.filter == (old queries).get(query)?.filter

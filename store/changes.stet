@@ -1,6 +1,7 @@
 // Structural changes, and the queue where they wait while a walk is open.
 
 import ./ids { Entity, Ids }
+import ./queries { Filter }
 import ./storage { Fate, Storage }
 import ./tables { Component }
 import ./watches { Watch, Watcher, announce }
@@ -23,6 +24,35 @@ pub spec fn Change.fits(self, value: [u8], widths: [Size]) -> Bool {
   if @action is :add(component) { widths.get(component.index) == value.size } else { true }
 }
 
+// Whether the change's entity will have a component afterward.
+spec fn Change.leaves_with(self, component: Component, storage: Storage) -> Bool {
+  has_it = storage.cell(@entity, component) is not none
+  match @action {
+    :add(gained) => has_it or component == gained
+    :remove(lost) => has_it and component != lost
+    :spawn | :destroy => false
+  }
+}
+
+// Whether the change's entity will match afterward.
+pub spec fn Change.leaves_matching(self, filter: Filter, storage: Storage) -> Bool {
+  opaque
+
+  (@action is :spawn or (@action is not :destroy and storage.holds(@entity)))
+    and (every component in filter.has { @leaves_with(component, storage) })
+    and every component in filter.lacks { not @leaves_with(component, storage) }
+}
+
+// Whether the change would stop an entity from matching a filter.
+pub spec fn Change.ejects(self, entity: Entity, filter: Filter) -> Bool {
+  @entity == entity and match @action {
+    :add(gained) => filter.lacks.has(gained)
+    :remove(lost) => filter.has.has(lost)
+    :destroy => true
+    :spawn => false
+  }
+}
+
 // The value is empty unless the change is an addition.
 pub fn Change.apply(
   self,
@@ -32,7 +62,7 @@ pub fn Change.apply(
   edit watchers: Map<Watch, Watcher>,
 ) {
   proved require @fits(value, storage.widths)
-  proved require every _, watcher in watchers { watcher.fits(storage.widths) }
+  proved require every _, watcher in watchers { watcher.agrees_with(storage) }
   proved require every entity: Entity {
     if storage.holds(entity) { ids.is_alive(entity) }
   }
@@ -67,7 +97,17 @@ pub fn Change.apply(
       or storage.cell(@entity, component) == (old storage).cell(@entity, component)
   }
 
-  claim every _, watcher in watchers { watcher.fits(storage.widths) }
+  claim every _, watcher in watchers { watcher.agrees_with(storage) }
+
+  claim every watch: Watch { watchers.has(watch) == (old watchers).has(watch) }
+  claim every watch, watcher in watchers {
+    (old watchers).get(watch) is some(before)
+      and watcher.follows(storage, before, old storage)
+      and every entity: Entity {
+        watcher.has_stayed(storage, entity)
+          == (before.has_stayed(old storage, entity) and not @ejects(entity, before.filter))
+      }
+  }
 
   if not ids.is_alive(@entity) { return }  // An earlier change in the queue destroyed it.
 
@@ -79,6 +119,22 @@ pub fn Change.apply(
     :destroy => {
       storage.erase(@entity)
       ids.retire(@entity)
+    }
+  }
+
+  prove every filter: Filter {
+    every other: Entity {
+      other == @entity or filter.finds(storage, other) == filter.finds(old storage, other)
+    }
+  }
+
+  prove every filter: Filter {
+    filter.finds(storage, @entity) == @leaves_matching(filter, old storage)
+  }
+
+  prove every filter: Filter {
+    if filter.finds(old storage, @entity) {
+      @leaves_matching(filter, old storage) != @ejects(@entity, filter)
     }
   }
 }
@@ -138,6 +194,11 @@ pub spec fn Queue.spawns(self, entity: Entity) -> Bool {
   any entry in @entries { entry.change == Change { entity, action: :spawn } }
 }
 
+// Whether one of the first `count` changes would stop an entity from matching a filter.
+pub spec fn Queue.ejects(self, count: Int, entity: Entity, filter: Filter) -> Bool {
+  any at, entry in @entries { at < count and entry.change.ejects(entity, filter) }
+}
+
 pub fn Queue.push(edit self, change: Change, value: [u8]) {
   proved require if change.action is :spawn {
     every entry in @entries { entry.change.entity != change.entity }
@@ -153,7 +214,7 @@ pub fn Queue.push(edit self, change: Change, value: [u8]) {
 // Makes the changes, in order.
 pub fn Queue.apply(self, edit ids: Ids, edit storage: Storage, edit watchers: Map<Watch, Watcher>) {
   proved require @fits(storage.widths)
-  proved require every _, watcher in watchers { watcher.fits(storage.widths) }
+  proved require every _, watcher in watchers { watcher.agrees_with(storage) }
   proved require every entity: Entity {
     storage.holds(entity) == (ids.is_alive(entity) and not @spawns(entity))
   }
@@ -185,7 +246,18 @@ pub fn Queue.apply(self, edit ids: Ids, edit storage: Storage, edit watchers: Ma
     }
   }
 
-  claim every _, watcher in watchers { watcher.fits(storage.widths) }
+  claim every _, watcher in watchers { watcher.agrees_with(storage) }
+
+  claim every watch: Watch { watchers.has(watch) == (old watchers).has(watch) }
+  claim every watch, watcher in watchers {
+    (old watchers).get(watch) is some(before)
+      and watcher.follows(storage, before, old storage)
+      and every entity: Entity {
+        watcher.has_stayed(storage, entity)
+          == (before.has_stayed(old storage, entity)
+            and not @ejects(@entries.size, entity, before.filter))
+      }
+  }
 
   for done, entry in @entries {
     invariant every entity: Entity {
@@ -200,6 +272,17 @@ pub fn Queue.apply(self, edit ids: Ids, edit storage: Storage, edit watchers: Ma
         not ids.is_alive(entity)
           or storage.shows(@fate_after(done, entity, component), old storage, entity, component)
       }
+    }
+
+    invariant every _, watcher in watchers { watcher.agrees_with(storage) }
+    invariant every watch: Watch { watchers.has(watch) == (old watchers).has(watch) }
+    invariant every watch, watcher in watchers {
+      (old watchers).get(watch) is some(before)
+        and watcher.follows(storage, before, old storage)
+        and every entity: Entity {
+          watcher.has_stayed(storage, entity)
+            == (before.has_stayed(old storage, entity) and not @ejects(done, entity, before.filter))
+        }
     }
 
     entry.change.apply(@bytes[entry.start..entry.end], edit ids, edit storage, edit watchers)

@@ -1,5 +1,7 @@
 // A standing query remembers which tables match its filter, so it tests each table only once.
 
+import ./ids { Entity }
+import ./storage { Storage }
 import ./tables { Component, Run, Table, times_covered }
 
 // An entity matches if it has every component in `has`, and none of those in `lacks`. Unless
@@ -14,6 +16,23 @@ pub spec fn Filter.matches_row(self, source: Table, row: Int, since: Int) -> Boo
   0 <= row < source.entities.size
     and @admits(source.components)
     and (@changed.is_empty() or has_changed(source, row, @changed, since))
+}
+
+// Whether an entity is stored and matches, if the filter has no `changed`.
+pub spec fn Filter.finds(self, storage: Storage, entity: Entity) -> Bool {
+  opaque
+
+  storage.holds(entity)
+    and (every component in @has { storage.cell(entity, component) is not none })
+    and every component in @lacks { storage.cell(entity, component) is none }
+}
+
+pub spec fn finds_alike(storage: Storage, before: Storage) -> Bool {
+  every filter: Filter {
+    every entity: Entity {
+      filter.finds(storage, entity) == filter.finds(before, entity)
+    }
+  }
 }
 
 spec fn has_changed(source: Table, row: Int, watched: [Component], since: Int) -> Bool {

@@ -390,6 +390,21 @@ pub proof fn Storage.packs_alike_together(self, a: Entity, b: Entity) {
   }
 }
 
+// The entities that are stored are those in the tables, and each has its table's components.
+pub proof fn Storage.is_its_tables(self) {
+  claim every entity: Entity {
+    @holds(entity) == any stored in @tables { stored.entities.has(entity) }
+  }
+
+  claim every stored in @tables {
+    every entity in stored.entities {
+      every component: Component {
+        stored.components.has(component) == (@cell(entity, component) is not none)
+      }
+    }
+  }
+}
+
 // An entity appears once for each run that includes its own row, since it's in no other.
 pub proof fn Storage.listed_as_covered(self, runs: [Run]) {
   require every run in runs { run.is_inside(@tables) }

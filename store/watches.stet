@@ -22,6 +22,34 @@ pub type Watcher {
   claim every component: Component {
     @departed.components.has(component) == @filter.has.has(component)
   }
+  claim every entity: Entity { @departed.entities.count_of(entity) <= 1 }
+
+// Whether an entity matched at the last read, and has ever since.
+pub spec fn Watcher.has_stayed(self, storage: Storage, entity: Entity) -> Bool {
+  @filter.finds(storage, entity) and not @arrived.has(entity)
+}
+
+pub spec fn Watcher.has_departed(self, entity: Entity) -> Bool { @departed.entities.has(entity) }
+
+// Whether an entity matched at the last read, and so is in the set that a game keeps from reports.
+pub spec fn Watcher.has_reported(self, storage: Storage, entity: Entity) -> Bool {
+  @has_stayed(storage, entity) or @has_departed(entity)
+}
+
+pub spec fn Watcher.agrees_with(self, storage: Storage) -> Bool {
+  @fits(storage.widths)
+    and (every entity: Entity {
+      if @arrived.has(entity) { @filter.finds(storage, entity) }
+    })
+    and every entity: Entity { not (@has_stayed(storage, entity) and @has_departed(entity)) }
+}
+
+// Whether this is the same watch as `before`, which went with `was`, and hasn't been read since.
+pub spec fn Watcher.follows(self, storage: Storage, before: Watcher, was: Storage) -> Bool {
+  @filter == before.filter and every entity: Entity {
+    @has_reported(storage, entity) == before.has_reported(was, entity)
+  }
+}
 
 // Whether its required components are defined, and it keeps their values at these sizes.
 pub spec fn Watcher.fits(self, widths: [Size]) -> Bool {
@@ -34,10 +62,19 @@ pub spec fn Watcher.fits(self, widths: [Size]) -> Bool {
 pub fn Watcher.new(take filter: Filter, storage: Storage) -> Watcher {
   proved require filter.changed.is_empty()
   proved require every component in filter.has { component.index < storage.widths.size }
-  claim result.filter == old filter and result.fits(storage.widths)
+  claim result.filter == old filter and result.agrees_with(storage)
+  claim every entity: Entity { not result.has_reported(storage, entity) }
 
+  proof storage.is_its_tables()
   var arrived = Set<Entity>()
-  for stored in storage.tables {
+  for done, stored in storage.tables {
+    invariant every entity: Entity {
+      arrived.has(entity) == any layout in 0..done {
+        storage.tables[layout].entities.has(entity)
+          and filter.admits(storage.tables[layout].components)
+      }
+    }
+
     if filter.admits(stored.components) { arrived.extend(stored.entities) }
   }
 
@@ -51,6 +88,9 @@ pub fn Watcher.new(take filter: Filter, storage: Storage) -> Watcher {
 pub fn Watcher.drain(edit self, widths: [Size]) -> (List<Entity>, Table) {
   proved require @fits(widths)
   claim @filter == old @filter and @fits(widths)
+  claim @arrived.is_empty() and @departed.entities.is_empty()
+  claim every entity: Entity { result.0.count_of(entity) == Int((old @arrived).has(entity)) }
+  claim identical(result.1, old @departed)
 
   emptied = Table.new(@departed.components, widths)
   (replace(edit @arrived, Set()).into_list(), replace(edit @departed, emptied))
@@ -59,15 +99,36 @@ pub fn Watcher.drain(edit self, widths: [Size]) -> (List<Entity>, Table) {
 // Call this just before a change is made to a living entity. It's inline so that a game with no
 // watches doesn't pay for a call.
 pub inline fn announce(change: Change, storage: Storage, edit watchers: Map<Watch, Watcher>) {
-  proved require every _, watcher in watchers { watcher.fits(storage.widths) }
-  claim every _, watcher in watchers { watcher.fits(storage.widths) }
+  proved require every _, watcher in watchers { watcher.agrees_with(storage) }
+  claim every watch: Watch { watchers.has(watch) == (old watchers).has(watch) }
+  claim every watch, watcher in watchers {
+    (old watchers).get(watch) is some(before) and watcher.has_heard(change, before, storage)
+  }
 
   for _, edit watcher in watchers { watcher.observe(change, storage) }
 }
 
+// Whether this is `before`, once it has been told of a change that's about to be made.
+pub spec fn Watcher.has_heard(self, change: Change, before: Watcher, storage: Storage) -> Bool {
+  entity = change.entity
+  had_stayed = before.has_stayed(storage, entity)
+  matches_after = change.leaves_matching(before.filter, storage)
+  @filter == before.filter
+    and @fits(storage.widths)
+    and @arrived.has(entity) == (matches_after and not had_stayed)
+    and (every other: Entity {
+      other == entity or @arrived.has(other) == before.arrived.has(other)
+    })
+    and if had_stayed and not matches_after {
+      @departed.entities == before.departed.entities + [entity]
+    } else {
+      identical(@departed, before.departed)
+    }
+}
+
 fn Watcher.observe(edit self, change: Change, storage: Storage) {
-  proved require @fits(storage.widths)
-  claim @filter == old @filter and @fits(storage.widths)
+  proved require @agrees_with(storage)
+  claim @has_heard(change, old self, storage)
 
   entity = change.entity
   components = storage.components_of(entity)
