@@ -143,6 +143,9 @@ pub type World {
   claim every pub method except [read_watch] { @watches_follow(old self) }
   // An entity stays for as long as it matches. `end_walk` says the same of each queued change.
   claim every pub method except [read_watch, end_walk] { @keeps_stayers_that_match(old self) }
+  // A departure has the values that its entity had before the call in which it left, and keeps
+  // them. Again, `end_walk` says that of each queued change.
+  claim every pub method except [read_watch, end_walk] { @records_partings(old self) }
   claim every pub method except [create_watch, drop_watch] {
     every watch: Watch { @watchers.has(watch) == (old @watchers).has(watch) }
   }
@@ -490,6 +493,13 @@ export fn World.end_walk(edit self, walk: Walk) fails Problem {
     }
   }
 
+  claim every watch, watcher in @watchers {
+    (old @watchers).get(watch) is some(before)
+      and watcher.keeps_partings(before)
+      and (not @walks.is_empty()
+        or (old @queue).gave_partings(old @queue.entries.size, watcher, before, old @storage))
+  }
+
   if @walks.swap_remove(walk) is none { fail :unknown_walk }
   if not @walks.is_empty() { return }
 
@@ -562,6 +572,16 @@ export fn World.read_watch(edit self, watch: Watch) -> Report fails Problem {
       }
   }
 
+  // A departure has its own entity's values, for just the components that are required.
+  claim if succeeds {
+    (old @watchers).get(watch) is some(before) and every n, entity in result.departures() {
+      every component: Component {
+        result.bytes(n, component) == before.parting(entity, component)
+          and (result.bytes(n, component) is not none) == before.filter.has.has(component)
+      }
+    }
+  }
+
   edit watcher = @watchers.get(watch) else fail :unknown_watch
   (arrived, departed) = watcher.drain(@storage.widths)
   Report { arrived, departed }
@@ -577,8 +597,18 @@ export fn Report.departures(self) -> [Entity] { @departed.entities }
 // Returns the bytes that one of `departures`, counting from 0, had for a required component just
 // before it first stopped matching. They may not be aligned, and last as long as the report.
 export fn Report.get(self, departure: Int, component: Component) -> [u8] fails Problem {
+  claim if @bytes(departure, component) is some(bytes) {
+    succeeds and result == bytes
+  } else {
+    fails
+  }
+
   if not 0 <= departure < @departed.entities.size { fail :unknown_departure }
   @departed.value(departure, component) else fail :not_required
+}
+
+spec fn Report.bytes(self, departure: Int, component: Component) -> [u8]? {
+  @departed.cell(departure, component)?.bytes
 }
 
 // Whether an entity is as it was before.
@@ -605,6 +635,14 @@ spec fn World.keeps_stayers_that_match(self, before: World) -> Bool {
   }
 }
 
+spec fn World.records_partings(self, before: World) -> Bool {
+  every watch, was in before.watchers {
+    if @watchers.get(watch) is some(kept) {
+      kept.keeps_partings(was) and kept.took_partings(was, before.storage)
+    }
+  }
+}
+
 spec fn World.keeps_watches_but(self, before: World, watch: Watch) -> Bool {
   every other: Watch {
     other == watch or identical(@watchers.get(other), before.watchers.get(other))
@@ -621,6 +659,7 @@ fn World.request(edit self, change: Change, value: [u8]) {
   proved require @is_alive(change.entity) and change.action is not :spawn
   proved require change.fits(value, @storage.widths)
   claim @watches_follow(old self) and @keeps_stayers_that_match(old self)
+  claim @records_partings(old self)
 
   if @walks.is_empty() {
     change.apply(value, edit @ids, edit @storage, edit @watchers)

@@ -109,6 +109,12 @@ pub fn Change.apply(
       }
   }
 
+  claim every watch, watcher in watchers {
+    (old watchers).get(watch) is some(before)
+      and watcher.keeps_partings(before)
+      and watcher.took_partings(before, old storage)
+  }
+
   if not ids.is_alive(@entity) { return }  // An earlier change in the queue destroyed it.
 
   announce(self, storage, edit watchers)
@@ -199,6 +205,43 @@ pub spec fn Queue.ejects(self, count: Int, entity: Entity, filter: Filter) -> Bo
   any at, entry in @entries { at < count and entry.change.ejects(entity, filter) }
 }
 
+// Whether each entity that the first `count` changes ejected from a watch left with the values that
+// it had just before the earliest such change.
+pub spec fn Queue.gave_partings(
+  self,
+  count: Int,
+  watcher: Watcher,
+  before: Watcher,
+  was: Storage,
+) -> Bool {
+  every at, entry in @entries {
+    entity = entry.change.entity
+    is_first_break = before.has_stayed(was, entity)
+      and not @ejects(at, entity, before.filter)
+      and entry.change.ejects(entity, before.filter)
+    if at < count and is_first_break {
+      every component in before.filter.has {
+        watcher.parting(entity, component) == @bytes_after(at, was, entity, component)
+      }
+    }
+  }
+}
+
+// A component's bytes, once the first `count` changes have been made to `was`.
+spec fn Queue.bytes_after(
+  self,
+  count: Int,
+  was: Storage,
+  entity: Entity,
+  component: Component,
+) -> [u8]? {
+  match @fate_after(count, entity, component) {
+    :kept => was.cell(entity, component)?.bytes
+    :written(value) => value
+    :removed => none
+  }
+}
+
 pub fn Queue.push(edit self, change: Change, value: [u8]) {
   proved require if change.action is :spawn {
     every entry in @entries { entry.change.entity != change.entity }
@@ -259,6 +302,12 @@ pub fn Queue.apply(self, edit ids: Ids, edit storage: Storage, edit watchers: Ma
       }
   }
 
+  claim every watch, watcher in watchers {
+    (old watchers).get(watch) is some(before)
+      and watcher.keeps_partings(before)
+      and @gave_partings(@entries.size, watcher, before, old storage)
+  }
+
   for done, entry in @entries {
     invariant every entity: Entity {
       storage.holds(entity)
@@ -283,6 +332,12 @@ pub fn Queue.apply(self, edit ids: Ids, edit storage: Storage, edit watchers: Ma
           watcher.has_stayed(storage, entity)
             == (before.has_stayed(old storage, entity) and not @ejects(done, entity, before.filter))
         }
+    }
+
+    invariant every watch, watcher in watchers {
+      (old watchers).get(watch) is some(before)
+        and watcher.keeps_partings(before)
+        and @gave_partings(done, watcher, before, old storage)
     }
 
     entry.change.apply(@bytes[entry.start..entry.end], edit ids, edit storage, edit watchers)

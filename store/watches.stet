@@ -36,6 +36,34 @@ pub spec fn Watcher.has_reported(self, storage: Storage, entity: Entity) -> Bool
   @has_stayed(storage, entity) or @has_departed(entity)
 }
 
+// The bytes that it has kept for a departure's component.
+pub spec fn Watcher.parting(self, entity: Entity, component: Component) -> [u8]? {
+  opaque
+  @departed.cell(try @departed.entities.find(entity), component)?.bytes
+}
+
+// Whether those that had departed before still have the values that they had then.
+pub spec fn Watcher.keeps_partings(self, before: Watcher) -> Bool {
+  every entity: Entity {
+    if before.has_departed(entity) {
+      every component in before.filter.has {
+        @parting(entity, component) == before.parting(entity, component)
+      }
+    }
+  }
+}
+
+// Whether those that have departed since `before` have the values that they had in `was`.
+pub spec fn Watcher.took_partings(self, before: Watcher, was: Storage) -> Bool {
+  every entity: Entity {
+    if @has_departed(entity) and not before.has_departed(entity) {
+      every component in before.filter.has {
+        @parting(entity, component) == was.cell(entity, component)?.bytes
+      }
+    }
+  }
+}
+
 pub spec fn Watcher.agrees_with(self, storage: Storage) -> Bool {
   @fits(storage.widths)
     and (every entity: Entity {
@@ -115,6 +143,8 @@ pub spec fn Watcher.has_heard(self, change: Change, before: Watcher, storage: St
   matches_after = change.leaves_matching(before.filter, storage)
   @filter == before.filter
     and @fits(storage.widths)
+    and @keeps_partings(before)
+    and @took_partings(before, storage)
     and @arrived.has(entity) == (matches_after and not had_stayed)
     and (every other: Entity {
       other == entity or @arrived.has(other) == before.arrived.has(other)
