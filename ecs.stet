@@ -228,6 +228,18 @@ export fn World.spawn(edit self) -> Entity fails Problem {
   if @walks.is_empty() {
     announce(change, @storage, edit @watchers)
     @storage.insert(entity)
+
+    // Without this, the watches' claims need a long search.
+    prove every filter: Filter {
+      every other: Entity {
+        filter.finds(@storage, other)
+          == if other == entity {
+            change.leaves_matching(filter, old @storage)
+          } else {
+            filter.finds(old @storage, other)
+          }
+      }
+    }
   } else {
     @queue.push(change, [])
   }

@@ -309,6 +309,8 @@ pub fn Queue.apply(self, edit ids: Ids, edit storage: Storage, edit watchers: Ma
   }
 
   for done, entry in @entries {
+    // A write's stamp is later than the clock was at the start.
+    invariant storage.clock >= (old storage).clock
     invariant every entity: Entity {
       storage.holds(entity)
         == (ids.is_alive(entity) and not any at in done..@entries.size {
