@@ -48,18 +48,33 @@ struct Model {
   enum Verb { appear, die, gain, lose };
   struct Wish { Verb verb; ecs::Entity entity; Kind kind = 0; Bytes bytes = {}; };
 
+  // `unbroken` has those that have matched ever since the last read. `left` has the others that
+  // matched then, as they were just before they first stopped.
+  struct Lookout {
+    ecs::Watch watch;
+    Wants wants;
+    Entities unbroken = {};
+    std::map<ecs::Entity, Creature> left = {};
+  };
+
   std::map<ecs::Entity, Creature> creatures;
   std::vector<Wish> wishes;
+  std::vector<Lookout> lookouts;
   int time = 0;
 
   void grant_wishes() {
     for (const Wish& wish : wishes) {
       if (!creatures.count(wish.entity)) continue;
+      Creature before = creatures.at(wish.entity);
       switch (wish.verb) {
         case appear: creatures.at(wish.entity).is_findable = true; break;
         case die: creatures.erase(wish.entity); break;
         case gain: write(wish.entity, wish.kind, wish.bytes); break;
         case lose: creatures.at(wish.entity).parts.erase(wish.kind); break;
+      }
+      for (Lookout& lookout : lookouts) {
+        if (matches(lookout.wants, 0).count(wish.entity)) continue;
+        if (lookout.unbroken.erase(wish.entity)) lookout.left[wish.entity] = before;
       }
     }
     wishes.clear();
@@ -144,7 +159,7 @@ class Game {
   void step() {
     --steps_left_;
     moments_.push_back({world_.now(), model_.time++});
-    std::size_t roll = below(100);
+    std::size_t roll = below(112);
     if (roll < 1) define();
     else if (roll < 15) spawn();
     else if (roll < 22) destroy();
@@ -153,7 +168,10 @@ class Game {
     else if (roll < 80) set();
     else if (roll < 85) create_query();
     else if (roll < 88) drop_query();
-    else walk();
+    else if (roll < 100) walk();
+    else if (roll < 102) create_watch();
+    else if (roll < 103) drop_watch();
+    else read_watch();
     if (open_walks_ == 0) model_.grant_wishes();
     compare();
   }
@@ -218,18 +236,23 @@ class Game {
     });
   }
 
-  void create_query() {
+  std::pair<ecs::Filter, Wants> some_filter(bool may_ask_for_changes) {
     ecs::Filter filter;
     Wants wants;
     while (below(2)) {
       with_some_component([&](Kind kind, auto component) {
-        switch (below(3)) {
+        switch (below(may_ask_for_changes ? 3 : 2)) {
           case 0: filter.has(component); return wants.has.push_back(kind);
           case 1: filter.lacks(component); return wants.lacks.push_back(kind);
           default: filter.changed(component); return wants.changed.push_back(kind);
         }
       });
     }
+    return {filter, wants};
+  }
+
+  void create_query() {
+    auto [filter, wants] = some_filter(true);
     queries_.push_back({world_.create_query(filter), wants});
   }
 
@@ -242,6 +265,43 @@ class Game {
     world_.drop_query(query);
     EXPECT(refusal_of([&] { world_.each(query, [](ecs::Entity) {}); }) ==
            ecs_Problem_unknown_query);
+  }
+
+  void create_watch() {
+    auto [filter, wants] = some_filter(false);
+    model_.lookouts.push_back({world_.create_watch(filter), wants});
+  }
+
+  void drop_watch() {
+    if (model_.lookouts.empty()) return;
+    auto chosen = model_.lookouts.begin() + below(model_.lookouts.size());
+    world_.drop_watch(chosen->watch);
+    EXPECT(refusal_of([&] { world_.read_watch(chosen->watch); }) == ecs_Problem_unknown_watch);
+    model_.lookouts.erase(chosen);
+  }
+
+  // The game plays on while it goes through the report, and may read or drop the same watch.
+  void read_watch() {
+    if (model_.lookouts.empty()) return;
+    Model::Lookout& chosen = model_.lookouts[below(model_.lookouts.size())];
+    Entities matching = model_.matches(chosen.wants, 0);
+    Model::Lookout expected = std::exchange(chosen, {chosen.watch, chosen.wants, matching});
+    const std::vector<Kind>& required = expected.wants.has;
+
+    ecs::Report report = world_.read_watch(expected.watch);
+    for (const ecs::Departure& departure : report.departures) {
+      if (steps_left_ > 0) step();
+      auto left = expected.left.extract(departure.entity());
+      EXPECT(!left.empty());
+      with_some_component([&](Kind kind, auto component) {
+        if (std::count(required.begin(), required.end(), kind) == 0) {
+          return EXPECT(refusal_of([&] { departure.get(component); }) == ecs_Problem_not_required);
+        }
+        EXPECT(bytes_in(departure.get(component)) == left.mapped().parts.at(kind).bytes);
+      });
+    }
+    for (ecs::Entity arrival : report.arrivals) EXPECT(expected.unbroken.insert(arrival).second);
+    EXPECT(expected.left.empty() && expected.unbroken == matching);
   }
 
   void walk() {
@@ -323,5 +383,5 @@ class Game {
 }  // namespace
 
 int main() {
-  for (seed = 0; seed < 40; ++seed) Game().play(600);
+  for (seed = 0; seed < 40; ++seed) Game().play(680);
 }
