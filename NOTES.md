@@ -42,5 +42,5 @@ None.
 - Watches are independent, even with the same filter.
 - A report stays the same whatever the game then does, even if it drops the watch or destroys the world. Reading changes no entity and no time of change.
 - These are refused: a watch whose filter asks for changed components or names an undefined one, reading or dropping a watch that was dropped or never made, and asking a departure for a component that its filter doesn't require.
-- After the first, a read takes time in proportion to what has happened since the previous one. A game with no watches pays nothing for them.
+- After the first, a read takes time in proportion to what has happened since the previous one. A game with no watches is no slower for them.
 - A watch keeps room for the most arrivals that it has had at once, until it's read or dropped.

@@ -112,6 +112,14 @@ These are proved of the functions in ecs.h, for every call that returns.
 - Nothing has changed since `now()`, and time never runs backward.
 - A component that's added or written, even with the same bytes, has changed since every earlier moment. A queued `add` counts from when it's applied. Nothing else alters a component's time of change.
 
+**Watches**
+- A game that starts with an empty set, and for each report removes the departures and then adds the arrivals, has exactly the entities that match at that read. It never removes one that's absent or adds one that's present.
+- The departures are exactly those that matched at the previous read and have stopped since, even if only between two queued changes. The arrivals are exactly those that match now and haven't without a break. Neither list has an entity twice.
+- A departure has the bytes that its own entity had just before it first stopped matching, even in the middle of the queue. It has them for the filter's required components, and no other.
+- A watch only keeps entities that match now, or that matched at its previous read, however long ago that was.
+- Making, reading or dropping a watch alters no other watch, no entity and no time of change.
+- A watch lasts until it's dropped, and its id is never used again.
+
 **Refusals and panics**
 - A valid call is accepted, unless it needs an entity's or a component's id and all 2^32 are taken. A call that's refused changes nothing.
 - No index, size or sum goes out of range, whatever ids and bytes a game passes, apart from the two counters below.
@@ -127,13 +135,16 @@ The generated ecs.h lists `World`'s `every pub method` claims under "not proved"
 - All of ecs.hpp, including the loop that takes `each` through a walk's batches, and the end of a walk that's left early. It's tested with g++, under sanitizers.
 - Which reason is given for a refusal.
 - That every call finishes.
-- That memory is given back when entities leave a table.
+- That memory is given back when entities leave a table, and that the bytes that a watch takes up don't grow in a long game.
+- That a read after the first takes about as long in a large world as in a small one.
+- That a report in C++ stays the same while the game plays on, and outlives its watch and its world.
 
 ## Where things are
 | Path | What it has |
 |-|-|
 | include/ecs.hpp | The C++ interface |
 | ecs.stet | The exports, and the claims behind the list above |
-| store/ | Ids, tables, standing queries and the queue |
+| store/ | Ids, tables, standing queries, watches and the queue |
 | hosts/cpp/ | A small game (demo.cpp), the C++ tests, random games against a plain model, and tests of memory and load. `sh test/hosts.sh` builds and runs them all. |
 | tests/model.tests | Generated games, played against a plain model |
+| tests/watches.tests | Examples of what a watch reports |
