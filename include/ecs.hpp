@@ -359,7 +359,9 @@ class World {
     ecs_EntitySlice arrived = ecs_Report_arrivals(&owned->handle);
     Report report{{}, {arrived.data, arrived.data + arrived.size}};
     report.departures.reserve(departed.size);
-    for (std::size_t n = 0; n < departed.size; ++n) report.departures.push_back(Departure(owned, n));
+    for (std::size_t n = 0; n < departed.size; ++n) {
+      report.departures.push_back(Departure(owned, n));
+    }
     return report;
   }
 
