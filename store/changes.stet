@@ -235,6 +235,8 @@ spec fn Queue.bytes_after(
   entity: Entity,
   component: Component,
 ) -> [u8]? {
+  opaque
+
   match @fate_after(count, entity, component) {
     :kept => was.cell(entity, component)?.bytes
     :written(value) => value
@@ -340,6 +342,14 @@ pub fn Queue.apply(self, edit ids: Ids, edit storage: Storage, edit watchers: Ma
       (old watchers).get(watch) is some(before)
         and watcher.keeps_partings(before)
         and @gave_partings(done, watcher, before, old storage)
+    }
+
+    // If this change ejects its entity from a watch, these are the bytes that it leaves with.
+    prove if ids.is_alive(entry.change.entity) {
+      every component: Component {
+        storage.cell(entry.change.entity, component)?.bytes
+          == @bytes_after(done, old storage, entry.change.entity, component)
+      }
     }
 
     entry.change.apply(@bytes[entry.start..entry.end], edit ids, edit storage, edit watchers)
