@@ -1,7 +1,8 @@
 # Notes
 
 ## Open questions about the spec
-None.
+- **Should a copy that's made during a walk have its components at once?** The ticket says that a game can go straight on to use a copy, but rule 4 says that nothing gains a component while a walk is open. For now the rule wins, and the copy waits as a spawned entity does. So until the walk ends, `get` finds nothing on it and `set` is refused, though `add` works.
+- **Should a query for changes find a copy just when it finds the original?** The ticket says that the same queries find both, but by rule 6 the copy's components were added when it was made. For now the rule wins, so such a query can find a new copy and not its unchanged original.
 
 ## Rules that must always hold
 1. A walk visits each entity that matched at its start exactly once, and visits no other.
@@ -14,11 +15,13 @@ None.
 8. Memory and a walk's time don't grow with how long a game has been played. That includes a watch's memory, even if it's never read.
 9. A game that starts with an empty set, and for each of a watch's reports removes the departures and then adds the arrivals, has exactly the entities that match at that read. It never removes one that's absent or adds one that's present.
 10. A departure's values are the ones that this entity had as it left, never later ones or another entity's.
+11. A copy starts with exactly its original's components and bytes, and making it leaves the original and every other entity as they were.
+12. Nothing that's later done to the original reaches the copy, or the other way round.
 
 ## Other rules
 - Losing a component isn't a change. "Changed" means added or written, even with the same bytes.
 - If a query asks for changes in several components, a change in one is enough.
-- Only spawning, destroying, adding and removing are queued during a walk. A write takes effect at once.
+- Only spawning, copying, destroying, adding and removing are queued during a walk. A write takes effect at once.
 - A queued `add` overwrites a write that's made during its walk, even a later one.
 - An id from another world needn't be detected, so `b.destroy(entity_of_a)` may destroy one of b's.
 - An entity that's destroyed during a walk is still visited, and is alive until the queue is applied.
@@ -31,6 +34,14 @@ None.
 - A walk's order is unspecified.
 - A table gives back its spare room once three quarters of its entities have left. About 40 bytes for each of the most entities ever alive at once are kept until the world is destroyed.
 - An `Entity{}`, a `Query{}`, a `Watch{}` or a `Component<T>{}` refers to nothing. But ecs.h's plain `ecs_Component{}` is the first component that was defined.
+
+### Copies
+- A copy is a new entity, with an id that no entity has had. It gets markers too, and bytes are copied as they are, even if they hold an entity's id.
+- Copying an entity that's dead or was never made is refused. So is a copy when no ids are left.
+- A copy that's made during a walk is alive at once. When the queue is applied, it gets the components and bytes that its original had at the call. Changes to the original that were still queued then aren't copied, even its destruction.
+- If the original is itself a copy that's still queued, the new copy gets what that one will start with. If it's a spawned entity that's still queued, the copy gets no components.
+- A copy's components count as added when it gets them, and it's an arrival for each watch that it matches.
+- Copying is no slower than spawning an entity and adding the same components by hand.
 
 ### Watches
 - A watch's arrivals are the entities that match now, and haven't matched without a break since its previous read. At the first read, that's all that match.
