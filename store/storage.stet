@@ -4,7 +4,7 @@
 import ./column { nth_value }
 import ./ids { Entity }
 import ./layouts { Layouts }
-import ./tables { Cell, Component, Run, Table, times_covered }
+import ./tables { Cell, Component, Run, Shape, Table, times_covered }
 
 // An empty table saves work if its layout comes back, but there's no end of layouts. So empty
 // tables may outnumber the others by this many, which is a megabyte or two.
@@ -48,6 +48,7 @@ pub type Storage {
     }
   }
   claim every pub method { @clock >= old @clock }
+  claim every pub method except [drop_empty_table] { @keeps_shapes(old self) }
 
 pub spec fn Storage.holds(self, entity: Entity) -> Bool { @locate(entity) is not none }
 
@@ -55,6 +56,23 @@ pub spec fn Storage.holds(self, entity: Entity) -> Bool { @locate(entity) is not
 pub spec fn Storage.cell(self, entity: Entity, component: Component) -> Cell? {
   at = try @locate(entity)
   (try @tables.get(at.layout)).cell(at.row, component)
+}
+
+pub spec fn Storage.shape(self, layout: Int) -> Shape? { (try @tables.get(layout)).shape() }
+
+// Whether each layout still has its number, so that a row that was packed before can be stored.
+pub spec fn Storage.keeps_shapes(self, before: Storage) -> Bool {
+  every layout in 0..before.tables.size { @shape(layout) == before.shape(layout) }
+}
+
+// Whether these values are a whole row for the layout.
+pub spec fn Storage.fits_row(self, layout: Int, values: [u8]) -> Bool {
+  @shape(layout)?.packed_size() == values.size
+}
+
+// One component's bytes in a packed row, or none if its layout doesn't have the component.
+pub spec fn Storage.unpack(self, layout: Int, values: [u8], component: Component) -> [u8]? {
+  (try @shape(layout)).unpack(values, component)
 }
 
 // Whether all is as it was before, apart from one component of one entity.
@@ -92,6 +110,11 @@ pub spec fn Storage.shows(
     }
     :removed => @cell(entity, component) is none
   }
+}
+
+// A component is added if there are bytes for it, and is absent if not.
+pub spec fn fate_of(bytes: [u8]?) -> Fate {
+  if bytes is some(value) { :written(value) } else { :removed }
 }
 
 // Whether an entity is as it was before.
@@ -169,6 +192,19 @@ pub fn Storage.copy_row(self, entity: Entity, edit target: Table) {
   target.push_from(@tables[at.layout], at.row, [], @clock)
 }
 
+// Returns an entity's layout and its packed row, or none if it isn't stored.
+pub fn Storage.pack(self, entity: Entity) -> (Size, List<u8>)? {
+  claim (result is not none) == @holds(entity)
+  claim if result is some((layout, values)) {
+    @fits_row(layout, values) and every component: Component {
+      @unpack(layout, values, component) == @cell(entity, component)?.bytes
+    }
+  }
+
+  at = try @locate(entity)
+  (at.layout, @tables[at.layout].pack(at.row))
+}
+
 // Overwrites a value. Returns false if the entity doesn't have the component.
 pub fn Storage.write(edit self, entity: Entity, component: Component, value: [u8]) -> Bool {
   proved require @widths.get(component.index) == value.size
@@ -229,17 +265,22 @@ pub fn Storage.write_run(edit self, run: Run, component: Component, values: [u8]
   true
 }
 
-// Stores an entity with no components. No stored entity may have the same index.
-pub fn Storage.insert(edit self, entity: Entity) {
+// Stores an entity, and gives it a packed row's components. No stored entity may have its index.
+pub fn Storage.insert(edit self, entity: Entity, layout: Size = layouts.bare, values: [u8] = []) {
   require @locations.get(entity.index) is not some(some(_))
-  claim @holds(entity) and every component: Component { @cell(entity, component) is none }
+  proved require @fits_row(layout, values)
+  claim @holds(entity) and every component: Component {
+    @shows(fate_of((old self).unpack(layout, values, component)), old self, entity, component)
+  }
+
   claim every other: Entity { other == entity or @keeps(old self, other) }
 
-  row = @tables[layouts.bare].entities.size
+  row = @tables[layout].entities.size
   if row == 0 { @occupied_tables += 1 }
-  @tables[layouts.bare].push_bare(entity)
+  if layout != layouts.bare { @clock += 1 }
+  @tables[layout].push_packed(entity, values, @clock)
   @locations.grow_to(Int(entity.index) + 1, none)
-  @locations[entity.index] = Location { generation: entity.generation, layout: layouts.bare, row }
+  @locations[entity.index] = Location { generation: entity.generation, layout, row }
 }
 
 // This and the next two do nothing to an entity that isn't stored.

@@ -52,3 +52,16 @@ test "a change to an erased entity doesn't reach the one that has its index" {
   storage.erase(wolf)
   expect storage.get(cub, speed) == [9] and storage.get(cub, health) is none
 }
+
+test "a packed row can be stored for another entity, in the same table" {
+  var storage = wolf_and_lamb()
+  cub = Entity { index: 2, generation: 1 }
+  storage.add(wolf, speed, [3])
+  storage.add(wolf, health, [1, 2])
+  expect storage.pack(cub) is none
+
+  (layout, values) = storage.pack(wolf) else panic("the wolf is stored")
+  storage.insert(cub, layout, values)
+  expect storage.tables[layout].entities == [wolf, cub]
+  expect storage.get(cub, health) == [1, 2] and storage.get(cub, speed) == [3]
+}

@@ -38,6 +38,7 @@ pub type Table {
   claim every pub method {
     every component: Component { @width(component) == (old self).width(component) }
   }
+  claim every pub method { @shape() == (old self).shape() }
 
 // The size of a component's values here, or none if the table doesn't have it.
 pub spec fn Table.width(self, component: Component) -> Int? {
@@ -59,6 +60,27 @@ pub spec fn Table.cell(self, row: Int, component: Component) -> Cell? {
   column = try @columns.get(try @components.find(component))
   Cell { bytes: column.cell(row), stamp: try column.stamps.get(row) }
 }
+
+// A packed row is one entity's values, end to end. Its table's shape says where each of them is.
+pub spec data Shape { components: List<Component>, widths: List<Int> }
+
+pub spec fn Table.shape(self) -> Shape {
+  Shape { components: @components, widths: @columns.map(column => Int(column.width)) }
+}
+
+pub spec fn Shape.packed_size(self) -> Int { @widths.sum() }
+
+// One component's bytes in a packed row, or none if the shape doesn't have it.
+pub spec fn Shape.unpack(self, values: [u8], component: Component) -> [u8]? {
+  opaque
+
+  claim (result is not none) == @components.has(component)
+
+  at = try @components.find(component)
+  values.slice(@offset(at), @offset(at + 1)) else []
+}
+
+spec fn Shape.offset(self, at: Int) -> Int { (@widths.slice(0, at) else []).sum() }
 
 // `widths` has the size in bytes of each kind of component, by its index.
 pub fn Table.new(components: [Component], widths: [Size]) -> Table {
@@ -134,10 +156,39 @@ pub fn Table.write(edit self, run: Run, component: Component, values: [u8], now:
   true
 }
 
-// Adds a row to the table that has no components.
-pub fn Table.push_bare(edit self, entity: Entity) {
-  require @components.is_empty()
+// Returns a row's values, end to end.
+pub fn Table.pack(self, row: Size) -> List<u8> {
+  proved require row < @entities.size
+  claim result.size == @shape().packed_size()
+  claim every component: Component {
+    @shape().unpack(result, component) == @cell(row, component)?.bytes
+  }
+
+  var values = List<u8>()
+  for column in @columns { values.extend(column.value(row)) }
+  values
+}
+
+// Adds a row from values that are packed end to end.
+pub fn Table.push_packed(edit self, entity: Entity, values: [u8], now: Int) {
+  proved require values.size == @shape().packed_size()
   claim @components == old @components and @entities == old @entities + [entity]
+  claim every component in @components {
+    @cell(old @entities.size, component) is some(cell)
+      and cell.bytes == @shape().unpack(values, component)
+      and cell.stamp == now
+  }
+
+  claim every kept in 0..old @entities.size {
+    every component: Component { @cell(kept, component) == (old self).cell(kept, component) }
+  }
+
+  var start: Size = 0
+  for edit column in @columns {
+    end = start + column.width
+    column.push(values[start..end], now)
+    start = end
+  }
 
   @entities.push(entity)
 }

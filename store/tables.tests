@@ -6,7 +6,7 @@ const widths: [Size; 2] = [2, 0]
 fn table_of_three() -> Table {
   var bare = Table.new([], widths), healthy = Table.new([health], widths)
   for n in 0..3 {
-    bare.push_bare(Entity { index: u32(n), generation: 1 })
+    bare.push_packed(Entity { index: u32(n), generation: 1 }, [], now: n)
     healthy.push_from(bare, n, [u8(n), u8(n + 10)], now: n)
   }
 
