@@ -1,8 +1,8 @@
 // A store of entities and their components, for a game in C++. include/ecs.hpp wraps these exports
 // in C++ types.
 //
-// `spawn`, `destroy`, `add` and `remove` are the structural changes. While a walk is open they're
-// checked at once and then queued, so no row moves under it.
+// `spawn`, `copy`, `destroy`, `add` and `remove` are the structural changes. While a walk is open
+// they're checked at once and then queued, so no row moves under it.
 
 // A panic would end the game's process, so every index, size and sum has to be proved, here and in
 // store/.
@@ -11,6 +11,7 @@ must only panic explicitly
 import ./store/changes { Change, Queue }
 import ./store/column { nth_value }
 import ./store/ids { Entity, Ids }
+import ./store/layouts
 import ./store/queries { Filter, Standing, finds_alike }
 import ./store/storage { Storage }
 import ./store/tables { Component, Run, Table }
@@ -77,7 +78,7 @@ pub type World {
   // Changes only wait while a walk is open, and never for an id that's yet to be given out.
   claim @queue.entries.is_empty() or not @walks.is_empty()
   claim every entry in @queue.entries { @ids.is_alive(entry.change.entity) }
-  claim @queue.fits(@storage.widths)
+  claim @queue.fits(@storage)
   // What a standing query remembers is never stale.
   claim every _, standing in @queries { standing.agrees_with(@storage.tables) }
   // A query keeps the filter that it was made with.
@@ -136,6 +137,16 @@ pub type World {
       }
     }
   }
+  // What a queued copy will start with is settled, whatever is done to its original meanwhile.
+  claim every pub method {
+    @walks.is_empty() or every entity: Entity {
+      if (old @queue).spawns(entity) {
+        every component: Component {
+          @own_bytes(entity, component) == (old self).own_bytes(entity, component)
+        }
+      }
+    }
+  }
   // A watch is never stale. It keeps its filter, and only a read changes whom it has reported.
   claim every watch, watcher in @watchers {
     watch.serial <= @last_serial and watcher.agrees_with(@storage)
@@ -150,11 +161,11 @@ pub type World {
     every watch: Watch { @watchers.has(watch) == (old @watchers).has(watch) }
   }
   // Only the calls that are meant to can change an entity or the queue, or end a walk or a query.
-  claim every pub method except [spawn, destroy, add, remove, set, set_batch, end_walk] {
+  claim every pub method except [spawn, copy, destroy, add, remove, set, set_batch, end_walk] {
     every entity: Entity { @keeps(old self, entity) }
   }
-  claim every pub method except [spawn, destroy, end_walk] { identical(@ids, old @ids) }
-  claim every pub method except [spawn, destroy, add, remove, end_walk] {
+  claim every pub method except [spawn, copy, destroy, end_walk] { identical(@ids, old @ids) }
+  claim every pub method except [spawn, copy, destroy, add, remove, end_walk] {
     identical(@queue, old @queue)
   }
   claim every pub method except [begin_walk, end_walk] { identical(@walks, old @walks) }
@@ -180,6 +191,16 @@ spec fn World.matches(self, entity: Entity, filter: Filter, since: Tick) -> Bool
 
 spec fn World.has_changed(self, entity: Entity, component: Component, since: Tick) -> Bool {
   @storage.cell(entity, component) is some(cell) and cell.stamp > since.count
+}
+
+// The bytes that an entity has for a component. If its spawning is queued, they're the ones that it
+// will start with.
+spec fn World.own_bytes(self, entity: Entity, component: Component) -> [u8]? {
+  if @storage.holds(entity) {
+    @storage.cell(entity, component)?.bytes
+  } else {
+    @queue.first_bytes(@storage, entity, component)
+  }
 }
 
 // A batch's entities, or none if there's no such batch.
@@ -215,36 +236,55 @@ export fn World.spawn(edit self) -> Entity fails Problem {
   }
 
   claim if succeeds {
-    @queued_if_walking(old self, Change { entity: result, action: :spawn }, [])
+    @queued_if_walking(old self, Change { entity: result, action: :spawn(layouts.bare) }, [])
   }
 
   claim if succeeds {
     (every component: Component { @storage.cell(result, component) is none })
+      and (every component: Component { @own_bytes(result, component) is none })
       and every other: Entity { other == result or @keeps(old self, other) }
   }
 
-  entity = @ids.issue() else fail :out_of_ids
-  change = Change { entity, action: :spawn }
-  if @walks.is_empty() {
-    announce(change, @storage, edit @watchers)
-    @storage.insert(entity)
+  @create(layouts.bare, [])
+}
 
-    // Without this, the watches' claims need a long search.
-    prove every filter: Filter {
-      every other: Entity {
-        filter.finds(@storage, other)
-          == if other == entity {
-            change.leaves_matching(filter, old @storage)
-          } else {
-            filter.finds(old @storage, other)
-          }
-      }
-    }
-  } else {
-    @queue.push(change, [])
+// Makes an entity with the components and bytes that another has now. During a walk it's alive at
+// once, as a spawned one is, and gets those components when the queue is applied.
+export fn World.copy(edit self, original: Entity) -> Entity fails Problem {
+  claim succeeds == ((old self).is_alive(original) and not (old @ids).is_exhausted())
+
+  // The id is a new one.
+  claim if succeeds {
+    @is_alive(result) and not (old self).is_alive(result) and not (old self).ids.has_expired(result)
   }
 
-  entity
+  // The original is as it was, and so is every other entity.
+  claim if succeeds {
+    every other: Entity { other == result or @keeps(old self, other) }
+  }
+
+  claim if succeeds {
+    every component: Component {
+      @own_bytes(result, component) == (old self).own_bytes(original, component)
+    }
+  }
+
+  claim if succeeds and @walks.is_empty() {
+    every component: Component {
+      @get(result, component) == (old self).get(original, component)
+    }
+  }
+
+  claim if succeeds and not @walks.is_empty() {
+    identical(@storage, old @storage)
+      and @queue.entries.last() is some(entry)
+      and entry.change.spawns(result)
+      and @queue.extends(old @queue, entry.change, @queue.given(old @queue.entries.size))
+  }
+
+  @check_alive(original)
+  (layout, values) = @storage.pack(original) else (layouts.bare, [])
+  @create(layout, values)
 }
 
 // Destroys an entity. During a walk it stays alive until the queue is applied.
@@ -476,8 +516,8 @@ export fn World.end_walk(edit self, walk: Walk) fails Problem {
   claim if succeeds and @walks.is_empty() {
     every entity: Entity {
       every component: Component {
-        not @is_alive(entity)
-          or @storage.shows((old @queue).fate(entity, component), old @storage, entity, component)
+        fate = (old @queue).fate(old @storage, entity, component)
+        not @is_alive(entity) or @storage.shows(fate, old @storage, entity, component)
       }
     }
   }
@@ -667,9 +707,37 @@ spec fn World.queued_if_walking(self, before: World, change: Change, value: [u8]
     or (@queue.extends(before.queue, change, value) and identical(@storage, before.storage))
 }
 
+// Makes an entity from a packed row.
+fn World.create(edit self, layout: Size, values: [u8]) -> Entity fails Problem {
+  proved require @storage.fits_row(layout, values)
+
+  entity = @ids.issue() else fail :out_of_ids
+  change = Change { entity, action: :spawn(layout) }
+  if @walks.is_empty() {
+    announce(change, @storage, edit @watchers)
+    @storage.insert(entity, layout, values)
+
+    // Without this, the watches' claims need a long search.
+    prove every filter: Filter {
+      every other: Entity {
+        filter.finds(@storage, other)
+          == if other == entity {
+            change.leaves_matching(filter, old @storage)
+          } else {
+            filter.finds(old @storage, other)
+          }
+      }
+    }
+  } else {
+    @queue.push(change, values)
+  }
+
+  entity
+}
+
 fn World.request(edit self, change: Change, value: [u8]) {
-  proved require @is_alive(change.entity) and change.action is not :spawn
-  proved require change.fits(value, @storage.widths)
+  proved require @is_alive(change.entity) and change.action is not :spawn(_)
+  proved require change.fits(value, @storage)
   claim @watches_follow(old self) and @keeps_stayers_that_match(old self)
   claim @records_partings(old self)
 

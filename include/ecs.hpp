@@ -262,6 +262,10 @@ class World {
 
   Entity spawn() { return detail::checked(ecs_World_spawn(&world_)).ok; }
 
+  // Makes an entity with the components and bytes that the original has now. During a walk it gets
+  // them when the queue is applied.
+  Entity copy(Entity original) { return detail::checked(ecs_World_copy(&world_, &original)).ok; }
+
   void destroy(Entity entity) { detail::checked(ecs_World_destroy(&world_, &entity)); }
 
   // Overwrites the component if the entity has it already.
@@ -314,7 +318,7 @@ class World {
   }
 
   // Calls visit(Entity) for each entity that matches now, or until it returns false. It may use the
-  // world freely: spawn, destroy, add and remove are queued until the outermost walk ends.
+  // world freely: spawn, copy, destroy, add and remove are queued until the outermost walk ends.
   template <class Visit>
   void each(Query query, Visit&& visit) {
     each(query, Tick{}, visit);

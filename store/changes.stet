@@ -2,11 +2,12 @@
 
 import ./ids { Entity, Ids }
 import ./queries { Filter }
-import ./storage { Fate, Storage }
+import ./storage { Fate, Storage, fate_of }
 import ./tables { Component }
 import ./watches { Watch, Watcher, announce }
 
-pub type Action = spawn | destroy | add(Component) | remove(Component)
+// An entity is spawned straight into a layout, which is the bare one unless it's a copy.
+pub type Action = spawn(Size) | destroy | add(Component) | remove(Component)
 
 // A change names its entity by the whole id, so that it can't reach a later one at the same index.
 pub data Change { entity: Entity, action: Action }
@@ -15,13 +16,21 @@ pub data Change { entity: Entity, action: Action }
 pub spec fn Change.concerns(self, entity: Entity, component: Component) -> Bool {
   @entity == entity and match @action {
     :add(named) | :remove(named) => named == component
-    :spawn | :destroy => true
+    :spawn(_) | :destroy => true
   }
 }
 
-// If the change is an addition, its component is defined and the value has the right size.
-pub spec fn Change.fits(self, value: [u8], widths: [Size]) -> Bool {
-  if @action is :add(component) { widths.get(component.index) == value.size } else { true }
+pub spec fn Change.spawns(self, entity: Entity) -> Bool {
+  @entity == entity and @action is :spawn(_)
+}
+
+// Whether the component or the layout that it's given exists, and the value has the right size.
+pub spec fn Change.fits(self, value: [u8], storage: Storage) -> Bool {
+  match @action {
+    :add(component) => storage.widths.get(component.index) == value.size
+    :spawn(layout) => storage.fits_row(layout, value)
+    :remove(_) | :destroy => true
+  }
 }
 
 // Whether the change's entity will have a component afterward.
@@ -30,7 +39,8 @@ spec fn Change.leaves_with(self, component: Component, storage: Storage) -> Bool
   match @action {
     :add(gained) => has_it or component == gained
     :remove(lost) => has_it and component != lost
-    :spawn | :destroy => false
+    :spawn(layout) => storage.tables.get(layout) is some(stored) and stored.has(component)
+    :destroy => false
   }
 }
 
@@ -38,7 +48,7 @@ spec fn Change.leaves_with(self, component: Component, storage: Storage) -> Bool
 pub spec fn Change.leaves_matching(self, filter: Filter, storage: Storage) -> Bool {
   opaque
 
-  (@action is :spawn or (@action is not :destroy and storage.holds(@entity)))
+  (@action is :spawn(_) or (@action is not :destroy and storage.holds(@entity)))
     and (every component in filter.has { @leaves_with(component, storage) })
     and every component in filter.lacks { not @leaves_with(component, storage) }
 }
@@ -49,11 +59,11 @@ pub spec fn Change.ejects(self, entity: Entity, filter: Filter) -> Bool {
     :add(gained) => filter.lacks.has(gained)
     :remove(lost) => filter.has.has(lost)
     :destroy => true
-    :spawn => false
+    :spawn(_) => false
   }
 }
 
-// The value is empty unless the change is an addition.
+// The value is an addition's bytes or a spawning's packed row, and otherwise empty.
 pub fn Change.apply(
   self,
   value: [u8],
@@ -61,22 +71,23 @@ pub fn Change.apply(
   edit storage: Storage,
   edit watchers: Map<Watch, Watcher>,
 ) {
-  proved require @fits(value, storage.widths)
+  proved require @fits(value, storage)
   proved require every _, watcher in watchers { watcher.agrees_with(storage) }
   proved require every entity: Entity {
     if storage.holds(entity) { ids.is_alive(entity) }
   }
 
-  proved require if @action is :spawn { not storage.holds(@entity) }
+  proved require if @action is :spawn(_) { not storage.holds(@entity) }
   claim every entity: Entity {
     ids.is_alive(entity)
       == ((old ids).is_alive(entity) and not (entity == @entity and @action is :destroy))
   }
 
   claim ids.follows(old ids) and storage.clock >= (old storage).clock
+  claim storage.keeps_shapes(old storage)
   claim if (old ids).is_alive(@entity) {
     storage.holds(@entity)
-      == (@action is :spawn or (@action is not :destroy and (old storage).holds(@entity)))
+      == (@action is :spawn(_) or (@action is not :destroy and (old storage).holds(@entity)))
   } else {
     identical(storage, old storage)
   }
@@ -86,7 +97,10 @@ pub fn Change.apply(
       :add(component) => not storage.holds(@entity)
         or storage.shows(:written(value), old storage, @entity, component)
       :remove(component) => storage.shows(:removed, old storage, @entity, component)
-      :spawn => every component: Component { storage.cell(@entity, component) is none }
+      :spawn(layout) => every component: Component {
+        fate = fate_of((old storage).unpack(layout, value, component))
+        storage.shows(fate, old storage, @entity, component)
+      }
       :destroy => true
     }
   }
@@ -119,7 +133,7 @@ pub fn Change.apply(
 
   announce(self, storage, edit watchers)
   match @action {
-    :spawn => storage.insert(@entity)
+    :spawn(layout) => storage.insert(@entity, layout, value)
     :add(component) => storage.add(@entity, component, value)
     :remove(component) => storage.remove(@entity, component)
     :destroy => {
@@ -147,12 +161,12 @@ pub fn Change.apply(
 
 pub data Queued { change: Change, start: Size, end: Size }
 
-// The values of the additions share one buffer, so queuing one seldom allocates.
+// The changes' values share one buffer, so queuing one seldom allocates.
 pub type Queue { pub readonly entries: List<Queued> = [], bytes: List<u8> = [] }
   claim every entry in @entries { entry.start <= entry.end <= @bytes.size }
   // Nothing is asked of an entity before it's spawned.
   claim every later, entry in @entries {
-    if entry.change.action is :spawn {
+    if entry.change.action is :spawn(_) {
       every earlier in 0..later { @entries[earlier].change.entity != entry.change.entity }
     }
   }
@@ -167,8 +181,8 @@ pub spec fn Queue.given(self, at: Int) -> [u8] {
   @bytes.slice(entry.start, entry.end) else []
 }
 
-pub spec fn Queue.fits(self, widths: [Size]) -> Bool {
-  every at, entry in @entries { entry.change.fits(@given(at), widths) }
+pub spec fn Queue.fits(self, storage: Storage) -> Bool {
+  every at, entry in @entries { entry.change.fits(@given(at), storage) }
 }
 
 // Whether this is the earlier queue, with one more change at its end.
@@ -182,22 +196,38 @@ pub spec fn Queue.destroys(self, entity: Entity) -> Bool {
   any entry in @entries { entry.change == Change { entity, action: :destroy } }
 }
 
-// What the queue asks for a component. The latest addition or removal decides.
-pub spec fn Queue.fate(self, entity: Entity, component: Component) -> Fate {
-  @fate_after(@entries.size, entity, component)
+// The bytes that an entity will start with for a component, if its spawning is queued.
+pub spec fn Queue.first_bytes(self, was: Storage, entity: Entity, component: Component) -> [u8]? {
+  opaque
+
+  at = try @entries.find_where(entry => entry.change.spawns(entity))
+  :spawn(layout) = @entries[at].change.action else return none
+  was.unpack(layout, @given(at), component)
 }
 
-spec fn Queue.fate_after(self, count: Int, entity: Entity, component: Component) -> Fate {
+// What the queue asks for a component. The latest addition, removal or spawning decides.
+pub spec fn Queue.fate(self, was: Storage, entity: Entity, component: Component) -> Fate {
+  @fate_after(@entries.size, was, entity, component)
+}
+
+spec fn Queue.fate_after(
+  self,
+  count: Int,
+  was: Storage,
+  entity: Entity,
+  component: Component,
+) -> Fate {
   if not 0 < count <= @entries.size { return :kept }
 
   latest = @entries[count - 1].change
   if latest == Change { entity, action: :add(component) } { return :written(@given(count - 1)) }
   if latest == Change { entity, action: :remove(component) } { return :removed }
-  @fate_after(count - 1, entity, component)
+  if latest.spawns(entity) { return fate_of(@first_bytes(was, entity, component)) }
+  @fate_after(count - 1, was, entity, component)
 }
 
 pub spec fn Queue.spawns(self, entity: Entity) -> Bool {
-  any entry in @entries { entry.change == Change { entity, action: :spawn } }
+  any entry in @entries { entry.change.spawns(entity) }
 }
 
 // Whether one of the first `count` changes would stop an entity from matching a filter.
@@ -237,7 +267,7 @@ spec fn Queue.bytes_after(
 ) -> [u8]? {
   opaque
 
-  match @fate_after(count, entity, component) {
+  match @fate_after(count, was, entity, component) {
     :kept => was.cell(entity, component)?.bytes
     :written(value) => value
     :removed => none
@@ -245,7 +275,7 @@ spec fn Queue.bytes_after(
 }
 
 pub fn Queue.push(edit self, change: Change, value: [u8]) {
-  proved require if change.action is :spawn {
+  proved require if change.action is :spawn(_) {
     every entry in @entries { entry.change.entity != change.entity }
   }
 
@@ -258,7 +288,7 @@ pub fn Queue.push(edit self, change: Change, value: [u8]) {
 
 // Makes the changes, in order.
 pub fn Queue.apply(self, edit ids: Ids, edit storage: Storage, edit watchers: Map<Watch, Watcher>) {
-  proved require @fits(storage.widths)
+  proved require @fits(storage)
   proved require every _, watcher in watchers { watcher.agrees_with(storage) }
   proved require every entity: Entity {
     storage.holds(entity) == (ids.is_alive(entity) and not @spawns(entity))
@@ -272,7 +302,7 @@ pub fn Queue.apply(self, edit ids: Ids, edit storage: Storage, edit watchers: Ma
   claim every entity: Entity {
     every component: Component {
       not ids.is_alive(entity)
-        or storage.shows(@fate(entity, component), old storage, entity, component)
+        or storage.shows(@fate(old storage, entity, component), old storage, entity, component)
     }
   }
 
@@ -313,17 +343,17 @@ pub fn Queue.apply(self, edit ids: Ids, edit storage: Storage, edit watchers: Ma
   for done, entry in @entries {
     // A write's stamp is later than the clock was at the start.
     invariant storage.clock >= (old storage).clock
+    invariant storage.keeps_shapes(old storage)
     invariant every entity: Entity {
       storage.holds(entity)
-        == (ids.is_alive(entity) and not any at in done..@entries.size {
-          @entries[at].change == Change { entity, action: :spawn }
-        })
+        == (ids.is_alive(entity)
+          and not any at in done..@entries.size { @entries[at].change.spawns(entity) })
     }
 
     invariant every entity: Entity {
       every component: Component {
-        not ids.is_alive(entity)
-          or storage.shows(@fate_after(done, entity, component), old storage, entity, component)
+        fate = @fate_after(done, old storage, entity, component)
+        not ids.is_alive(entity) or storage.shows(fate, old storage, entity, component)
       }
     }
 

@@ -128,6 +128,7 @@ pub fn Watcher.drain(edit self, widths: [Size]) -> (List<Entity>, Table) {
 // watches doesn't pay for a call.
 pub inline fn announce(change: Change, storage: Storage, edit watchers: Map<Watch, Watcher>) {
   proved require every _, watcher in watchers { watcher.agrees_with(storage) }
+  proved require if change.action is :spawn(layout) { layout < storage.tables.size }
   claim every watch: Watch { watchers.has(watch) == (old watchers).has(watch) }
   claim every watch, watcher in watchers {
     (old watchers).get(watch) is some(before) and watcher.has_heard(change, before, storage)
@@ -158,12 +159,13 @@ pub spec fn Watcher.has_heard(self, change: Change, before: Watcher, storage: St
 
 fn Watcher.observe(edit self, change: Change, storage: Storage) {
   proved require @agrees_with(storage)
+  proved require if change.action is :spawn(layout) { layout < storage.tables.size }
   claim @has_heard(change, old self, storage)
 
   entity = change.entity
   components = storage.components_of(entity)
   matches_now = components is some(present) and @filter.admits(present)
-  if matches_now == will_match(@filter, components, change.action) { return }
+  if matches_now == will_match(@filter, components, change.action, storage.tables) { return }
 
   if not matches_now {
     @arrived.add(entity)
@@ -173,9 +175,11 @@ fn Watcher.observe(edit self, change: Change, storage: Storage) {
 }
 
 // Whether an entity will match after an action. It has no list of components until it's stored.
-fn will_match(filter: Filter, components: [Component]?, action: Action) -> Bool {
+fn will_match(filter: Filter, components: [Component]?, action: Action, all: [Table]) -> Bool {
+  proved require if action is :spawn(layout) { layout < all.size }
+
   match action {
-    :spawn => filter.has.is_empty()
+    :spawn(layout) => filter.admits(all[layout].components)
     :destroy => false
     :add(gained) => {
       components is some(present)

@@ -131,6 +131,7 @@ void no_call_takes_an_unset_id_for_a_real_one() {
   EXPECT(is_refused(ecs_Problem_dead_entity, [&] { game.set(nobody, game.health, {}); }));
   EXPECT(is_refused(ecs_Problem_dead_entity, [&] { game.remove(nobody, game.health); }));
   EXPECT(is_refused(ecs_Problem_dead_entity, [&] { game.destroy(nobody); }));
+  EXPECT(is_refused(ecs_Problem_dead_entity, [&] { game.copy(nobody); }));
 
   ecs::Query unmade{};
   EXPECT(is_refused(ecs_Problem_unknown_query, [&] { game.count(unmade); }));
@@ -141,6 +142,19 @@ void no_call_takes_an_unset_id_for_a_real_one() {
   EXPECT(is_refused(ecs_Problem_unknown_watch, [&] { game.drop_watch(ecs::Watch{}); }));
 
   EXPECT(game.now().count == start.count && game.get(wolf, game.health)->points == 9);
+}
+
+void a_copy_has_its_own_values() {
+  Game game;
+  ecs::Entity wolf = game.spawn_with_health(9);
+  game.add(wolf, game.velocity, {1.5, -2, 3});
+  game.add(wolf, game.frozen);
+  ecs::Entity twin = game.copy(wolf);
+  game.set(wolf, game.health, {8});
+  game.destroy(wolf);
+  EXPECT(game.get(twin, game.health)->points == 9 && game.get(twin, game.velocity)->z == 3);
+  EXPECT(game.has(twin, game.frozen));
+  EXPECT(is_refused(ecs_Problem_dead_entity, [&] { game.copy(wolf); }));
 }
 
 void a_query_stays_current() {
@@ -296,6 +310,7 @@ int main() {
   another_worlds_component_cannot_overrun_a_value();
   no_call_takes_an_unset_id_for_a_real_one();
   a_component_that_was_never_defined_is_not_the_first_one();
+  a_copy_has_its_own_values();
   a_query_stays_current();
   a_visitor_can_change_the_world();
   a_walk_that_is_left_early_still_ends();

@@ -1,0 +1,142 @@
+// Examples of copying an entity.
+
+import ../ecs { Tick, World }
+import ../store/ids { Entity }
+import ../store/queries { Filter }
+import ../store/tables { Component }
+
+const health = Component { index: 0 }
+const sprite = Component { index: 1 }
+const target = Component { index: 2 }
+const frozen = Component { index: 3 }
+const beginning = Tick { count: 0 }
+
+fn new_world() -> World {
+  var world = World.new()
+  for size in [1, 1, 8, 0] { _ = world.define_component(u32(size)) }
+  world
+}
+
+// All of an entity's components.
+data Parts {
+  health: u8? = none,
+  sprite: u8? = none,
+  target: Entity? = none,
+  is_frozen: Bool = false,
+}
+
+const slime = Parts { health: 50, sprite: 7 }
+
+fn bytes_of(entity: Entity) -> List<u8> {
+  concat([entity.index.le_bytes(), entity.generation.le_bytes()])
+}
+
+fn entity_in(bytes: [u8]) -> Entity? {
+  Entity { index: try bytes.le32(0), generation: try bytes.le32(4) }
+}
+
+fn World.spawn_with(edit self, parts: Parts) -> Entity {
+  entity = @spawn()
+  if parts.health is some(points) { @add(entity, health, [points]) }
+  if parts.sprite is some(number) { @add(entity, sprite, [number]) }
+  if parts.target is some(other) { @add(entity, target, bytes_of(other)) }
+  if parts.is_frozen { @add(entity, frozen, []) }
+  entity
+}
+
+// Returns none if the entity isn't alive.
+fn World.parts(self, entity: Entity) -> Parts? {
+  if not @is_alive(entity) { return none }
+
+  Parts {
+    health: @get(entity, health).map(bytes => bytes[0]),
+    sprite: @get(entity, sprite).map(bytes => bytes[0]),
+    target: entity_in(@get(entity, target) else []),
+    is_frozen: @get(entity, frozen) is not none,
+  }
+}
+
+test "a copy has its original's components, markers included, and no others" {
+  var world = new_world()
+  parts = Parts { health: 50, sprite: 7, is_frozen: true }
+  a = world.spawn_with(parts)
+  b = world.copy(a)
+  expect b != a and world.parts(a) == parts and world.parts(b) == parts
+}
+
+test "a copy and its original go their own ways" {
+  var world = new_world()
+  a = world.spawn_with(slime)
+  b = world.copy(a)
+  world.set(b, health, [10])
+  world.add(b, frozen, [])
+  world.remove(a, sprite)
+  expect world.parts(a) == Parts { health: 50 }
+  expect world.parts(b) == Parts { health: 10, sprite: 7, is_frozen: true }
+
+  world.destroy(a)
+  expect world.parts(b) == Parts { health: 10, sprite: 7, is_frozen: true }
+}
+
+test "an entity with no components can be copied, and so can its copy" {
+  var world = new_world()
+  a = world.spawn()
+  b = world.copy(a)
+  expect world.parts(b) == Parts {}
+
+  world.add(b, health, [5])
+  c = world.copy(b)
+  expect world.parts(c) == Parts { health: 5 } and world.parts(a) == Parts {}
+}
+
+test "the same queries find a copy" {
+  var world = new_world()
+  active = world.create_query(Filter { has: [health], lacks: [frozen] })
+  a = world.spawn_with(Parts { health: 1 })
+  b = world.spawn_with(Parts { health: 2, is_frozen: true })
+  expect world.count(active, beginning) == 1
+
+  for _ in 0..2 { _ = world.copy(a) }
+  statue = world.copy(b)
+  everything = world.create_query(Filter {})
+  expect world.count(active, beginning) == 3 and world.count(everything, beginning) == 5
+
+  world.remove(statue, frozen)
+  expect world.count(active, beginning) == 4
+}
+
+test "bytes are copied as they are, even an id's or those of a kind that was defined later" {
+  var world = new_world()
+  a = world.spawn()
+  world.add(a, target, bytes_of(a))
+  novel = world.define_component(100)
+  bytes = List.filled_by(100, i => u8(i))
+  world.add(a, novel, bytes)
+  b = world.copy(a)
+  expect world.parts(b) == Parts { target: a } and world.get(b, novel) == bytes
+}
+
+test "an entity that's dead or was never made can't be copied" {
+  var world = new_world()
+  a = world.spawn_with(Parts { health: 1 })
+  b = world.spawn_with(Parts { health: 2 })
+  world.destroy(b)
+  expect world.copy(b) fails :dead_entity
+  expect world.copy(Entity { index: 2, generation: 1 }) fails :dead_entity
+
+  // This is the id that the next entity will get.
+  expect world.copy(Entity { ..b, generation: 2 }) fails :dead_entity
+  everything = world.create_query(Filter {})
+  expect world.count(everything, beginning) == 1
+
+  c = world.copy(a)
+  expect c != b and not world.is_alive(b) and world.parts(c) == Parts { health: 1 }
+  expect world.copy(b) fails :dead_entity
+}
+
+test "100,000 copies can be made, each of the one before" {
+  var world = new_world()
+  var line: List<Entity> = [world.spawn_with(slime)]
+  for n in 0..100_000 { line.push(world.copy(line[n])) }
+  expect Set.of(line).size == 100_001 and line.all(entity => world.parts(entity) == slime)
+}
