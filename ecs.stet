@@ -283,7 +283,7 @@ export fn World.copy(edit self, original: Entity) -> Entity fails Problem {
   }
 
   @check_alive(original)
-  (layout, values) = @storage.pack(original) else (layouts.bare, [])
+  (layout, values) = @storage.pack(original) else @queue.pack(original)
   @create(layout, values)
 }
 

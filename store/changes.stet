@@ -1,6 +1,7 @@
 // Structural changes, and the queue where they wait while a walk is open.
 
 import ./ids { Entity, Ids }
+import ./layouts
 import ./queries { Filter }
 import ./storage { Fate, Storage, fate_of }
 import ./tables { Component }
@@ -161,13 +162,24 @@ pub fn Change.apply(
 
 pub data Queued { change: Change, start: Size, end: Size }
 
-// The changes' values share one buffer, so queuing one seldom allocates.
-pub type Queue { pub readonly entries: List<Queued> = [], bytes: List<u8> = [] }
+// The changes' values share one buffer, so queuing one seldom allocates. `copies` finds the entry
+// of each entity that will be spawned with components, so that it can be copied in turn.
+pub type Queue {
+  pub readonly entries: List<Queued> = [],
+  bytes: List<u8> = [],
+  copies: Map<Entity, Size> = Map(),
+}
   claim every entry in @entries { entry.start <= entry.end <= @bytes.size }
   // Nothing is asked of an entity before it's spawned.
   claim every later, entry in @entries {
     if entry.change.action is :spawn(_) {
       every earlier in 0..later { @entries[earlier].change.entity != entry.change.entity }
+    }
+  }
+  claim every entity, at in @copies { at < @entries.size and @entries[at].change.spawns(entity) }
+  claim every entry in @entries {
+    if entry.change.action is :spawn(layout) {
+      layout == layouts.bare or @copies.has(entry.change.entity)
     }
   }
 
@@ -281,9 +293,29 @@ pub fn Queue.push(edit self, change: Change, value: [u8]) {
 
   claim @extends(old self, change, value)
 
+  if change.action is :spawn(layout) and layout != layouts.bare {
+    @copies[change.entity] = @entries.size
+  }
+
   start = @bytes.size
   @bytes.extend(value)
   @entries.push(Queued { change, start, end: @bytes.size })
+}
+
+// Returns the layout and the packed row that an entity will be spawned with.
+pub fn Queue.pack(self, entity: Entity) -> (Size, List<u8>) {
+  claim every storage: Storage {
+    if @fits(storage) {
+      storage.fits_row(result.0, result.1) and every component: Component {
+        storage.unpack(result.0, result.1, component) == @first_bytes(storage, entity, component)
+      }
+    }
+  }
+
+  at = @copies.get(entity) else return (layouts.bare, [])
+  entry = @entries[at]
+  :spawn(layout) = entry.change.action else panic("only spawnings are listed in `copies`")
+  (layout, @bytes[entry.start..entry.end])
 }
 
 // Makes the changes, in order.

@@ -1,6 +1,6 @@
 // Examples of copying an entity.
 
-import ../ecs { Tick, World }
+import ../ecs { Tick, Walk, World }
 import ../store/ids { Entity }
 import ../store/queries { Filter }
 import ../store/tables { Component }
@@ -43,6 +43,8 @@ fn World.spawn_with(edit self, parts: Parts) -> Entity {
   if parts.is_frozen { @add(entity, frozen, []) }
   entity
 }
+
+fn World.walk_over_all(edit self) -> Walk { @begin_walk(@create_query(Filter {}), beginning) }
 
 // Returns none if the entity isn't alive.
 fn World.parts(self, entity: Entity) -> Parts? {
@@ -139,4 +141,91 @@ test "100,000 copies can be made, each of the one before" {
   var line: List<Entity> = [world.spawn_with(slime)]
   for n in 0..100_000 { line.push(world.copy(line[n])) }
   expect Set.of(line).size == 100_001 and line.all(entity => world.parts(entity) == slime)
+}
+
+test "a copy that's made during a walk is alive at once, and gets its components afterward" {
+  var world = new_world()
+  everything = world.create_query(Filter {})
+  a = world.spawn_with(slime)
+  walk = world.walk_over_all()
+  b = world.copy(a)
+  expect world.parts(b) == Parts {} and world.count(everything, beginning) == 1
+  expect walk.batch_count == 1 and world.batch_entities(walk, 0) == [a]
+  expect world.set(b, health, [25]) fails :missing_component
+
+  world.add(b, health, [25])
+  world.end_walk(walk)
+  expect world.parts(a) == slime and world.parts(b) == Parts { health: 25, sprite: 7 }
+}
+
+test "a queued copy has what its original had at the call, whatever else the walk asks for" {
+  var world = new_world()
+  a = world.spawn_with(slime)
+  walk = world.walk_over_all()
+  world.set(a, health, [40])
+  world.add(a, frozen, [])
+  world.remove(a, sprite)
+  if each(true, false) { world.destroy(a) }
+  b = world.copy(a)
+  world.set(a, health, [30])
+  world.add(a, sprite, [8])
+  if each(true, false) { world.destroy(a) }
+  world.end_walk(walk)
+  expect world.parts(b) == Parts { health: 40, sprite: 7 }
+}
+
+test "a queued copy can be copied in turn" {
+  var world = new_world()
+  a = world.spawn_with(slime)
+  other = world.spawn_with(Parts { target: a })
+  walk = world.walk_over_all()
+  b = world.copy(a)
+  _ = world.copy(other)
+  world.set(a, health, [1])
+  world.add(b, frozen, [])
+  c = world.copy(b)
+  world.destroy(c)
+  d = world.copy(c)
+  world.end_walk(walk)
+  expect world.parts(b) == Parts { ..slime, is_frozen: true }
+  expect world.parts(c) is none and world.parts(d) == slime
+}
+
+test "a copy of an entity whose spawning and additions are still queued has no components" {
+  var world = new_world()
+  walk = world.walk_over_all()
+  a = world.spawn_with(slime)
+  b = world.copy(a)
+  world.end_walk(walk)
+  expect world.parts(a) == slime and world.parts(b) == Parts {}
+}
+
+test "a copy's components count as changed from when it gets them, and its original's don't" {
+  var world = new_world()
+  hurt = world.create_query(Filter { changed: [health] })
+  a = world.spawn_with(slime)
+  before = world.now()
+  _ = world.copy(a)
+  expect world.count(hurt, before) == 1 and world.count(hurt, world.now()) == 0
+
+  walk = world.walk_over_all()
+  _ = world.copy(a)
+  during = world.now()
+  world.end_walk(walk)
+  expect world.count(hurt, during) == 1 and world.count(hurt, before) == 2
+}
+
+test "a copy arrives in just the watches that it matches" {
+  var world = new_world()
+  a = world.spawn_with(slime)
+  drawn = world.create_watch(Filter { has: [sprite] })
+  unseen = world.create_watch(Filter { lacks: [sprite] })
+  _ = world.read_watch(drawn)
+
+  walk = if each(true, false) { world.walk_over_all() } else { none }
+  b = world.copy(a)
+  if walk is some(open) { world.end_walk(open) }
+  report = world.read_watch(drawn)
+  expect report.arrivals() == [b] and report.departures() == []
+  expect world.read_watch(unseen).arrivals() == []
 }
