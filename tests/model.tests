@@ -9,7 +9,14 @@ import ../store/watches { Watch }
 
 // The model's time is the number of the step.
 data Part { bytes: List<u8>, changed_at: Int }
-data Creature { is_findable: Bool = false, parts: Map<Component, Part> = Map() }
+
+// A copy gets its `inherited` parts when it appears.
+data Creature {
+  is_findable: Bool = false,
+  parts: Map<Component, Part> = Map(),
+  inherited: Map<Component, Part> = Map(),
+}
+
 type Wish = appear | die | gain(Component, List<u8>) | lose(Component)
 
 // `seen` has those that matched at the last read, and `left` has each of them that has stopped
@@ -28,7 +35,12 @@ fn Model.grant_wishes(edit self) {
     edit creature = @creatures.get(entity) else continue
     before = copy creature
     match wish {
-      :appear => creature.is_findable = true
+      :appear => {
+        creature.is_findable = true
+        for component, part in before.inherited {
+          creature.parts[component] = Part { bytes: part.bytes, changed_at: @time }
+        }
+      }
       :gain(component, bytes) => creature.parts[component] = Part { bytes, changed_at: @time }
       :lose(component) => _ = creature.parts.swap_remove(component)
       :die => _ = @creatures.swap_remove(entity)
@@ -76,6 +88,7 @@ fn bytes_for(width: Size, seed: Int) -> List<u8> {
 type Step =
   | define(Width)
   | spawn
+  | duplicate(Pick)
   | destroy(Pick)
   | add(Pick, Kind)
   | remove(Pick, Kind)
@@ -127,13 +140,8 @@ fn Trial.run(edit self, step: Step) {
       expect @world.define_component(width) == Component { index: u32(@widths.size) }
       @widths.push(width)
     }
-    :spawn => {
-      entity = @world.spawn()
-      expect not @entities.has(entity)
-      @entities.push(entity)
-      @model.creatures[entity] = Creature {}
-      @model.wishes.push((entity, :appear))
-    }
+    :spawn => @welcome(@world.spawn(), Creature {})
+    :duplicate(pick) => @duplicate(picked(@entities, pick))
     :destroy(pick) => @ask(picked(@entities, pick), :die)
     :add(pick, kind) => {
       component = @component_of(kind)
@@ -195,6 +203,23 @@ fn Trial.run(edit self, step: Step) {
   @try_misuses()
   @model.time += 1
   @compare()
+}
+
+fn Trial.welcome(edit self, entity: Entity, take creature: Creature) {
+  expect not @entities.has(entity)
+  @entities.push(entity)
+  @model.creatures[entity] = creature
+  @model.wishes.push((entity, :appear))
+}
+
+fn Trial.duplicate(edit self, entity: Entity) {
+  if @model.creatures.get(entity) is some(original) {
+    inherited = if original.is_findable { original.parts } else { original.inherited }
+    creature = Creature { inherited }
+    @welcome(@world.copy(entity), creature)
+  } else {
+    expect @world.copy(entity) fails :dead_entity
+  }
 }
 
 fn Trial.ask(edit self, entity: Entity, wish: Wish) {
@@ -385,7 +410,7 @@ test "the world agrees with the model while empty tables are dropped" {
 
 fn random_step(edit rng: random.Rng, kinds: Size) -> Step {
   (pick, kind) = (u16(rng.below(24)), u8(rng.below(kinds)))
-  match rng.below(24) {
+  match rng.below(26) {
     0..=2 => :spawn
     3..=4 => :destroy(pick)
     5..=11 => :add(pick, kind)
@@ -394,6 +419,7 @@ fn random_step(edit rng: random.Rng, kinds: Size) -> Step {
     17 => :set_batches(pick, kind)
     18 => :create_query(few_of(edit rng, kinds), few_of(edit rng, kinds), few_of(edit rng, kinds))
     19..=20 => :begin_walk(pick, u16(rng.below(100)))
+    21..=22 => :duplicate(pick)
     else => :end_walk(pick)
   }
 }

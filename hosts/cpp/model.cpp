@@ -44,7 +44,8 @@ struct Wants { std::vector<Kind> has, lacks, changed; };
 // The model has no tables and keeps no queries. Its time goes up by one at each step.
 struct Model {
   struct Part { Bytes bytes; int changed_at; };
-  struct Creature { bool is_findable = false; std::map<Kind, Part> parts; };
+  // A copy gets its `inherited` parts when it appears.
+  struct Creature { bool is_findable = false; std::map<Kind, Part> parts, inherited; };
   enum Verb { appear, die, gain, lose };
   struct Wish { Verb verb; ecs::Entity entity; Kind kind = 0; Bytes bytes = {}; };
 
@@ -67,7 +68,10 @@ struct Model {
       if (!creatures.count(wish.entity)) continue;
       Creature before = creatures.at(wish.entity);
       switch (wish.verb) {
-        case appear: creatures.at(wish.entity).is_findable = true; break;
+        case appear:
+          creatures.at(wish.entity).is_findable = true;
+          for (const auto& [kind, part] : before.inherited) write(wish.entity, kind, part.bytes);
+          break;
         case die: creatures.erase(wish.entity); break;
         case gain: write(wish.entity, wish.kind, wish.bytes); break;
         case lose: creatures.at(wish.entity).parts.erase(wish.kind); break;
@@ -159,7 +163,7 @@ class Game {
   void step() {
     --steps_left_;
     moments_.push_back({world_.now(), model_.time++});
-    std::size_t roll = below(112);
+    std::size_t roll = below(120);
     if (roll < 1) define();
     else if (roll < 15) spawn();
     else if (roll < 22) destroy();
@@ -171,7 +175,8 @@ class Game {
     else if (roll < 100) walk();
     else if (roll < 102) create_watch();
     else if (roll < 103) drop_watch();
-    else read_watch();
+    else if (roll < 112) read_watch();
+    else copy();
     if (open_walks_ == 0) model_.grant_wishes();
     compare();
   }
@@ -186,11 +191,22 @@ class Game {
     }
   }
 
-  void spawn() {
-    ecs::Entity entity = world_.spawn();
+  void spawn() { welcome(world_.spawn(), {}); }
+
+  void copy() {
+    ecs::Entity entity = some_entity();
+    if (!model_.creatures.count(entity)) {
+      return EXPECT(refusal_of([&] { world_.copy(entity); }) == ecs_Problem_dead_entity);
+    }
+    const Model::Creature& original = model_.creatures.at(entity);
+    auto inherited = original.is_findable ? original.parts : original.inherited;
+    welcome(world_.copy(entity), {false, {}, inherited});
+  }
+
+  void welcome(ecs::Entity entity, const Model::Creature& creature) {
     EXPECT(std::count(entities_.begin(), entities_.end(), entity) == 0);
     entities_.push_back(entity);
-    model_.creatures[entity] = {};
+    model_.creatures[entity] = creature;
     model_.wishes.push_back({Model::appear, entity});
   }
 
