@@ -61,7 +61,9 @@ pub type World {
   watchers: Map<Watch, Watcher> = Map(),
   queue: Queue,
   last_serial: Int = 0,
+  spare_row: List<u8> = [],  // This only keeps its room, so that a copy needn't allocate.
 }
+  claim @spare_row.is_empty()
   // A call that's refused changes nothing.
   claim every pub method {
     if fails { identical(self, old self) }
@@ -283,8 +285,12 @@ export fn World.copy(edit self, original: Entity) -> Entity fails Problem {
   }
 
   @check_alive(original)
-  (layout, values) = @storage.pack(original) else @queue.pack(original)
-  @create(layout, values)
+  var values = @spare_row.take()
+  layout = @storage.pack(original, edit values) else @queue.pack(original, edit values)
+  entity = @create(layout, values)
+  values.clear()
+  @spare_row = values
+  entity
 }
 
 // Destroys an entity. During a walk it stays alive until the queue is applied.

@@ -302,20 +302,22 @@ pub fn Queue.push(edit self, change: Change, value: [u8]) {
   @entries.push(Queued { change, start, end: @bytes.size })
 }
 
-// Returns the layout and the packed row that an entity will be spawned with.
-pub fn Queue.pack(self, entity: Entity) -> (Size, List<u8>) {
+// Packs the row that an entity will be spawned with into `values`, and returns its layout.
+pub fn Queue.pack(self, entity: Entity, edit values: List<u8>) -> Size {
+  proved require values.is_empty()
   claim every storage: Storage {
     if @fits(storage) {
-      storage.fits_row(result.0, result.1) and every component: Component {
-        storage.unpack(result.0, result.1, component) == @first_bytes(storage, entity, component)
+      storage.fits_row(result, values) and every component: Component {
+        storage.unpack(result, values, component) == @first_bytes(storage, entity, component)
       }
     }
   }
 
-  at = @copies.get(entity) else return (layouts.bare, [])
+  at = @copies.get(entity) else return layouts.bare
   entry = @entries[at]
   :spawn(layout) = entry.change.action else panic("only spawnings are listed in `copies`")
-  (layout, @bytes[entry.start..entry.end])
+  values.extend(@bytes[entry.start..entry.end])
+  layout
 }
 
 // Makes the changes, in order.

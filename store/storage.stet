@@ -192,17 +192,21 @@ pub fn Storage.copy_row(self, entity: Entity, edit target: Table) {
   target.push_from(@tables[at.layout], at.row, [], @clock)
 }
 
-// Returns an entity's layout and its packed row, or none if it isn't stored.
-pub fn Storage.pack(self, entity: Entity) -> (Size, List<u8>)? {
+// Packs an entity's row into `values`, and returns its layout, or none if it isn't stored.
+pub fn Storage.pack(self, entity: Entity, edit values: List<u8>) -> Size? {
+  proved require values.is_empty()
   claim (result is not none) == @holds(entity)
-  claim if result is some((layout, values)) {
+  claim if result is some(layout) {
     @fits_row(layout, values) and every component: Component {
       @unpack(layout, values, component) == @cell(entity, component)?.bytes
     }
+  } else {
+    values.is_empty()
   }
 
   at = try @locate(entity)
-  (at.layout, @tables[at.layout].pack(at.row))
+  @tables[at.layout].pack(at.row, edit values)
+  at.layout
 }
 
 // Overwrites a value. Returns false if the entity doesn't have the component.

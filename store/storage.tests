@@ -58,9 +58,10 @@ test "a packed row can be stored for another entity, in the same table" {
   cub = Entity { index: 2, generation: 1 }
   storage.add(wolf, speed, [3])
   storage.add(wolf, health, [1, 2])
-  expect storage.pack(cub) is none
+  var values = List<u8>()
+  expect storage.pack(cub, edit values) is none
 
-  (layout, values) = storage.pack(wolf) else panic("the wolf is stored")
+  layout = storage.pack(wolf, edit values) else panic("the wolf is stored")
   storage.insert(cub, layout, values)
   expect storage.tables[layout].entities == [wolf, cub]
   expect storage.get(cub, health) == [1, 2] and storage.get(cub, speed) == [3]

@@ -156,17 +156,15 @@ pub fn Table.write(edit self, run: Run, component: Component, values: [u8], now:
   true
 }
 
-// Returns a row's values, end to end.
-pub fn Table.pack(self, row: Size) -> List<u8> {
-  proved require row < @entities.size
-  claim result.size == @shape().packed_size()
+// Puts a row's values in `values`, end to end.
+pub fn Table.pack(self, row: Size, edit values: List<u8>) {
+  proved require row < @entities.size and values.is_empty()
+  claim values.size == @shape().packed_size()
   claim every component: Component {
-    @shape().unpack(result, component) == @cell(row, component)?.bytes
+    @shape().unpack(values, component) == @cell(row, component)?.bytes
   }
 
-  var values = List<u8>()
   for column in @columns { values.extend(column.value(row)) }
-  values
 }
 
 // Adds a row from values that are packed end to end.

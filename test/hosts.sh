@@ -30,3 +30,6 @@ dist/load 100000
 
 compile watch_load
 dist/watch_load 1000000
+
+compile copy_load
+dist/copy_load 2000
