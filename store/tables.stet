@@ -164,7 +164,14 @@ pub fn Table.pack(self, row: Size, edit values: List<u8>) {
     @shape().unpack(values, component) == @cell(row, component)?.bytes
   }
 
-  for column in @columns { values.extend(column.value(row)) }
+  for at, column in @columns {
+    invariant values.size == @shape().offset(at)
+    invariant every done in 0..at {
+      values.slice(@shape().offset(done), @shape().offset(done + 1)) == @columns[done].cell(row)
+    }
+
+    values.extend(column.value(row))
+  }
 }
 
 // Adds a row from values that are packed end to end.
@@ -181,9 +188,19 @@ pub fn Table.push_packed(edit self, entity: Entity, values: [u8], now: Int) {
     every component: Component { @cell(kept, component) == (old self).cell(kept, component) }
   }
 
+  spec shape = @shape()
   var start: Size = 0
-  for edit column in @columns {
+  for at, edit column in @columns {
+    invariant start == shape.offset(at)
+    invariant every later in at..@columns.size { identical(@columns[later], (old @columns)[later]) }
+    invariant every done in 0..at {
+      @columns[done].stamps == (old @columns)[done].stamps + [now]
+        and @columns[done].cell(@entities.size)
+          == values.slice(shape.offset(done), shape.offset(done + 1))
+    }
+
     end = start + column.width
+    prove end == shape.offset(at + 1) and end + shape.widths[at + 1..].sum() == values.size
     column.push(values[start..end], now)
     start = end
   }
