@@ -713,14 +713,18 @@ spec fn World.queued_if_walking(self, before: World, change: Change, value: [u8]
     or (@queue.extends(before.queue, change, value) and identical(@storage, before.storage))
 }
 
-// Makes an entity from a packed row.
-fn World.create(edit self, layout: Size, values: [u8]) -> Entity fails Problem {
+// Makes an entity from a packed row. This is inline, as is what it calls to store or queue the row,
+// so that `spawn` skips the work that only a copy needs.
+inline fn World.create(edit self, layout: Size, values: [u8]) -> Entity fails Problem {
   proved require @storage.fits_row(layout, values)
 
   entity = @ids.issue() else fail :out_of_ids
   change = Change { entity, action: :spawn(layout) }
   if @walks.is_empty() {
     announce(change, @storage, edit @watchers)
+
+    // allow(slow-guard): The size check adds up one table's few widths. The thorough tests need it,
+    // since they call `insert` with bytes of the wrong size.
     @storage.insert(entity, layout, values)
 
     // Without this, the watches' claims need a long search.

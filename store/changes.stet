@@ -134,6 +134,7 @@ pub fn Change.apply(
 
   announce(self, storage, edit watchers)
   match @action {
+    // allow(slow-guard): See `World.create`.
     :spawn(layout) => storage.insert(@entity, layout, value)
     :add(component) => storage.add(@entity, component, value)
     :remove(component) => storage.remove(@entity, component)
@@ -286,7 +287,7 @@ spec fn Queue.bytes_after(
   }
 }
 
-pub fn Queue.push(edit self, change: Change, value: [u8]) {
+pub inline fn Queue.push(edit self, change: Change, value: [u8]) {
   proved require if change.action is :spawn(_) {
     every entry in @entries { entry.change.entity != change.entity }
   }

@@ -270,9 +270,14 @@ pub fn Storage.write_run(edit self, run: Run, component: Component, values: [u8]
 }
 
 // Stores an entity, and gives it a packed row's components. No stored entity may have its index.
-pub fn Storage.insert(edit self, entity: Entity, layout: Size = layouts.bare, values: [u8] = []) {
+pub inline fn Storage.insert(
+  edit self,
+  entity: Entity,
+  layout: Size = layouts.bare,
+  values: [u8] = [],
+) {
   require @locations.get(entity.index) is not some(some(_))
-  proved require @fits_row(layout, values)
+  require layout < @tables.size and @tables[layout].fits_row(values)
   claim @holds(entity) and every component: Component {
     @shows(fate_of((old self).unpack(layout, values, component)), old self, entity, component)
   }

@@ -156,6 +156,13 @@ pub fn Table.write(edit self, run: Run, component: Component, values: [u8], now:
   true
 }
 
+// Whether these are as many bytes as a packed row has.
+pub fn Table.fits_row(self, values: [u8]) -> Bool {
+  claim result == (values.size == @shape().packed_size())
+
+  values.size == @columns.sum(column => i128(column.width))
+}
+
 // Puts a row's values in `values`, end to end.
 pub fn Table.pack(self, row: Size, edit values: List<u8>) {
   proved require row < @entities.size and values.is_empty()
@@ -175,7 +182,7 @@ pub fn Table.pack(self, row: Size, edit values: List<u8>) {
 }
 
 // Adds a row from values that are packed end to end.
-pub fn Table.push_packed(edit self, entity: Entity, values: [u8], now: Int) {
+pub inline fn Table.push_packed(edit self, entity: Entity, values: [u8], now: Int) {
   proved require values.size == @shape().packed_size()
   claim @components == old @components and @entities == old @entities + [entity]
   claim every component in @components {
