@@ -40,6 +40,7 @@ out/game
 |-|-|-|
 | `define<T>()` | Defines a component. T is a trivially copyable struct with a default constructor, and an empty one is a marker. | At once |
 | `spawn()`, `destroy(e)` | Makes or destroys an entity. An id is never used again. | Queued, but `spawn` returns the id at once |
+| `copy(e)` | Makes an entity with the components and bytes that `e` has now, and returns its id. | Queued, but it reads `e` and returns the id at once |
 | `add(e, c, value)`, `remove(e, c)` | Gives an entity a component, or takes it away. | Queued |
 | `get(e, c)`, `has(e, c)`, `is_alive(e)` | Reads an entity. `get` returns an optional copy. | Doesn't see what's queued |
 | `set(e, c, value)` | Overwrites a component that the entity has. | At once |
@@ -54,6 +55,17 @@ out/game
 The queue is applied in order when the last open walk ends, even if it ends by an exception. So a queued `add` overwrites whatever `set` wrote during the walk, even after it. A call that's refused, such as a change to a dead entity, throws `ecs::Error`. A game without exceptions can call the generated out/ecs.h directly. There, copy what `get` returns before you pass it to `add` or `set`, or the wrong bytes may be stored.
 
 Use a world from one thread at a time, and only with the ids that it gave out. Running out of memory in the library ends the process. NOTES.md has the finer rules.
+
+### Copies
+A copy gets all of its original's components, whoever defined them, and the two then go their own ways.
+```cpp
+ecs::Entity half = world.copy(slime);
+world.add(half, health, {25});  // Unlike `set`, this also works during a walk.
+```
+- Bytes are copied as they are, so an id in a component still refers to the same entity, even if that's the original.
+- A copy's components count as newly added. So a query with `changed` can find the copy and not its original.
+- During a walk, a copy is like a spawned entity: it's alive at once, but has no components until the queue is applied. It then gets those that its original had at the call, without any changes to it that were still queued.
+- A copy that's still queued can be copied in turn, and both start with the same components.
 
 ### Watches
 A watch keeps what a game has outside the world, such as sprites or physics bodies, in step with its entities.
@@ -82,7 +94,9 @@ These are the best of 60 runs of hosts/cpp/load.cpp on one machine, with 10,000 
 | Testing whether it changed | 5 ns |
 | Adding or removing a component during a walk | 190 to 290 ns |
 
-A frame that replaces ten sprites and reads a watch takes about 2 microseconds, whether there are 100 sprites or a million (hosts/cpp/watch_load.cpp). Each spawning, destruction, addition and removal is tested against every watch's filter, so drop a watch that's no longer needed.
+A frame that replaces ten sprites and reads a watch takes about 2 microseconds, whether there are 100 sprites or a million (hosts/cpp/watch_load.cpp). Each spawning, copy, destruction, addition and removal is tested against every watch's filter, so drop a watch that's no longer needed.
+
+Copying an entity with five components takes about 140 ns, and spawning one and adding them by hand takes 350 (hosts/cpp/copy_load.cpp). With one component, or with values of several kilobytes, the two are about level. With none, a copy takes about 10 ns more than `spawn`, since it has to look at the original.
 
 Empty tables are kept for reuse, up to the limit below. If a game keeps passing through more sets of components than that, its tables have to be made again, and adding or removing takes about three times as long.
 
@@ -92,25 +106,30 @@ These are proved of the functions in ecs.h, for every call that returns.
 **Walks and queries**
 - A walk's batches have each entity that matched at its start exactly once, and no other, however old the query is. They stay the same until the walk ends.
 - `count` is the number of entities that match.
-- A query considers every living entity, apart from those whose spawning is still queued.
+- A query considers every living entity, apart from those whose spawning or copying is still queued.
 - A walk or a query lasts until it's ended or dropped, and its id is never used again.
 
 **Entities and components**
 - Adding or removing one component never alters the bytes of another, on any entity, whether it's done at once or from the queue.
 - `set`, and an `add` outside a walk, store the bytes that they're given, and `get` returns them until that component is written again, removed or destroyed.
 - A batch's `get` and `set` do what `get` and `set` would for each of its entities, in their order.
-- A new entity has no components, and never gets the id of an earlier one. A destroyed one never comes back.
+- A spawned entity has no components. A new entity never gets the id of an earlier one, and a destroyed one never comes back.
 - Two entities share a table exactly if they have the same components.
 - Empty tables never outnumber the others by more than 1,024.
 
+**Copies**
+- A copy starts with exactly the components and bytes that its original had at the call. If the original is a copy that's still queued, they're the ones that it will start with.
+- Making a copy leaves the original and every other entity as they were, including their times of change.
+- A change to one of the two never reaches the other, even while the copy is queued.
+
 **The queue**
 - Nothing gains or loses a component while a walk is open, and nothing is left in the queue when none is.
-- When the last walk ends, each queued spawning and destruction happens. Each component of a survivor is then as its latest queued `add` or `remove` asked, with the bytes that were given.
+- When the last walk ends, each queued spawning, copy and destruction happens. Each component of a survivor is then as its latest queued `add` or `remove` asked, with the bytes that were given. A copy's other components are as it started.
 - A queued change reaches no entity but the one that it was asked for.
 
 **Changes**
 - Nothing has changed since `now()`, and time never runs backward.
-- A component that's added or written, even with the same bytes, has changed since every earlier moment. A queued `add` counts from when it's applied. Nothing else alters a component's time of change.
+- A component that's added or written, even with the same bytes, has changed since every earlier moment. A copy's components count as added, and a queued `add` or copy counts from when it's applied. Nothing else alters a component's time of change.
 
 **Watches**
 - A game that starts with an empty set, and for each report removes the departures and then adds the arrivals, has exactly the entities that match at that read. It never removes one that's absent or adds one that's present.
@@ -137,6 +156,7 @@ The generated ecs.h lists `World`'s `every pub method` claims under "not proved"
 - That every call finishes.
 - That memory is given back when entities leave a table, and that the bytes that a watch takes up don't grow in a long game.
 - That a read after the first takes about as long in a large world as in a small one.
+- That copying an entity with several components is quicker than making it by hand.
 - That a report in C++ stays the same while the game plays on, and outlives its watch and its world.
 
 ## Where things are
@@ -147,4 +167,5 @@ The generated ecs.h lists `World`'s `every pub method` claims under "not proved"
 | store/ | Ids, tables, standing queries, watches and the queue |
 | hosts/cpp/ | A small game (demo.cpp), the C++ tests, random games against a plain model, and tests of memory and load. `sh test/hosts.sh` builds and runs them all. |
 | tests/model.tests | Generated games, played against a plain model |
+| tests/copies.tests | Examples of copying an entity |
 | tests/watches.tests | Examples of what a watch reports |
