@@ -41,7 +41,8 @@
 - A copy that's made during a walk is alive at once. When the queue is applied, it gets the components and bytes that its original had at the call. Changes to the original that were still queued then aren't copied, even its destruction.
 - If the original is itself a copy that's still queued, the new copy gets what that one will start with. If it's a spawned entity that's still queued, the copy gets no components.
 - A copy's components count as added when it gets them, and it's an arrival for each watch that it matches.
-- Copying is no slower than spawning an entity and adding the same components by hand, apart from a few nanoseconds to look at an original that has none. For that, a world keeps room for the bytes of the largest entity that it has copied.
+- Copying is no slower than spawning an entity and adding the same components by hand, apart from a few nanoseconds to look at an original that has none.
+- A world keeps room for the bytes of the largest entity that it has copied.
 
 ### Watches
 - A watch's arrivals are the entities that match now, and haven't matched without a break since its previous read. At the first read, that's all that match.
