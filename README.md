@@ -115,16 +115,17 @@ These are proved of the functions in ecs.h, for every call that returns.
 - A batch's `get` and `set` do what `get` and `set` would for each of its entities, in their order.
 - A spawned entity has no components. A new entity never gets the id of an earlier one, and a destroyed one never comes back.
 - Two entities share a table exactly if they have the same components.
-- Empty tables never outnumber the others by more than 1,024.
+- Empty tables never outnumber the others by more than 1,024. That limits their number, and not the memory that they hold.
 
 **Copies**
-- A copy starts with exactly the components and bytes that its original had at the call. If the original is a copy that's still queued, they're the ones that it will start with.
+- A copy starts with exactly the components and bytes that its original had at the call. During a walk, it gets them when the queue is applied.
+- Additions and removals that are still queued for the original aren't copied. So if the original is a spawned entity that's still queued, the copy starts with nothing. If it's a queued copy, the new one starts with what that one copied.
 - Making a copy leaves the original and every other entity as they were, including their times of change.
 - A change to one of the two never reaches the other, even while the copy is queued.
 
 **The queue**
 - Nothing gains or loses a component while a walk is open, and nothing is left in the queue when none is.
-- When the last walk ends, each queued spawning, copy and destruction happens. Each component of a survivor is then as its latest queued `add` or `remove` asked, with the bytes that were given. A copy's other components are as it started.
+- When the last walk ends, each queued spawning, copy and destruction happens. On an entity that's still alive, the last `add` or `remove` that was queued for a component wins, and an `add` stores the bytes that it was given. Its other components are left as they were, or as they were copied.
 - A queued change reaches no entity but the one that it was asked for.
 
 **Changes**
@@ -133,14 +134,15 @@ These are proved of the functions in ecs.h, for every call that returns.
 
 **Watches**
 - A game that starts with an empty set, and for each report removes the departures and then adds the arrivals, has exactly the entities that match at that read. It never removes one that's absent or adds one that's present.
-- The departures are exactly those that matched at the previous read and have stopped since, even if only between two queued changes. The arrivals are exactly those that match now and haven't without a break. Neither list has an entity twice.
+- The departures are exactly those that matched at the previous read and have stopped since, even if only between two queued changes. The arrivals are exactly those that match now, apart from any that matched at the previous read and ever since. Neither list has an entity twice.
 - A departure has the bytes that its own entity had just before it first stopped matching, even in the middle of the queue. It has them for the filter's required components, and no other.
-- A watch only keeps entities that match now, or that matched at its previous read, however long ago that was.
+- A watch only remembers entities that match now, or that matched at its previous read, however long ago that was.
 - Making, reading or dropping a watch alters no other watch, no entity and no time of change.
 - A watch lasts until it's dropped, and its id is never used again.
 
-**Refusals and panics**
-- A valid call is accepted, unless it needs an entity's or a component's id and all 2^32 are taken. A call that's refused changes nothing.
+**Refusals and ranges**
+- A valid call is accepted, unless the world has used up its 2^32 places for entities, or for kinds of component. That a destroyed entity frees its place is only tested.
+- A call that's refused changes nothing.
 - No index, size or sum goes out of range, whatever ids and bytes a game passes, apart from the two counters below.
 
 The generated ecs.h lists `World`'s `every pub method` claims under "not proved". They are proved, for each method, as `stet prove ecs.stet --list-claims` shows. Stet's headers put any claim of that form there. A header from `stet build`, which proves nothing, puts every claim there.
@@ -149,14 +151,16 @@ The generated ecs.h lists `World`'s `every pub method` claims under "not proved"
 - They're about the Stet source, and not the machine code or the C that wraps it.
 - They assume that the game passes true pointers and sizes, uses a world from one thread at a time, and copies bytes out of the library before it passes them back.
 - The counters of changes and of serial numbers are checked at run time, and would end the process at 2^63. So would running out of memory.
+- The library checks its own records at run time in two places: when it copies a queued copy, and when it saves a departure's values. No claim says that those checks pass, and one that failed would end the process.
 
 ## What's only tested
 - All of ecs.hpp, including the loop that takes `each` through a walk's batches, and the end of a walk that's left early. It's tested with g++, under sanitizers.
 - Which reason is given for a refusal.
 - That every call finishes.
-- That memory is given back when entities leave a table, and that the bytes that a watch takes up don't grow in a long game.
+- That most of a table's memory is given back when a crowd leaves it. An empty table can still keep room for several entities, which adds up if their components are large (REVIEWS.md).
+- That a watch's memory doesn't grow in a long game.
 - That a read after the first takes about as long in a large world as in a small one.
-- That copying an entity with several components is quicker than making it by hand.
+- That copying an entity with several small components is quicker than making it by hand. With large ones it can be slower (REVIEWS.md).
 - That a report in C++ stays the same while the game plays on, and outlives its watch and its world.
 
 ## Where things are
