@@ -1,8 +1,7 @@
 # Notes
 
 ## Open questions about the spec
-- **Should a copy that's made during a walk have its components at once?** The ticket says that a game can go straight on to use a copy, but rule 4 says that nothing gains a component while a walk is open. For now the rule wins, and the copy waits as a spawned entity does. So until the walk ends, `get` finds nothing on it and `set` is refused, though `add` works.
-- **Should a query for changes find a copy just when it finds the original?** The ticket says that the same queries find both, but by rule 6 the copy's components were added when it was made. For now the rule wins, so such a query can find a new copy and not its unchanged original.
+None.
 
 ## Rules that must always hold
 1. A walk visits each entity that matched at its start exactly once, and visits no other.
@@ -20,8 +19,10 @@
 
 ## Other rules
 - Losing a component isn't a change. "Changed" means added or written, even with the same bytes.
+- Starting to match a query isn't a change. A game uses a watch for that.
 - If a query asks for changes in several components, a change in one is enough.
 - Only spawning, copying, destroying, adding and removing are queued during a walk. A write takes effect at once.
+- Queued changes wait until no walk is open, even for walks that began after them. So the rules on memory assume that a game regularly has none open.
 - A queued `add` overwrites a write that's made during its walk, even a later one.
 - An id from another world needn't be detected, so `b.destroy(entity_of_a)` may destroy one of b's.
 - An entity that's destroyed during a walk is still visited, and is alive until the queue is applied.
@@ -38,10 +39,10 @@
 ### Copies
 - A copy is a new entity, with an id that no entity has had. It gets markers too, and bytes are copied as they are, even if they hold an entity's id.
 - Copying an entity that's dead or was never made is refused. So is a copy when no ids are left.
-- A copy that's made during a walk is alive at once. When the queue is applied, it gets the components and bytes that its original had at the call. Changes to the original that were still queued then aren't copied, even its destruction.
+- A copy that's made during a walk is alive at once, but has no components yet. When the queue is applied, it gets the components and bytes that its original had at the call. Changes to the original that were still queued then aren't copied, even its destruction.
 - If the original is itself a copy that's still queued, the new copy gets what that one will start with. If it's a spawned entity that's still queued, the copy gets no components.
-- A copy's components count as added when it gets them, and it's an arrival for each watch that it matches.
-- Copying is no slower than spawning an entity and adding the same components by hand, apart from a few nanoseconds to look at an original that has none.
+- A copy's components count as newly added when it gets them, so a query for changes can find it and not its original. It's an arrival for each watch that it matches.
+- Copying is no slower than spawning an entity and adding the same components by hand, with two exceptions. An original with no components may take a few nanoseconds more than spawning, and a million small copies in one walk may take about half as long again as by hand.
 - A world keeps room for the bytes of the largest entity that it has copied.
 
 ### Watches
