@@ -25,3 +25,6 @@ play() {
 
 play shared libecs.so one-copy -O2
 play static libecs.a own-copy -O2
+
+# Now little is inlined, so the linker may give the plugin the engine's version of a function.
+play static libecs.a own-copy -O0

@@ -23,8 +23,9 @@ void expect(bool holds, const char* condition, int line) {
   std::exit(1);
 }
 
-bool is_turned_away(const Side& side, const Answer& answer) {
-  if (&side != plugin || !has_own_copy || !answer.refusal) return false;
+// Whether a call was refused because it came through the wrong copy of the store, as it did.
+bool is_turned_away(const Side& caller, const Answer& answer, const Side& maker = this_side) {
+  if (&caller == &maker || !has_own_copy || !answer.refusal) return false;
   ecs_Str reason = ecs_describe(*answer.refusal);
   return std::string_view(reason.data, reason.size).find("another copy") != std::string_view::npos;
 }
@@ -37,7 +38,7 @@ void both_count_the_first_of_nine_queries() {
   world.spawn();
 
   Answer answer = plugin->through_hpp(world, call);
-  EXPECT(is_turned_away(*plugin, answer) || answer.numbers == std::vector<std::int64_t>{1});
+  EXPECT(is_turned_away(*plugin, answer) || answer.numbers == Numbers{1});
   EXPECT(world.count(call.query) == 1);
 }
 
@@ -68,6 +69,120 @@ void they_take_turns_to_add_and_remove() {
   }
 }
 
+// Draws any call, on ids that earlier calls gave out. Those that are dropped are drawn too.
+class Dealer {
+ public:
+  explicit Dealer(unsigned seed) : rng_(seed) {}
+
+  std::size_t below(std::size_t limit) { return rng_() % limit; }
+
+  Call draw() {
+    Call call{below(3) ? Verb(below(std::size_t(Verb::how_many))) : Verb::add};
+    call.entity = recent(entities_);
+    call.kind = ecs::Component<int>({std::uint32_t(below(6))});
+    call.value = below(1000);
+    call.query = recent(queries_);
+    call.watch = recent(watches_);
+    call.walk = recent(walks_);
+    return call;
+  }
+
+  void learn(const Call& call, const Answer& answer, bool has_open_walks) {
+    if (answer.refusal) return;
+    const Numbers& id = answer.numbers;
+    if (call.verb == Verb::spawn || call.verb == Verb::copy) {
+      entities_.push_back({std::uint32_t(id[0]), std::uint32_t(id[1])});
+    }
+    if (call.verb == Verb::create_query) queries_.push_back({id[0]});
+    if (call.verb == Verb::create_watch) watches_.push_back({id[0]});
+    if (call.verb == Verb::begin_walk && has_open_walks) walks_.push_back({id[0], id[1]});
+  }
+
+  std::vector<ecs_Walk> take_walks() { return std::exchange(walks_, {}); }
+
+ private:
+  template <class Id>
+  Id recent(const std::vector<Id>& ids) {
+    return ids.empty() ? Id{} : ids[ids.size() - 1 - below(std::min<std::size_t>(ids.size(), 30))];
+  }
+
+  std::mt19937 rng_;
+  std::vector<ecs::Entity> entities_;
+  std::vector<ecs::Query> queries_;
+  std::vector<ecs::Watch> watches_;
+  std::vector<ecs_Walk> walks_;
+};
+
+bool operator==(const Answer& a, const Answer& b) {
+  return a.refusal == b.refusal && a.numbers == b.numbers;
+}
+
+// In this game and the next, the twin is a single program's world. It gets each call that the
+// shared one wasn't turned away from.
+void any_call_through_hpp(unsigned seed, const Side& maker) {
+  std::unique_ptr<ecs::World> shared(maker.make_world());
+  ecs::World twin;
+  Dealer dealer(seed);
+  auto step = [&](ecs::Batch* batch, ecs::Batch* twins_batch) {
+    Call call = dealer.draw();
+    bool needs_batch = Verb::batch_entities <= call.verb && call.verb <= Verb::set_batch;
+    if (needs_batch && !batch) return;
+
+    const Side& caller = dealer.below(2) ? *plugin : this_side;
+    call.batch = batch;
+    Answer answer = caller.through_hpp(*shared, call);
+
+    // Here the wrong copy is always refused, even if it only reads.
+    bool is_refused = is_turned_away(caller, answer, maker);
+    EXPECT(is_refused == (has_own_copy && &caller != &maker));
+    if (is_refused) return;
+    call.batch = twins_batch;
+    EXPECT(answer == through_hpp(twin, call));
+    dealer.learn(call, answer, false);
+  };
+
+  for (int round = 0; round < 100; ++round) {
+    for (int n = 0; n < 50; ++n) step(nullptr, nullptr);
+    if (&maker != &this_side) continue;
+
+    ecs::Query all = shared->create_query({});
+    twin.create_query({});
+    if (shared->count(all) == 0) continue;
+    shared->each_batch(all, [&](ecs::Batch batch) {
+      twin.each_batch(all, [&](ecs::Batch twins_batch) {
+        for (int n = 0; n < 50; ++n) step(&batch, &twins_batch);
+        return false;
+      });
+      return false;
+    });
+  }
+}
+
+void any_call_through_h(unsigned seed) {
+  ecs_World shared, twin;
+  ecs_World_new(&shared);
+  ecs_World_new(&twin);
+  Dealer dealer(seed);
+  for (int round = 0; round < 20; ++round) {
+    for (int n = 0; n < 500; ++n) {
+      Call call = dealer.draw();
+      const Side& caller = dealer.below(2) ? *plugin : this_side;
+      Answer answer = caller.through_h(&shared, call);
+      if (is_turned_away(caller, answer)) continue;
+      EXPECT(answer == through_h(&twin, call));
+      dealer.learn(call, answer, true);
+    }
+
+    for (ecs_Walk walk : dealer.take_walks()) {
+      Call call{Verb::end_walk};
+      call.walk = walk;
+      EXPECT(through_h(&shared, call) == through_h(&twin, call));
+    }
+  }
+  ecs_drop_World(&shared);
+  ecs_drop_World(&twin);
+}
+
 }  // namespace
 
 int main(int argc, char** argv) {
@@ -81,4 +196,9 @@ int main(int argc, char** argv) {
 
   both_count_the_first_of_nine_queries();
   they_take_turns_to_add_and_remove();
+  for (unsigned seed = 0; seed < 10; ++seed) {
+    any_call_through_h(seed);
+    any_call_through_hpp(seed, this_side);
+    any_call_through_hpp(seed, *plugin);
+  }
 }
