@@ -16,6 +16,7 @@ None.
 10. A departure's values are the ones that this entity had as it left, never later ones or another entity's.
 11. A copy starts with exactly its original's components and bytes, and making it leaves the original and every other entity as they were.
 12. Nothing that's later done to the original reaches the copy, or the other way round.
+13. Sharing a world with a plugin never silently gives a wrong answer or damages the world.
 
 ## Other rules
 - Losing a component isn't a change. "Changed" means added or written, even with the same bytes.

@@ -84,6 +84,22 @@ for (ecs::Entity entity : report.arrivals) renderer.show(entity, *world.get(enti
 - A departure's `get` returns the value that the entity had just before it first stopped matching. It's refused for a component that isn't in the filter's `has`.
 - A report is the game's to keep. It stays the same while the game changes entities, drops the watch or destroys the world. With ecs.h alone, free it by `ecs_drop_Report`.
 
+### Plugins
+If a world is shared between a program and its plugins, link all of them with one shared build of the store, in place of libecs.a. That goes for a plugin that's loaded by `dlopen` too.
+```sh
+stet release ecs.stet --lib c --shared -o out
+c++ -std=c++17 -O2 -Iinclude -Iout -fPIC -shared logic.cpp -Lout -lecs -Wl,-rpath,'$ORIGIN' -pthread -o out/liblogic.so
+c++ -std=c++17 -O2 -Iinclude -Iout engine.cpp -Lout -llogic -lecs -Wl,-rpath,'$ORIGIN' -pthread -o out/game
+```
+Ship libecs.so beside them, and compile each against the headers of that build. They then get the answers of a single program.
+
+Each file that's linked with libecs.a has its own copy of the store, and can only use the worlds that this copy made. Any other call is refused with `ecs_Problem_other_copy`, and changes nothing. These limits remain:
+- With ecs.h alone, `is_alive`, `get`, `set` and `now` aren't refused, and give the right answers. Nor is reading a report, with either header.
+- Destroying a world or a report can't be refused. If another copy does it, both have to use the same allocator.
+- Whatever isn't refused needs both copies to be the same version of the store.
+- Through ecs.h, or if a plugin is reloaded at its old address, another copy is only recognized by its random hash seed. That could miss, roughly once in millions of loads.
+- However a plugin is linked, destroy the reports that it read through ecs.hpp before it's unloaded.
+
 ## Speed
 These are the best of 60 runs of hosts/cpp/load.cpp on one machine, with 10,000 entities in 256 tables, and about five components of 16 bytes on each.
 
@@ -170,6 +186,7 @@ The generated ecs.h lists `World`'s `every pub method` claims under "not proved"
 | ecs.stet | The exports, and the claims behind the list above |
 | store/ | Ids, tables, standing queries, watches and the queue |
 | hosts/cpp/ | A small game (demo.cpp), the C++ tests, random games against a plain model, and tests of memory and load. `sh test/hosts.sh` builds and runs them all. |
+| hosts/cpp/plugins/ | An engine and a plugin that share worlds. `sh test/plugins.sh` links them in each way. |
 | tests/model.tests | Generated games, played against a plain model |
 | tests/copies.tests | Examples of copying an entity |
 | tests/watches.tests | Examples of what a watch reports |

@@ -13,6 +13,7 @@ import ./store/column { nth_value }
 import ./store/ids { Entity, Ids }
 import ./store/layouts
 import ./store/queries { Filter, Standing, finds_alike }
+import ./store/seal { Seal }
 import ./store/storage { Storage }
 import ./store/tables { Component, Run, Table }
 import ./store/watches { Watch, Watcher, announce }
@@ -31,6 +32,7 @@ pub table Problem   | message: Str {
   changed_in_watch  | "a watch can't ask for changed components"
   unknown_departure | "the report has no such departure"
   not_required      | "the watch's filter doesn't require the component"
+  other_copy        | "another copy of the store made the world: link both sides with one libecs.so"
 }
 
 export fn describe(problem: Problem) -> Str { problem.message }
@@ -54,6 +56,7 @@ pub type Report { arrived: List<Entity>, departed: Table }
 // generated ecs.h still lists those that begin with `every pub method` as "not proved", which is a
 // fault in how Stet writes headers. `stet prove ecs.stet --list-claims` gives the real verdicts.
 pub type World {
+  seal: Seal,  // This comes first, so that another version of the library finds it too.
   ids: Ids,
   storage: Storage,
   queries: Map<Query, Standing> = Map(),
@@ -68,6 +71,12 @@ pub type World {
   claim every pub method {
     if fails { identical(self, old self) }
   }
+  // Another copy of the library is refused. The calls that are let off use no Map or Set, and don't
+  // allocate, so they're right in any copy.
+  claim every pub method except [is_alive, get, set, now] {
+    if not (old self).is_ours() { fails :other_copy }
+  }
+  claim every pub method { identical(@seal, old @seal) }
   // A destroyed entity's id never comes back to life.
   claim every pub method {
     every entity: Entity {
@@ -181,6 +190,8 @@ pub type World {
   // No serial number is given twice.
   claim every pub method { @last_serial >= old @last_serial }
 
+spec fn World.is_ours(self) -> Bool { @seal.is_ours() }
+
 // What it means to match, with no mention of tables.
 spec fn World.matches(self, entity: Entity, filter: Filter, since: Tick) -> Bool {
   @is_alive(entity)
@@ -211,26 +222,28 @@ spec fn World.members(self, walk: Walk, batch: Int) -> [Entity]? {
 }
 
 export fn World.new() -> World {
+  claim result.is_ours()
   claim result.walks.is_empty() and result.queries.is_empty() and result.watchers.is_empty()
   claim every entity: Entity { not result.is_alive(entity) }
 
-  World { ids: Ids.new(), storage: Storage.new(), queue: Queue.new() }
+  World { seal: Seal.new(), ids: Ids.new(), storage: Storage.new(), queue: Queue.new() }
 }
 
 // Defines a kind of component, whose values are `size` bytes long. A marker has a size of 0.
 export fn World.define_component(edit self, size: u32) -> Component fails Problem {
-  claim succeeds == (old @storage.widths.size < 1 << 32)
+  claim succeeds == (@is_ours() and old @storage.widths.size < 1 << 32)
   claim if succeeds {
     result.index == old @storage.widths.size and @storage.widths == old @storage.widths + [size]
   }
 
+  @check_ours()
   @storage.define(size) else fail :out_of_ids
 }
 
 // Makes an entity that has no components. During a walk it's alive at once, so that it can be given
 // components, but no query finds it until the queue is applied.
 export fn World.spawn(edit self) -> Entity fails Problem {
-  claim fails == (old @ids).is_exhausted()
+  claim succeeds == (@is_ours() and not (old @ids).is_exhausted())
 
   // The id is a new one.
   claim if succeeds {
@@ -247,13 +260,14 @@ export fn World.spawn(edit self) -> Entity fails Problem {
       and every other: Entity { other == result or @keeps(old self, other) }
   }
 
+  @check_ours()
   @create(layouts.bare, [])
 }
 
 // Makes an entity with the components and bytes that another has now. During a walk it's alive at
 // once, as a spawned one is, and gets those components when the queue is applied.
 export fn World.copy(edit self, original: Entity) -> Entity fails Problem {
-  claim succeeds == ((old self).is_alive(original) and not (old @ids).is_exhausted())
+  claim succeeds == (@is_ours() and (old self).is_alive(original) and not (old @ids).is_exhausted())
 
   // The id is a new one.
   claim if succeeds {
@@ -284,6 +298,7 @@ export fn World.copy(edit self, original: Entity) -> Entity fails Problem {
       and @queue.extends(old @queue, entry.change, @queue.given(old @queue.entries.size))
   }
 
+  @check_ours()
   @check_alive(original)
   var values = @spare_row.take()
   layout = @storage.pack(original, edit values) else @queue.pack(original, edit values)
@@ -295,7 +310,7 @@ export fn World.copy(edit self, original: Entity) -> Entity fails Problem {
 
 // Destroys an entity. During a walk it stays alive until the queue is applied.
 export fn World.destroy(edit self, entity: Entity) fails Problem {
-  claim succeeds == (old self).is_alive(entity)
+  claim succeeds == (@is_ours() and (old self).is_alive(entity))
   claim if succeeds { @is_alive(entity) == not @walks.is_empty() }
   claim if succeeds {
     @queued_if_walking(old self, Change { entity, action: :destroy }, [])
@@ -303,6 +318,7 @@ export fn World.destroy(edit self, entity: Entity) fails Problem {
 
   claim every other: Entity { other == entity or @keeps(old self, other) }
 
+  @check_ours()
   @check_alive(entity)
   @request(Change { entity, action: :destroy }, [])
 }
@@ -311,7 +327,8 @@ export fn World.is_alive(self, entity: Entity) -> Bool { @ids.is_alive(entity) }
 
 // Gives an entity a component, or overwrites the one that it has.
 export fn World.add(edit self, entity: Entity, component: Component, value: [u8]) fails Problem {
-  claim succeeds == (@is_alive(entity) and @storage.widths.get(component.index) == value.size)
+  claim succeeds
+    == (@is_ours() and @is_alive(entity) and @storage.widths.get(component.index) == value.size)
   claim if succeeds and @walks.is_empty() {
     @storage.shows(:written(value), old @storage, entity, component)
   }
@@ -323,6 +340,7 @@ export fn World.add(edit self, entity: Entity, component: Component, value: [u8]
   // No other component's bytes are altered, on this entity or any other.
   claim @storage.differs_only_in(old @storage, entity, component)
 
+  @check_ours()
   @check_alive(entity)
   if value.size != @size_of(component) { fail :wrong_size }
   @request(Change { entity, action: :add(component) }, value)
@@ -330,7 +348,7 @@ export fn World.add(edit self, entity: Entity, component: Component, value: [u8]
 
 // Takes a component away from an entity, if it has it.
 export fn World.remove(edit self, entity: Entity, component: Component) fails Problem {
-  claim succeeds == (@is_alive(entity) and component.index < @storage.widths.size)
+  claim succeeds == (@is_ours() and @is_alive(entity) and component.index < @storage.widths.size)
   claim if succeeds and @walks.is_empty() { @get(entity, component) is none }
   claim if succeeds {
     @queued_if_walking(old self, Change { entity, action: :remove(component) }, [])
@@ -339,6 +357,7 @@ export fn World.remove(edit self, entity: Entity, component: Component) fails Pr
   // No other component's bytes are altered, on this entity or any other.
   claim @storage.differs_only_in(old @storage, entity, component)
 
+  @check_ours()
   @check_alive(entity)
   @check_defined(component)
   @request(Change { entity, action: :remove(component) }, [])
@@ -375,9 +394,10 @@ export fn World.now(self) -> Tick { Tick { count: @storage.clock } }
 
 // Makes a query that stays current until it's dropped.
 export fn World.create_query(edit self, filter: Filter) -> Query fails Problem {
-  claim succeeds == every component in filter.has + filter.lacks + filter.changed {
-    component.index < @storage.widths.size
-  }
+  claim succeeds
+    == (@is_ours() and every component in filter.has + filter.lacks + filter.changed {
+      component.index < @storage.widths.size
+    })
 
   claim if succeeds {
     @queries.get(result)?.filter == filter
@@ -387,6 +407,7 @@ export fn World.create_query(edit self, filter: Filter) -> Query fails Problem {
       }
   }
 
+  @check_ours()
   for component in filter.has + filter.lacks + filter.changed { @check_defined(component) }
   query = Query { serial: @next_serial() }
   @queries[query] = Standing.new(filter)
@@ -395,21 +416,23 @@ export fn World.create_query(edit self, filter: Filter) -> Query fails Problem {
 
 // Frees a query.
 export fn World.drop_query(edit self, query: Query) fails Problem {
-  claim succeeds == (old @queries).has(query)
+  claim succeeds == (@is_ours() and (old @queries).has(query))
   claim every other: Query {
-    @queries.has(other) == (other != query and (old @queries).has(other))
+    @queries.has(other) == ((fails or other != query) and (old @queries).has(other))
   }
 
+  @check_ours()
   if @queries.swap_remove(query) is none { fail :unknown_query }
 }
 
 // Returns how many entities match a query. `since` only matters if its filter has `changed`.
 export fn World.count(edit self, query: Query, since: Tick) -> Int fails Problem {
-  claim succeeds == (old @queries).has(query)
+  claim succeeds == (@is_ours() and (old @queries).has(query))
   claim if succeeds {
     result == @ids.living().count(entity => @matches(entity, (old @queries)[query].filter, since))
   }
 
+  @check_ours()
   runs = @matching_runs(query, since)
   spec matching =
     @ids.living().filter(entity => @matches(entity, (old @queries)[query].filter, since))
@@ -419,7 +442,7 @@ export fn World.count(edit self, query: Query, since: Tick) -> Int fails Problem
 
 // Opens a walk over the entities that match a query now. Walks may overlap, and end in any order.
 export fn World.begin_walk(edit self, query: Query, since: Tick) -> Walk fails Problem {
-  claim succeeds == (old @queries).has(query)
+  claim succeeds == (@is_ours() and (old @queries).has(query))
   claim if succeeds {
     old @last_serial < result.serial and every other: Walk {
       other == result or @walks.has(other) == (old @walks).has(other)
@@ -434,6 +457,7 @@ export fn World.begin_walk(edit self, query: Query, since: Tick) -> Walk fails P
     }
   }
 
+  @check_ours()
   runs = @matching_runs(query, since)
   walk = Walk { serial: @next_serial(), batch_count: runs.size }
   @walks[walk] = runs
@@ -443,12 +467,13 @@ export fn World.begin_walk(edit self, query: Query, since: Tick) -> Walk fails P
 // Returns a batch's entities, which all have the same components. The result lasts only until the
 // next call that edits the world, so copy it out.
 export fn World.batch_entities(self, walk: Walk, batch: Int) -> [Entity] fails Problem {
-  claim if @members(walk, batch) is some(entities) {
+  claim if @is_ours() and @members(walk, batch) is some(entities) {
     succeeds and result == entities and not result.is_empty()
   } else {
     fails
   }
 
+  @check_ours()
   run = @run_of(walk, batch)
   @storage.tables[run.layout].entities[run.start..run.end]
 }
@@ -460,13 +485,15 @@ export fn World.get_batch(self, walk: Walk, batch: Int, component: Component) ->
   spec entities = @members(walk, batch) else []
   spec width = @storage.widths.get(component.index) else 0
 
-  claim succeeds == any entity in entities { @storage.cell(entity, component) is not none }
+  claim succeeds
+    == (@is_ours() and any entity in entities { @storage.cell(entity, component) is not none })
   claim if succeeds {
     result.size == entities.size * width and every n, entity in entities {
       @storage.cell(entity, component)?.bytes == nth_value(result, n, width)
     }
   }
 
+  @check_ours()
   run = @run_of(walk, batch)
   @check_defined(component)
   @storage.read_run(run, component) else fail :missing_component
@@ -479,7 +506,8 @@ export fn World.set_batch(edit self, walk: Walk, batch: Int, component: Componen
   spec width = (old @storage).widths.get(component.index) else 0
 
   claim succeeds
-    == (values.size == entities.size * width
+    == (@is_ours()
+      and values.size == entities.size * width
       and any entity in entities { (old @storage).cell(entity, component) is not none })
   claim if succeeds {
     every n, entity in entities {
@@ -495,6 +523,7 @@ export fn World.set_batch(edit self, walk: Walk, batch: Int, component: Componen
     }
   }
 
+  @check_ours()
   run = @run_of(walk, batch)
   if run.size().checked_mul(@size_of(component)) != values.size { fail :wrong_size }
   if not @storage.write_run(run, component, values) { fail :missing_component }
@@ -503,9 +532,9 @@ export fn World.set_batch(edit self, walk: Walk, batch: Int, component: Componen
 
 // Ends a walk. If no other is open, this applies the queued changes in order.
 export fn World.end_walk(edit self, walk: Walk) fails Problem {
-  claim succeeds == (old @walks).has(walk)
+  claim succeeds == (@is_ours() and (old @walks).has(walk))
   claim every other: Walk {
-    @walks.has(other) == (other != walk and (old @walks).has(other))
+    @walks.has(other) == ((fails or other != walk) and (old @walks).has(other))
   }
 
   // The queue goes on waiting while another walk is open.
@@ -558,6 +587,7 @@ export fn World.end_walk(edit self, walk: Walk) fails Problem {
         or (old @queue).gave_partings(old @queue.entries.size, watcher, before, old @storage))
   }
 
+  @check_ours()
   if @walks.swap_remove(walk) is none { fail :unknown_walk }
   if not @walks.is_empty() { return }
 
@@ -568,7 +598,8 @@ export fn World.end_walk(edit self, walk: Walk) fails Problem {
 // Makes a watch, which keeps track of who enters and leaves a filter until it's dropped.
 export fn World.create_watch(edit self, filter: Filter) -> Watch fails Problem {
   claim succeeds
-    == (filter.changed.is_empty()
+    == (@is_ours()
+      and filter.changed.is_empty()
       and every component in filter.has + filter.lacks { component.index < @storage.widths.size })
 
   claim if succeeds {
@@ -582,6 +613,7 @@ export fn World.create_watch(edit self, filter: Filter) -> Watch fails Problem {
       and every entity: Entity { not watcher.has_reported(@storage, entity) }
   }
 
+  @check_ours()
   if not filter.changed.is_empty() { fail :changed_in_watch }
   for component in filter.has + filter.lacks { @check_defined(component) }
   watch = Watch { serial: @next_serial() }
@@ -591,15 +623,16 @@ export fn World.create_watch(edit self, filter: Filter) -> Watch fails Problem {
 
 // Frees a watch. Its reports are still good.
 export fn World.drop_watch(edit self, watch: Watch) fails Problem {
-  claim succeeds == (old @watchers).has(watch)
-  claim not @watchers.has(watch) and @keeps_watches_but(old self, watch)
+  claim succeeds == (@is_ours() and (old @watchers).has(watch))
+  claim (fails or not @watchers.has(watch)) and @keeps_watches_but(old self, watch)
 
+  @check_ours()
   if @watchers.swap_remove(watch) is none { fail :unknown_watch }
 }
 
 // Reports what has happened since the watch's previous read. Queued changes haven't happened yet.
 export fn World.read_watch(edit self, watch: Watch) -> Report fails Problem {
-  claim succeeds == (old @watchers).has(watch)
+  claim succeeds == (@is_ours() and (old @watchers).has(watch))
   claim identical(@storage, old @storage) and @keeps_watches_but(old self, watch)
 
   // Each list has just the entities that it should, once each.
@@ -640,6 +673,7 @@ export fn World.read_watch(edit self, watch: Watch) -> Report fails Problem {
     }
   }
 
+  @check_ours()
   edit watcher = @watchers.get(watch) else fail :unknown_watch
   (arrived, departed) = watcher.drain(@storage.widths)
   Report { arrived, departed }
@@ -806,6 +840,10 @@ fn World.matching_runs(edit self, query: Query, since: Tick) -> List<Run> fails 
 fn World.next_serial(edit self) -> Int {
   @last_serial += 1
   @last_serial
+}
+
+fn World.check_ours(self) fails Problem {
+  if not @seal.is_ours() { fail :other_copy }
 }
 
 fn World.check_alive(self, entity: Entity) fails Problem {

@@ -33,6 +33,10 @@ inline bool operator<(ecs_Entity a, ecs_Entity b) {
   return a.index != b.index ? a.index < b.index : a.generation < b.generation;
 }
 
+// This marks each function that reaches a world. Otherwise the linker could give a plugin the
+// engine's version of one, which might call another copy of the store than the plugin's others do.
+#define ECS_LOCAL __attribute__((visibility("hidden")))
+
 namespace ecs {
 
 // Entity{} is never alive.
@@ -144,12 +148,46 @@ bool goes_on(Visit& visit, Item item) {
   }
 }
 
+// Each copy of the store has its own constants, so the address of one tells the copies apart.
+ECS_LOCAL inline const void* this_copy() {
+  static const void* const address = ecs_describe(ecs_Problem_other_copy).data;
+  return address;
+}
+
+// The library's side of a world. The library refuses another copy of itself too, but only in calls
+// that would go wrong, and only if its layout is the same. This refuses every call.
+class OwnedWorld {
+ public:
+  ECS_LOCAL OwnedWorld() : maker_(this_copy()) { ecs_World_new(&handle_); }
+  ECS_LOCAL ~OwnedWorld() { ecs_drop_World(&handle_); }
+  OwnedWorld(const OwnedWorld&) = delete;
+  OwnedWorld& operator=(const OwnedWorld&) = delete;
+
+  ECS_LOCAL ecs_World* handle() {
+    check_copy();
+    return &handle_;
+  }
+
+  ECS_LOCAL const ecs_World* handle() const {
+    check_copy();
+    return &handle_;
+  }
+
+ private:
+  ECS_LOCAL void check_copy() const {
+    if (maker_ != this_copy()) throw Error(ecs_Problem_other_copy);
+  }
+
+  const void* maker_;  // This comes first, so that another version of this header finds it too.
+  ecs_World handle_;
+};
+
 // Keeps a walk open until its scope is left, even by an exception.
 class OpenWalk {
  public:
-  OpenWalk(ecs_World* world, Query query, Tick since)
+  ECS_LOCAL OpenWalk(ecs_World* world, Query query, Tick since)
       : world_(world), walk_(checked(ecs_World_begin_walk(world, &query, &since)).ok) {}
-  ~OpenWalk() { checked(ecs_World_end_walk(world_, &walk_)); }
+  ECS_LOCAL ~OpenWalk() { checked(ecs_World_end_walk(world_, &walk_)); }
   OpenWalk(const OpenWalk&) = delete;
   OpenWalk& operator=(const OpenWalk&) = delete;
 
@@ -160,15 +198,27 @@ class OpenWalk {
   ecs_Walk walk_;
 };
 
-// The library's side of a report, which its departures share.
-struct OwnedReport {
-  OwnedReport(ecs_World* world, Watch watch)
-      : handle(checked(ecs_World_read_watch(world, &watch)).ok) {}
-  ~OwnedReport() { ecs_drop_Report(&handle); }
+// The library's side of a report, which its departures share. std::shared_ptr's code can't be
+// ECS_LOCAL, so making one calls nothing, and it's dropped by the copy of the store that filled it.
+class OwnedReport {
+ public:
+  OwnedReport() = default;
+  ~OwnedReport() {
+    if (drop_) drop_(&handle_);
+  }
   OwnedReport(const OwnedReport&) = delete;
   OwnedReport& operator=(const OwnedReport&) = delete;
 
-  ecs_Report handle;
+  ECS_LOCAL void fill(ecs_World* world, Watch watch) {
+    handle_ = checked(ecs_World_read_watch(world, &watch)).ok;
+    drop_ = ecs_drop_Report;
+  }
+
+  const ecs_Report* handle() const { return &handle_; }
+
+ private:
+  ecs_Report handle_;
+  void (*drop_)(ecs_Report*) = nullptr;
 };
 
 }  // namespace detail
@@ -177,39 +227,39 @@ struct OwnedReport {
 // has ended. It mustn't outlive its world.
 class Batch {
  public:
-  std::vector<Entity> entities() const {
+  ECS_LOCAL std::vector<Entity> entities() const {
     ecs_EntitySlice found = borrow_entities();
     return {found.data, found.data + found.size};
   }
 
-  std::size_t size() const { return borrow_entities().size; }
+  ECS_LOCAL std::size_t size() const { return borrow_entities().size; }
 
   // Returns a copy of one component's values, in the order of entities().
   template <class T>
-  std::vector<T> get(Component<T> component) const {
+  ECS_LOCAL std::vector<T> get(Component<T> component) const {
     std::vector<T> values(size());
-    ecs_Bytes found = detail::checked(ecs_World_get_batch(world_, &walk_, number_, &component)).ok;
-    detail::copy_out(found, values.data(), values.size());
+    auto found = ecs_World_get_batch(world_->handle(), &walk_, number_, &component);
+    detail::copy_out(detail::checked(found).ok, values.data(), values.size());
     return values;
   }
 
   // Overwrites one component for every entity in the batch, so they all count as changed.
   template <class T>
-  void set(Component<T> component, const std::vector<T>& values) {
+  ECS_LOCAL void set(Component<T> component, const std::vector<T>& values) {
     ecs_Bytes bytes = detail::bytes_of(values.data(), values.size());
-    detail::checked(ecs_World_set_batch(world_, &walk_, number_, &component, bytes));
+    detail::checked(ecs_World_set_batch(world_->handle(), &walk_, number_, &component, bytes));
   }
 
  private:
   friend class World;
-  Batch(ecs_World* world, ecs_Walk walk, std::int64_t number)
+  Batch(detail::OwnedWorld* world, ecs_Walk walk, std::int64_t number)
       : world_(world), walk_(walk), number_(number) {}
 
-  ecs_EntitySlice borrow_entities() const {
-    return detail::checked(ecs_World_batch_entities(world_, &walk_, number_)).ok;
+  ECS_LOCAL ecs_EntitySlice borrow_entities() const {
+    return detail::checked(ecs_World_batch_entities(world_->handle(), &walk_, number_)).ok;
   }
 
-  ecs_World* world_;
+  detail::OwnedWorld* world_;
   ecs_Walk walk_;
   std::int64_t number_;
 };
@@ -217,13 +267,13 @@ class Batch {
 // An entity that matched at a watch's previous read, and has stopped at some time since.
 class Departure {
  public:
-  Entity entity() const { return ecs_Report_departures(&report_->handle).data[number_]; }
+  Entity entity() const { return ecs_Report_departures(report_->handle()).data[number_]; }
 
   // Returns the value that a component had just before the entity first stopped matching. It has to
   // be one that the watch's filter requires.
   template <class T>
   T get(Component<T> component) const {
-    ecs_Bytes found = detail::checked(ecs_Report_get(&report_->handle, number_, &component)).ok;
+    ecs_Bytes found = detail::checked(ecs_Report_get(report_->handle(), number_, &component)).ok;
     T value{};
     detail::copy_out(found, std::addressof(value));
     return value;
@@ -245,50 +295,57 @@ struct Report {
   std::vector<Entity> arrivals;
 };
 
-// Use a world from one thread at a time, and only with the ids that it gave out.
+// Use a world from one thread at a time, and only with the ids that it gave out. Every call is
+// refused if it comes through another copy of the store than made the world, as a plugin's may.
 class World {
  public:
-  World() { ecs_World_new(&world_); }
-  ~World() { ecs_drop_World(&world_); }
+  ECS_LOCAL World() {}
+  ECS_LOCAL ~World() {}
   World(const World&) = delete;
   World& operator=(const World&) = delete;
 
   // Each call defines a new kind of component, even for the same T.
   template <class T>
-  Component<T> define() {
-    auto defined = detail::checked(ecs_World_define_component(&world_, Component<T>::size));
+  ECS_LOCAL Component<T> define() {
+    auto defined = detail::checked(ecs_World_define_component(world_.handle(), Component<T>::size));
     return Component<T>(defined.ok);
   }
 
-  Entity spawn() { return detail::checked(ecs_World_spawn(&world_)).ok; }
+  ECS_LOCAL Entity spawn() { return detail::checked(ecs_World_spawn(world_.handle())).ok; }
 
   // Makes an entity with the components and bytes that the original has now. During a walk it gets
   // them when the queue is applied.
-  Entity copy(Entity original) { return detail::checked(ecs_World_copy(&world_, &original)).ok; }
+  ECS_LOCAL Entity copy(Entity original) {
+    return detail::checked(ecs_World_copy(world_.handle(), &original)).ok;
+  }
 
-  void destroy(Entity entity) { detail::checked(ecs_World_destroy(&world_, &entity)); }
+  ECS_LOCAL void destroy(Entity entity) {
+    detail::checked(ecs_World_destroy(world_.handle(), &entity));
+  }
 
   // Overwrites the component if the entity has it already.
   template <class T>
-  void add(Entity entity, Component<T> component, const T& value = {}) {
+  ECS_LOCAL void add(Entity entity, Component<T> component, const T& value = {}) {
     ecs_Bytes bytes = detail::bytes_of(std::addressof(value));
-    detail::checked(ecs_World_add(&world_, &entity, &component, bytes));
+    detail::checked(ecs_World_add(world_.handle(), &entity, &component, bytes));
   }
 
   // Does nothing if the entity doesn't have the component.
-  void remove(Entity entity, ecs_Component component) {
-    detail::checked(ecs_World_remove(&world_, &entity, &component));
+  ECS_LOCAL void remove(Entity entity, ecs_Component component) {
+    detail::checked(ecs_World_remove(world_.handle(), &entity, &component));
   }
 
-  bool is_alive(Entity entity) const { return ecs_World_is_alive(&world_, &entity); }
+  ECS_LOCAL bool is_alive(Entity entity) const {
+    return ecs_World_is_alive(world_.handle(), &entity);
+  }
 
-  bool has(Entity entity, ecs_Component component) const {
-    return ecs_World_get(&world_, &entity, &component).is_some;
+  ECS_LOCAL bool has(Entity entity, ecs_Component component) const {
+    return ecs_World_get(world_.handle(), &entity, &component).is_some;
   }
 
   template <class T>
-  std::optional<T> get(Entity entity, Component<T> component) const {
-    ecs_BytesOrNone found = ecs_World_get(&world_, &entity, &component);
+  ECS_LOCAL std::optional<T> get(Entity entity, Component<T> component) const {
+    ecs_BytesOrNone found = ecs_World_get(world_.handle(), &entity, &component);
     if (!found.is_some) return std::nullopt;
     T value{};
     detail::copy_out(found.value, std::addressof(value));
@@ -297,35 +354,37 @@ class World {
 
   // Overwrites a component that the entity has.
   template <class T>
-  void set(Entity entity, Component<T> component, const T& value) {
+  ECS_LOCAL void set(Entity entity, Component<T> component, const T& value) {
     ecs_Bytes bytes = detail::bytes_of(std::addressof(value));
-    detail::checked(ecs_World_set(&world_, &entity, &component, bytes));
+    detail::checked(ecs_World_set(world_.handle(), &entity, &component, bytes));
   }
 
   // The query stays current until it's dropped.
-  Query create_query(Filter filter) {
+  ECS_LOCAL Query create_query(Filter filter) {
     ecs_Filter lent = filter.lend();
-    return detail::checked(ecs_World_create_query(&world_, &lent)).ok;
+    return detail::checked(ecs_World_create_query(world_.handle(), &lent)).ok;
   }
 
-  void drop_query(Query query) { detail::checked(ecs_World_drop_query(&world_, &query)); }
+  ECS_LOCAL void drop_query(Query query) {
+    detail::checked(ecs_World_drop_query(world_.handle(), &query));
+  }
 
-  Tick now() const { return ecs_World_now(&world_); }
+  ECS_LOCAL Tick now() const { return ecs_World_now(world_.handle()); }
 
   // Here and in a walk, `since` only matters if the query's filter has `changed`.
-  std::size_t count(Query query, Tick since = {}) {
-    return detail::checked(ecs_World_count(&world_, &query, &since)).ok;
+  ECS_LOCAL std::size_t count(Query query, Tick since = {}) {
+    return detail::checked(ecs_World_count(world_.handle(), &query, &since)).ok;
   }
 
   // Calls visit(Entity) for each entity that matches now, or until it returns false. It may use the
   // world freely: spawn, copy, destroy, add and remove are queued until the outermost walk ends.
   template <class Visit>
-  void each(Query query, Visit&& visit) {
+  ECS_LOCAL void each(Query query, Visit&& visit) {
     each(query, Tick{}, visit);
   }
 
   template <class Visit>
-  void each(Query query, Tick since, Visit&& visit) {
+  ECS_LOCAL void each(Query query, Tick since, Visit&& visit) {
     each_batch(query, since, [&](Batch batch) {
       for (Entity entity : batch.entities()) {
         if (!detail::goes_on(visit, entity)) return false;
@@ -336,31 +395,34 @@ class World {
 
   // The same walk, with a call of visit(Batch) for each group of entities.
   template <class Visit>
-  void each_batch(Query query, Visit&& visit) {
+  ECS_LOCAL void each_batch(Query query, Visit&& visit) {
     each_batch(query, Tick{}, visit);
   }
 
   template <class Visit>
-  void each_batch(Query query, Tick since, Visit&& visit) {
-    detail::OpenWalk open(&world_, query, since);
+  ECS_LOCAL void each_batch(Query query, Tick since, Visit&& visit) {
+    detail::OpenWalk open(world_.handle(), query, since);
     for (std::int64_t number = 0; number < open.walk().batch_count; ++number) {
       if (!detail::goes_on(visit, Batch(&world_, open.walk(), number))) return;
     }
   }
 
   // The watch keeps track of who enters and leaves the filter, which can't have `changed`.
-  Watch create_watch(Filter filter) {
+  ECS_LOCAL Watch create_watch(Filter filter) {
     ecs_Filter lent = filter.lend();
-    return detail::checked(ecs_World_create_watch(&world_, &lent)).ok;
+    return detail::checked(ecs_World_create_watch(world_.handle(), &lent)).ok;
   }
 
-  void drop_watch(Watch watch) { detail::checked(ecs_World_drop_watch(&world_, &watch)); }
+  ECS_LOCAL void drop_watch(Watch watch) {
+    detail::checked(ecs_World_drop_watch(world_.handle(), &watch));
+  }
 
   // Reports what has happened since the previous read. At the first, all that match are arrivals.
-  Report read_watch(Watch watch) {
-    auto owned = std::make_shared<const detail::OwnedReport>(&world_, watch);
-    ecs_EntitySlice departed = ecs_Report_departures(&owned->handle);
-    ecs_EntitySlice arrived = ecs_Report_arrivals(&owned->handle);
+  ECS_LOCAL Report read_watch(Watch watch) {
+    auto owned = std::make_shared<detail::OwnedReport>();
+    owned->fill(world_.handle(), watch);
+    ecs_EntitySlice departed = ecs_Report_departures(owned->handle());
+    ecs_EntitySlice arrived = ecs_Report_arrivals(owned->handle());
     Report report{{}, {arrived.data, arrived.data + arrived.size}};
     report.departures.reserve(departed.size);
     for (std::size_t n = 0; n < departed.size; ++n) {
@@ -370,7 +432,9 @@ class World {
   }
 
  private:
-  ecs_World world_;
+  detail::OwnedWorld world_;
 };
 
 }  // namespace ecs
+
+#undef ECS_LOCAL

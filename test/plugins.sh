@@ -1,8 +1,8 @@
 #!/bin/sh
 set -eu
 
-# Links an engine and its plugin in several ways, and has them share worlds. It runs in the package's
-# folder.
+# Links an engine and its plugin in several ways, and has them share worlds. It runs in the
+# package's folder.
 out=dist/plugins
 stet build --lib c ecs.stet -o $out/static
 stet build --lib c --shared ecs.stet -o $out/shared

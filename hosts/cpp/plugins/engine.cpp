@@ -1,5 +1,5 @@
-// Shares worlds with a plugin, whose calls have to get a single program's answers. If it has its own
-// copy of the store, they may be refused for that reason instead.
+// Shares worlds with a plugin, whose calls have to get a single program's answers. If it has its
+// own copy of the store, they may be refused for that reason instead.
 // Usage: engine PLUGIN one-copy|own-copy
 #include <dlfcn.h>
 
@@ -25,9 +25,7 @@ void expect(bool holds, const char* condition, int line) {
 
 // Whether a call was refused because it came through the wrong copy of the store, as it did.
 bool is_turned_away(const Side& caller, const Answer& answer, const Side& maker = this_side) {
-  if (&caller == &maker || !has_own_copy || !answer.refusal) return false;
-  ecs_Str reason = ecs_describe(*answer.refusal);
-  return std::string_view(reason.data, reason.size).find("another copy") != std::string_view::npos;
+  return has_own_copy && &caller != &maker && answer.refusal == ecs_Problem_other_copy;
 }
 
 void both_count_the_first_of_nine_queries() {
