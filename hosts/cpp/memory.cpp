@@ -1,51 +1,13 @@
 // Tests that a world's memory depends on what's in it, and not on how long it has been played.
-#include <cstdio>
-#include <cstdlib>
 #include <deque>
 #include <map>
 #include <random>
 #include <set>
 #include <string>
-#include <unordered_map>
 
-#include "ecs.hpp"
+#include "counting.hpp"
 
 namespace {
-
-// The library's blocks, and the sum of their sizes.
-std::unordered_map<void*, std::size_t> blocks;
-std::size_t bytes_held = 0;
-
-void* record(void* block, std::size_t size) {
-  bytes_held += blocks[block] = size;
-  return block;
-}
-
-void* forget(void* block) {
-  bytes_held -= blocks[block];
-  blocks.erase(block);
-  return block;
-}
-
-const ecs_Allocator counting_allocator = {
-    [](std::size_t size) { return record(std::malloc(size), size); },
-    [](std::size_t size) { return record(std::calloc(size, 1), size); },
-    [](void* block, std::size_t size) { return record(std::realloc(forget(block), size), size); },
-    [](void* block) { std::free(forget(block)); },
-};
-
-void expect_under(std::size_t limit, const std::string& game) {
-  if (0 < bytes_held && bytes_held < limit) return;
-  std::fprintf(stderr, "memory.cpp: %s holds %zu bytes, not under %zu\n", game.c_str(), bytes_held,
-               limit);
-  std::exit(1);
-}
-
-void expect(bool holds, const char* what) {
-  if (holds) return;
-  std::fprintf(stderr, "memory.cpp: wrong %s\n", what);
-  std::exit(1);
-}
 
 struct Body { char bytes[100]; };
 struct Status {};
