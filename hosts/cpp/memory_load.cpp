@@ -39,9 +39,67 @@ void chunks_gain_and_lose_markers() {
   expect_under(allowance, "a game whose chunks are gone");
 }
 
+// A crowd of some size, whose entities have some number of components of some size.
+struct Crowd { std::size_t entities, kinds, width; };
+
+// The crowd passes through many sets of markers, and may leave a straggler behind in each. Whatever
+// its shape, the world holds no more than the allowance and the room that NOTES.md grants.
+void a_crowd_wanders(Crowd crowd, unsigned seed) {
+  ecs_World world;
+  ecs_World_new(&world);
+  auto define = [&](std::size_t width) { return ecs_World_define_component(&world, width).ok; };
+  std::vector<ecs_Component> markers;
+  while (markers.size() < 12) markers.push_back(define(0));
+  ecs_Filter anything{};
+  ecs::Query all = ecs_World_create_query(&world, &anything).ok;
+
+  std::vector<std::uint8_t> value(crowd.width);
+  std::vector<ecs::Entity> movers{ecs_World_spawn(&world).ok};
+  for (std::size_t n = 0; n < crowd.kinds; ++n) {
+    ecs_Component kind = define(crowd.width);
+    ecs::detail::checked(ecs_World_add(&world, &movers[0], &kind, {value.data(), value.size()}));
+  }
+  while (movers.size() < crowd.entities) movers.push_back(ecs_World_copy(&world, &movers[0]).ok);
+
+  // A table may have room for four times its rows, and a list for twice what it has held.
+  std::size_t entity_room = 8 * (crowd.kinds * (crowd.width + 8) + 8) + 256 * (crowd.kinds + 12);
+  std::size_t alive = movers.size();
+  std::string game = "the crowd with seed " + std::to_string(seed);
+  std::mt19937 rng(seed);
+  for (int frame = 0; frame < 1000; ++frame) {
+    if (seed % 2 && frame % 10 == 0) {
+      ecs::detail::checked(ecs_World_copy(&world, &movers[0]));
+      ++alive;
+    }
+
+    ecs::Tick start{};
+    std::optional<ecs_Walk> walk;
+    if (rng() % 2) walk = ecs_World_begin_walk(&world, &all, &start).ok;
+    ecs_Component marker = markers[rng() % markers.size()];
+    for (const ecs::Entity& one : movers) {
+      bool has_it = ecs_World_get(&world, &one, &marker).is_some;
+      ecs::detail::checked(has_it ? ecs_World_remove(&world, &one, &marker)
+                                  : ecs_World_add(&world, &one, &marker, {}));
+    }
+    if (walk) ecs::detail::checked(ecs_World_end_walk(&world, &*walk));
+    expect_under(allowance + alive * entity_room, game);
+  }
+  ecs_drop_World(&world);
+}
+
+// Each entity has up to 256 KB, as one large component or as many small ones.
+Crowd some_crowd(unsigned seed) {
+  std::mt19937 rng(seed);
+  std::size_t kinds = std::size_t(1) << rng() % 9;
+  return {1 + rng() % 20, kinds, (std::size_t(256) << 10 >> rng() % 12) / kinds};
+}
+
 }  // namespace
 
 int main() {
   ecs_use_allocator(&counting_allocator);
   chunks_gain_and_lose_markers();
+  for (unsigned seed = 0; seed < 16; ++seed) a_crowd_wanders(some_crowd(seed), seed);
+  a_crowd_wanders({16, 1, 256 << 10}, 17);  // Each straggler is left with the room of sixteen.
+  a_crowd_wanders({1, 1000, 0}, 18);        // The tables are large even with no room for rows.
 }
