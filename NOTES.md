@@ -17,6 +17,7 @@ None.
 11. A copy starts with exactly its original's components and bytes, and making it leaves the original and every other entity as they were.
 12. Nothing that's later done to the original reaches the copy, or the other way round.
 13. Sharing a world with a plugin never silently gives a wrong answer or damages the world.
+14. Beyond a small fixed allowance and the room that these notes grant, memory follows what the world holds now, whatever sets of components have passed through it.
 
 ## Other rules
 - Losing a component isn't a change. "Changed" means added or written, even with the same bytes.
@@ -34,7 +35,8 @@ None.
 - Writing a batch counts as a change for every entity in it.
 - An empty filter matches every entity. One that both asks for a component and rules it out matches none.
 - A walk's order is unspecified.
-- A table gives back its spare room once three quarters of its entities have left. About 40 bytes for each of the most entities ever alive at once are kept until the world is destroyed.
+- A table gives back its spare room once three quarters of its entities have left. So that it can be used again quickly, each table may keep about 2 KB even then, and a world's tables may share about 4 MB more.
+- About 40 bytes for each of the most entities ever alive at once are kept until the world is destroyed.
 - An `Entity{}`, a `Query{}`, a `Watch{}` or a `Component<T>{}` refers to nothing. But ecs.h's plain `ecs_Component{}` is the first component that was defined.
 
 ### Copies

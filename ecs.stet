@@ -187,6 +187,8 @@ pub type World {
   // Empty tables don't pile up, so neither memory nor a walk's time grows with a game's length.
   claim @storage.tables.count(stored => stored.entities.is_empty())
     <= @storage.tables.count(stored => not stored.entities.is_empty()) + 1024
+  // Nor does the room that tables keep and have no use for, by their own measure of it.
+  claim @storage.tables.sum(stored => stored.excess) <= 4 << 20
   // No serial number is given twice.
   claim every pub method { @last_serial >= old @last_serial }
 
@@ -793,11 +795,11 @@ fn World.request(edit self, change: Change, value: [u8]) {
   }
 }
 
-// Drops just enough empty tables, so that no one call has a backlog to clear. This renumbers
+// Trims and drops just enough tables, so that no one call has a backlog to clear. This renumbers
 // others, so no walk may be open.
 fn tidy(edit storage: Storage, edit queries: Map<Query, Standing>) {
   proved require every _, standing in queries { standing.agrees_with(storage.tables) }
-  claim not storage.has_too_many_tables()
+  claim not storage.is_untidy()
   claim storage.clock == (old storage).clock and storage.widths == (old storage).widths
   claim every entity: Entity { storage.keeps(old storage, entity) }
   claim finds_alike(storage, old storage)
@@ -806,10 +808,10 @@ fn tidy(edit storage: Storage, edit queries: Map<Query, Standing>) {
     queries.get(query)?.filter == (old queries).get(query)?.filter
   }
 
-  while storage.has_too_many_tables() {
+  while storage.is_untidy() {
     invariant every _, standing in queries { standing.agrees_with(storage.tables) }
 
-    dropped = storage.drop_empty_table()
+    dropped = storage.tidy_next() else continue
     for _, edit standing in queries { standing.follow_drop(storage.tables, dropped) }
   }
 }

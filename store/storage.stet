@@ -4,7 +4,7 @@
 import ./column { nth_value }
 import ./ids { Entity }
 import ./layouts { Layouts }
-import ./tables { Cell, Component, Run, Shape, Table, times_covered }
+import ./tables { Cell, Component, Run, Shape, Table, max_excess, times_covered }
 
 // An empty table saves work if its layout comes back, but there's no end of layouts. So empty
 // tables may outnumber the others by this many, which is a megabyte or two.
@@ -22,8 +22,10 @@ pub type Storage {
   layouts: Layouts,
   locations: List<Location?> = [],
   occupied_tables: Size = 0,
-  last_dropped: Size = 0,
+  excess: i128 = 0,
+  last_tidied: Size = 0,
 }
+  claim @excess == @tables.sum(stored => stored.excess)
   claim @occupied_tables == @tables.count(stored => not stored.entities.is_empty())
   claim @tables.size == @layouts.all.size
   claim every layout, stored in @tables { stored.components == @layouts.all[layout] }
@@ -48,7 +50,7 @@ pub type Storage {
     }
   }
   claim every pub method { @clock >= old @clock }
-  claim every pub method except [drop_empty_table] { @keeps_shapes(old self) }
+  claim every pub method except [tidy_next] { @keeps_shapes(old self) }
 
 pub spec fn Storage.holds(self, entity: Entity) -> Bool { @locate(entity) is not none }
 
@@ -298,7 +300,7 @@ pub fn Storage.erase(edit self, entity: Entity) {
   claim every other: Entity { other == entity or @keeps(old self, other) }
 
   at = @locate(entity) else return
-  vacate(edit @tables[at.layout], edit @locations, at)
+  vacate(edit @tables[at.layout], edit @locations, edit @excess, at)
   if @tables[at.layout].entities.is_empty() { @occupied_tables -= 1 }
   @locations[entity.index] = none
 }
@@ -342,7 +344,7 @@ fn Storage.toggle(edit self, entity: Entity, component: Component, added: [u8]) 
     target.push_from(source, from.row, added, @clock)
   })
 
-  vacate(edit @tables[from.layout], edit @locations, from)
+  vacate(edit @tables[from.layout], edit @locations, edit @excess, from)
   if @tables[from.layout].entities.is_empty() { @occupied_tables -= 1 }
   @locations[entity.index] = Location { ..from, layout, row }
 }
@@ -358,14 +360,18 @@ fn Storage.neighbor(edit self, from: Size, component: Component) -> Size {
   layout
 }
 
-pub fn Storage.has_too_many_tables(self) -> Bool {
+pub fn Storage.is_untidy(self) -> Bool { @has_too_many_tables() or @has_too_much_excess() }
+
+fn Storage.has_too_many_tables(self) -> Bool {
   @tables.size - @occupied_tables > @occupied_tables + spare_tables
 }
 
-// Drops an empty table, and moves the last table into its place, which is the result.
-pub fn Storage.drop_empty_table(edit self) -> Size {
-  proved require @has_too_many_tables()
-  claim @tables.size == old @tables.size - 1
+fn Storage.has_too_much_excess(self) -> Bool { @excess > max_excess }
+
+// Trims or drops the next table, if that would help. It goes round them in turn, so that a new one
+// isn't the first to go. If it drops one, it moves the last table into its place, which it returns.
+pub fn Storage.tidy_next(edit self) -> Size? {
+  claim @tables.size == old @tables.size - Int(result is not none)
   claim every layout, stored in @tables {
     layout == result or stored.components == (old @tables)[layout].components
   }
@@ -373,25 +379,38 @@ pub fn Storage.drop_empty_table(edit self) -> Size {
   claim @clock == old @clock and @widths == old @widths
   claim every entity: Entity { @keeps(old self, entity) }
 
-  layout = @next_empty_table()
-  @last_dropped = layout
-  @layouts.swap_remove(layout)
-  @tables.swap_remove(layout)
-  if layout < @tables.size { relocate(@tables[layout].entities, layout, edit @locations) }
+  layout = if @last_tidied + 1 < @tables.size { @last_tidied + 1 } else { layouts.bare }
+  @last_tidied = layout
+  if @has_too_much_excess() { @trim_table(layout) }
+  if layout == layouts.bare or not @tables[layout].entities.is_empty() { return none }
+
+  is_too_wide = @has_too_much_excess() and @tables[layout].excess > 0
+  if not is_too_wide and not @has_too_many_tables() { return none }
+  @drop_table(layout)
   layout
 }
 
-// Goes round the tables in turn, so that a new one isn't the first to go. Most are empty, so it
-// seldom goes far.
-fn Storage.next_empty_table(self) -> Size {
-  proved require @has_too_many_tables()
-  claim layouts.bare < result < @tables.size and @tables[result].entities.is_empty()
+fn Storage.trim_table(edit self, layout: Size) {
+  proved require layout < @tables.size
+  claim @tables.size == old @tables.size and @keeps_shapes(old self)
+  claim every entity: Entity { @keeps(old self, entity) }
 
-  var layout = @last_dropped
-  loop {
-    layout = if layout + 1 < @tables.size { layout + 1 } else { layouts.bare + 1 }
-    if @tables[layout].entities.is_empty() { return layout }
-  }
+  @excess -= @tables[layout].excess
+  @tables[layout].trim()
+  @excess += @tables[layout].excess
+}
+
+// Drops an empty table, and moves the last table into its place.
+fn Storage.drop_table(edit self, layout: Size) {
+  proved require layouts.bare < layout < @tables.size and @tables[layout].entities.is_empty()
+  claim @tables.size == old @tables.size - 1
+  claim every kept in 0..@tables.size { kept == layout or @shape(kept) == (old self).shape(kept) }
+  claim every entity: Entity { @keeps(old self, entity) }
+
+  @excess -= @tables[layout].excess
+  @layouts.swap_remove(layout)
+  @tables.swap_remove(layout)
+  if layout < @tables.size { relocate(@tables[layout].entities, layout, edit @locations) }
 }
 
 // Records that a table's entities are in the same rows, under its new number.
@@ -416,12 +435,14 @@ fn relocate(entities: [Entity], layout: Size, edit locations: [Location?]) {
 }
 
 // Removes a row, and records where the table's last entity went.
-fn vacate(edit source: Table, edit locations: [Location?], at: Location) {
-  proved require at.row < source.entities.size
+fn vacate(edit source: Table, edit locations: [Location?], edit excess: i128, at: Location) {
+  proved require at.row < source.entities.size and 0 <= excess < 1 << 100
   proved require every entity in source.entities { entity.index < locations.size }
 
   moved = source.entities[source.entities.size - 1]
+  excess -= source.excess
   source.swap_remove(at.row)
+  excess += source.excess
   locations[moved.index] = Location { ..at, generation: moved.generation }
 }
 

@@ -21,16 +21,30 @@ pub spec fn times_covered(runs: [Run], layout: Int, row: Int) -> Int {
   runs.count(run => run.layout == layout and run.start <= row < run.end)
 }
 
-// Room for this few rows isn't worth giving back.
+// Room for this few rows is likely to be used again, so a table doesn't give it back until asked.
 const spare_rows = 16
 
+// Any table may keep this many bytes that it has no use for. The rest is its excess.
+pub const spare_bytes = 2048
+
+// A world's tables may have this much excess among them.
+pub const max_excess = 4 << 20
+
+// Once a table is over that limit by itself, it doesn't matter by how much.
+pub type Excess = Int where 0 <= it <= max_excess + 1
+
+// This is about what a column takes, apart from its values and stamps.
+const column_bytes = 128
+
 // `components` names the columns. It's a list of its own so that searching it is quick. `peak_rows`
-// stands for how much room the lists have, and is brought up to date when a row is removed.
+// stands for how much room the lists have. It and `excess` are brought up to date when a row is
+// removed, so that adding one costs nothing.
 pub type Table {
   pub readonly components: List<Component>,
   pub readonly entities: List<Entity> = [],
   columns: List<Column>,
   peak_rows: Size = 0,
+  pub readonly excess: Excess = 0,
 }
   claim @columns.size == @components.size
   claim every at, component in @components { @components.find(component) == at }
@@ -39,6 +53,7 @@ pub type Table {
     every component: Component { @width(component) == (old self).width(component) }
   }
   claim every pub method { @shape() == (old self).shape() }
+  claim every pub method except [swap_remove, trim] { @excess == old @excess }
 
 // The size of a component's values here, or none if the table doesn't have it.
 pub spec fn Table.width(self, component: Component) -> Int? {
@@ -274,8 +289,33 @@ pub fn Table.swap_remove(edit self, row: Size) {
   for edit column in @columns { column.swap_remove(row) }
   @entities.swap_remove(row)
 
-  // Shrinking copies the rows that are left, so it waits until three times as many have gone.
-  if @peak_rows > spare_rows and @entities.size <= @peak_rows / 4 { @shrink_to_fit() }
+  if @peak_rows > spare_rows and @is_sparse() { @shrink_to_fit() }
+  @excess = @measure_excess()
+}
+
+// Gives back the room for rows, if there's too much of it. Any excess that's left is that of an
+// empty table's own columns.
+pub fn Table.trim(edit self) {
+  claim identical(self, Table { ..old self, peak_rows: @peak_rows, excess: @excess })
+
+  if @excess == 0 { return }
+  if @is_sparse() { @shrink_to_fit() }
+  @excess = @measure_excess()
+}
+
+// Shrinking copies the rows that are left, so it waits until three times as many have gone.
+fn Table.is_sparse(self) -> Bool { @entities.size <= @peak_rows / 4 }
+
+fn Table.measure_excess(self) -> Excess {
+  proved require @peak_rows <= spare_rows or not @is_sparse()
+
+  if not @is_sparse() { return 0 }
+
+  row_bytes = @columns.sum(column => i128(column.width) + 8)  // A stamp has 8.
+  own_bytes = if @entities.is_empty() { @columns.size * column_bytes } else { 0 }
+  Int(
+    (row_bytes * (@peak_rows - @entities.size) + own_bytes - spare_bytes).clamp(0, max_excess + 1)
+  )
 }
 
 // Gives back the room that a crowd has left behind.
