@@ -9,12 +9,13 @@
 
 #include "ecs.hpp"
 
-// The library's blocks, and the sum of their sizes.
+// The library's blocks, the sum of their sizes, and the most that it has been.
 inline std::unordered_map<void*, std::size_t> blocks;
-inline std::size_t bytes_held = 0;
+inline std::size_t bytes_held = 0, most_held = 0;
 
 inline void* record(void* block, std::size_t size) {
   bytes_held += blocks[block] = size;
+  most_held = std::max(most_held, bytes_held);
   return block;
 }
 

@@ -39,6 +39,53 @@ void chunks_gain_and_lose_markers() {
   expect_under(allowance, "a game whose chunks are gone");
 }
 
+// Each of a level's entities has each kind with a chance of one in two. Each query asks for a kind.
+struct Level { std::size_t entities, kinds, queries; };
+
+// Returns the most that was held while the level was loaded.
+std::size_t load_and_clear(Level level, bool is_in_walk) {
+  ecs::World world;
+  std::vector<ecs::Component<int>> kinds;
+  while (kinds.size() < level.kinds) kinds.push_back(world.define<int>());
+  std::vector<ecs::Query> queries;
+  for (std::size_t n = 0; n < level.queries; ++n) {
+    queries.push_back(world.create_query(ecs::Filter().has(kinds[n % level.kinds])));
+  }
+  ecs::Query all = world.create_query({});
+
+  std::mt19937 rng;
+  std::vector<std::size_t> owners(level.kinds);
+  auto load = [&](ecs::Entity) {
+    for (std::size_t n = 0; n < level.entities; ++n) {
+      ecs::Entity entity = world.spawn();
+      for (std::size_t kind = 0; kind < level.kinds; ++kind) {
+        if (rng() % 2) continue;
+        world.add(entity, kinds[kind], int(n));
+        ++owners[kind];
+      }
+    }
+  };
+  ecs::Entity loader = world.spawn();
+  most_held = 0;
+  is_in_walk ? world.each(all, load) : load(loader);
+  std::size_t peak = most_held;
+
+  for (std::size_t n = 0; n < level.queries; ++n) {
+    expect(world.count(queries[n]) == owners[n % level.kinds], "count in a level");
+  }
+  world.each(all, [&](ecs::Entity one) { world.destroy(one); });
+  expect_under(allowance, "a cleared level of " + std::to_string(level.entities));
+  for (ecs::Query query : queries) expect(world.count(query) == 0, "count in a cleared level");
+  return peak;
+}
+
+void load_both_ways(Level level) {
+  std::size_t outside = load_and_clear(level, false), inside = load_and_clear(level, true);
+  std::printf("%zu entities of %zu kinds: %.1f MB to load, and %.1f MB in a walk\n", level.entities,
+              level.kinds, outside / 1e6, inside / 1e6);
+  expect(inside <= 3 * outside, "peak for loading in a walk");
+}
+
 // A crowd of some size, whose entities have some number of components of some size.
 struct Crowd { std::size_t entities, kinds, width; };
 
@@ -99,6 +146,8 @@ Crowd some_crowd(unsigned seed) {
 int main() {
   ecs_use_allocator(&counting_allocator);
   chunks_gain_and_lose_markers();
+  load_and_clear({50'000, 24, 50}, false);
+  load_both_ways({5000, 64, 0});
   for (unsigned seed = 0; seed < 16; ++seed) a_crowd_wanders(some_crowd(seed), seed);
   a_crowd_wanders({16, 1, 256 << 10}, 17);  // Each straggler is left with the room of sixteen.
   a_crowd_wanders({1, 1000, 0}, 18);        // The tables are large even with no room for rows.
