@@ -2,33 +2,38 @@
 #pragma once
 
 #include <algorithm>
+#include <cstddef>
 #include <cstdio>
 #include <cstdlib>
 #include <string>
-#include <unordered_map>
 
 #include "ecs.hpp"
 
-// The library's blocks, the sum of their sizes, and the most that it has been.
-inline std::unordered_map<void*, std::size_t> blocks;
+// The sum of the sizes of the library's blocks, and the most that it has been.
 inline std::size_t bytes_held = 0, most_held = 0;
 
-inline void* record(void* block, std::size_t size) {
-  bytes_held += blocks[block] = size;
+// This comes just before each block.
+struct alignas(std::max_align_t) Header { std::size_t size; };
+
+inline void* record(void* start, std::size_t size) {
+  bytes_held += size;
   most_held = std::max(most_held, bytes_held);
-  return block;
+  return new (start) Header{size} + 1;
 }
 
 inline void* forget(void* block) {
-  bytes_held -= blocks[block];
-  blocks.erase(block);
-  return block;
+  if (!block) return nullptr;
+  Header* header = static_cast<Header*>(block) - 1;
+  bytes_held -= header->size;
+  return header;
 }
 
 inline const ecs_Allocator counting_allocator = {
-    [](std::size_t size) { return record(std::malloc(size), size); },
-    [](std::size_t size) { return record(std::calloc(size, 1), size); },
-    [](void* block, std::size_t size) { return record(std::realloc(forget(block), size), size); },
+    [](std::size_t size) { return record(std::malloc(sizeof(Header) + size), size); },
+    [](std::size_t size) { return record(std::calloc(sizeof(Header) + size, 1), size); },
+    [](void* block, std::size_t size) {
+      return record(std::realloc(forget(block), sizeof(Header) + size), size);
+    },
     [](void* block) { std::free(forget(block)); },
 };
 

@@ -1,5 +1,6 @@
 // Tests memory in games that are too large to play under sanitizers, as memory.cpp's are.
 #include <cstring>
+#include <functional>
 #include <random>
 
 #include "counting.hpp"
@@ -40,7 +41,7 @@ void chunks_gain_and_lose_markers() {
 }
 
 // Each of a level's entities has each kind with a chance of one in two. Each query asks for a kind.
-struct Level { std::size_t entities, kinds, queries; };
+struct Level { std::size_t entities, kinds, queries; bool starts_as_copies = false; };
 
 // Returns the most that was held while the level was loaded.
 std::size_t load_and_clear(Level level, bool is_in_walk) {
@@ -55,9 +56,9 @@ std::size_t load_and_clear(Level level, bool is_in_walk) {
 
   std::mt19937 rng;
   std::vector<std::size_t> owners(level.kinds);
-  auto load = [&](ecs::Entity) {
+  auto load = [&](ecs::Entity original) {
     for (std::size_t n = 0; n < level.entities; ++n) {
-      ecs::Entity entity = world.spawn();
+      ecs::Entity entity = level.starts_as_copies ? world.copy(original) : world.spawn();
       for (std::size_t kind = 0; kind < level.kinds; ++kind) {
         if (rng() % 2) continue;
         world.add(entity, kinds[kind], int(n));
@@ -66,6 +67,7 @@ std::size_t load_and_clear(Level level, bool is_in_walk) {
     }
   };
   ecs::Entity loader = world.spawn();
+  world.add(loader, world.define<Marker>());
   most_held = 0;
   is_in_walk ? world.each(all, load) : load(loader);
   std::size_t peak = most_held;
@@ -84,6 +86,35 @@ void load_both_ways(Level level) {
   std::printf("%zu entities of %zu kinds: %.1f MB to load, and %.1f MB in a walk\n", level.entities,
               level.kinds, outside / 1e6, inside / 1e6);
   expect(inside <= 3 * outside, "peak for loading in a walk");
+}
+
+// A level has about 100,000 components, on many small entities or a few wide ones.
+Level some_level(unsigned seed) {
+  std::mt19937 rng(seed);
+  std::size_t kinds = 16 + rng() % (8 << seed);
+  return {200'000 / kinds, kinds, rng() % 100, seed % 2 == 1};
+}
+
+// None of these leaves any room behind, however many there were at once.
+void queries_watches_and_walks_come_and_go() {
+  ecs::World world;
+  ecs::Query all = world.create_query({});
+  world.spawn();
+  std::size_t before = bytes_held;
+  auto come_and_go = [&](auto make, auto drop) {
+    std::vector<decltype(make())> made;
+    while (made.size() < 20'000) made.push_back(make());
+    for (auto& one : made) drop(one);
+    expect_under(before + 100'000, "a world whose queries or watches are gone");
+  };
+  come_and_go([&] { return world.create_query({}); }, [&](auto one) { world.drop_query(one); });
+  come_and_go([&] { return world.create_watch({}); }, [&](auto one) { world.drop_watch(one); });
+
+  std::function<void(int)> nest = [&](int depth) {
+    world.each(all, [&](ecs::Entity) { depth > 0 ? nest(depth - 1) : void(); });
+  };
+  nest(5000);
+  expect_under(before + 100'000, "a world whose walks are gone");
 }
 
 // A crowd of some size, whose entities have some number of components of some size.
@@ -148,6 +179,8 @@ int main() {
   chunks_gain_and_lose_markers();
   load_and_clear({50'000, 24, 50}, false);
   load_both_ways({5000, 64, 0});
+  for (unsigned seed = 0; seed < 6; ++seed) load_both_ways(some_level(seed));
+  queries_watches_and_walks_come_and_go();
   for (unsigned seed = 0; seed < 16; ++seed) a_crowd_wanders(some_crowd(seed), seed);
   a_crowd_wanders({16, 1, 256 << 10}, 17);  // Each straggler is left with the room of sixteen.
   a_crowd_wanders({1, 1000, 0}, 18);        // The tables are large even with no room for rows.
