@@ -12,6 +12,7 @@ import ./store/changes { Change, Queue }
 import ./store/column { nth_value }
 import ./store/ids { Entity, Ids }
 import ./store/layouts
+import ./store/peak { Peak }
 import ./store/queries { Filter, Standing, finds_alike }
 import ./store/seal { Seal }
 import ./store/storage { Storage }
@@ -64,6 +65,9 @@ pub type World {
   watchers: Map<Watch, Watcher> = Map(),
   queue: Queue,
   last_serial: Int = 0,
+  query_peak: Peak = Peak.new(),
+  walk_peak: Peak = Peak.new(),
+  watch_peak: Peak = Peak.new(),
   spare_row: List<u8> = [],  // This only keeps its room, so that a copy needn't allocate.
 }
   claim @spare_row.is_empty()
@@ -425,6 +429,7 @@ export fn World.drop_query(edit self, query: Query) fails Problem {
 
   @check_ours()
   if @queries.swap_remove(query) is none { fail :unknown_query }
+  if @query_peak.should_shrink(@queries.size) { @queries.shrink_to_fit() }
 }
 
 // Returns how many entities match a query. `since` only matters if its filter has `changed`.
@@ -591,6 +596,7 @@ export fn World.end_walk(edit self, walk: Walk) fails Problem {
 
   @check_ours()
   if @walks.swap_remove(walk) is none { fail :unknown_walk }
+  if @walk_peak.should_shrink(@walks.size) { @walks.shrink_to_fit() }
   if not @walks.is_empty() { return }
 
   replace(edit @queue, Queue.new()).apply(edit @ids, edit @storage, edit @watchers)
@@ -630,6 +636,7 @@ export fn World.drop_watch(edit self, watch: Watch) fails Problem {
 
   @check_ours()
   if @watchers.swap_remove(watch) is none { fail :unknown_watch }
+  if @watch_peak.should_shrink(@watchers.size) { @watchers.shrink_to_fit() }
 }
 
 // Reports what has happened since the watch's previous read. Queued changes haven't happened yet.

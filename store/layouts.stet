@@ -1,5 +1,6 @@
 // Numbers the sets of components that have a table. Such a set is a layout.
 
+import ./peak { Peak }
 import ./tables { Component }
 
 // The number of the layout that has no components.
@@ -11,6 +12,7 @@ pub type Layouts {
   pub readonly all: List<List<Component>>,
   numbers: Map<List<Component>, Size>,
   neighbors: Map<(Size, Component), Size> = Map(),
+  peak: Peak = Peak.new(),
 }
   claim @all.size > 0 and @all[bare].is_empty()
   claim every layout in @all { is_in_order(layout) }
@@ -65,6 +67,11 @@ pub fn Layouts.swap_remove(edit self, number: Size) {
   @neighbors.clear()
   @numbers.swap_remove(@all.swap_remove(number))
   if number < @all.size { @numbers[@all[number]] = number }
+  if @peak.should_shrink(@all.size) {
+    @all.shrink_to_fit()
+    @numbers.shrink_to_fit()
+    @neighbors.shrink_to_fit()
+  }
 }
 
 fn Layouts.number_of(edit self, take layout: List<Component>) -> Size {

@@ -1,6 +1,7 @@
 // A standing query remembers which tables match its filter, so it tests each table only once.
 
 import ./ids { Entity }
+import ./peak { Peak }
 import ./storage { Storage }
 import ./tables { Component, Run, Table, times_covered }
 
@@ -43,7 +44,12 @@ spec fn has_changed(source: Table, row: Int, watched: [Component], since: Int) -
 
 // `layouts` has the matches among the first `tested` tables. A table keeps its components, so those
 // answers stay true until one is dropped.
-pub type Standing { pub readonly filter: Filter, layouts: Set<Size> = Set(), tested: Size = 0 }
+pub type Standing {
+  pub readonly filter: Filter,
+  layouts: Set<Size> = Set(),
+  tested: Size = 0,
+  peak: Peak = Peak.new(),
+}
   claim every layout in @layouts { layout < @tested }
 
 // Whether what a query remembers is true of these tables.
@@ -68,13 +74,15 @@ pub fn Standing.follow_drop(edit self, all: [Table], dropped: Size) {
     @layouts.swap_remove(all.size)
   }
 
-  if dropped >= @tested { return }
-
-  if @filter.admits(all[dropped].components) {
-    @layouts.add(dropped)
-  } else {
-    @layouts.swap_remove(dropped)
+  if dropped < @tested {
+    if @filter.admits(all[dropped].components) {
+      @layouts.add(dropped)
+    } else {
+      @layouts.swap_remove(dropped)
+    }
   }
+
+  if @peak.should_shrink(@layouts.size) { @layouts.shrink_to_fit() }
 }
 
 // Returns the rows that match now.

@@ -4,6 +4,7 @@
 import ./column { nth_value }
 import ./ids { Entity }
 import ./layouts { Layouts }
+import ./peak { Peak }
 import ./tables { Cell, Component, Run, Shape, Table, max_excess, times_covered }
 
 // An empty table saves work if its layout comes back, but there's no end of layouts. So empty
@@ -24,6 +25,7 @@ pub type Storage {
   occupied_tables: Size = 0,
   excess: i128 = 0,
   last_tidied: Size = 0,
+  peak: Peak = Peak.new(),
 }
   claim @excess == @tables.sum(stored => stored.excess)
   claim @occupied_tables == @tables.count(stored => not stored.entities.is_empty())
@@ -411,6 +413,7 @@ fn Storage.drop_table(edit self, layout: Size) {
   @layouts.swap_remove(layout)
   @tables.swap_remove(layout)
   if layout < @tables.size { relocate(@tables[layout].entities, layout, edit @locations) }
+  if @peak.should_shrink(@tables.size) { @tables.shrink_to_fit() }
 }
 
 // Records that a table's entities are in the same rows, under its new number.
