@@ -36,6 +36,7 @@ None.
 - An empty filter matches every entity. One that both asks for a component and rules it out matches none.
 - A walk's order is unspecified.
 - A table gives back its spare room once three quarters of its entities have left. So that it can be used again quickly, each table may keep about 2 KB even then, and a world's tables may share about 4 MB more.
+- Loading a level of varied entities in one walk takes at most three times the memory that it takes outside one.
 - About 40 bytes for each of the most entities ever alive at once are kept until the world is destroyed.
 - An `Entity{}`, a `Query{}`, a `Watch{}` or a `Component<T>{}` refers to nothing. But ecs.h's plain `ecs_Component{}` is the first component that was defined.
 

@@ -375,6 +375,10 @@ pub fn Queue.apply(self, edit ids: Ids, edit storage: Storage, edit watchers: Ma
       and @gave_partings(@entries.size, watcher, before, old storage)
   }
 
+  // Entities pass through a table for each change, which would pile up in a long queue. Queued
+  // copies and standing queries know the tables that are already here by their numbers.
+  pinned = storage.tables.size
+  var clutter = storage.clutter()
   for done, entry in @entries {
     // A write's stamp is later than the clock was at the start.
     invariant storage.clock >= (old storage).clock
@@ -418,5 +422,9 @@ pub fn Queue.apply(self, edit ids: Ids, edit storage: Storage, edit watchers: Ma
     }
 
     entry.change.apply(@bytes[entry.start..entry.end], edit ids, edit storage, edit watchers)
+    if storage.is_due_for_sweep(clutter) {
+      storage.sweep(pinned)
+      clutter = storage.clutter()
+    }
   }
 }

@@ -5,7 +5,7 @@ import ./column { nth_value }
 import ./ids { Entity }
 import ./layouts { Layouts }
 import ./peak { Peak }
-import ./tables { Cell, Component, Run, Shape, Table, max_excess, times_covered }
+import ./tables { Cell, Component, Run, Shape, Table, max_excess, spare_bytes, times_covered }
 
 // An empty table saves work if its layout comes back, but there's no end of layouts. So empty
 // tables may outnumber the others by this many, which is a megabyte or two.
@@ -52,7 +52,7 @@ pub type Storage {
     }
   }
   claim every pub method { @clock >= old @clock }
-  claim every pub method except [tidy_next] { @keeps_shapes(old self) }
+  claim every pub method except [tidy_next, sweep] { @keeps_shapes(old self) }
 
 pub spec fn Storage.holds(self, entity: Entity) -> Bool { @locate(entity) is not none }
 
@@ -390,6 +390,33 @@ pub fn Storage.tidy_next(edit self) -> Size? {
   if not is_too_wide and not @has_too_many_tables() { return none }
   @drop_table(layout)
   layout
+}
+
+// Roughly how many bytes the tables hold and have no use for.
+pub fn Storage.clutter(self) -> i128 {
+  @excess + i128(@tables.size - @occupied_tables) * spare_bytes
+}
+
+// A sweep visits every table, so it waits until there's much more clutter than the last one left.
+pub fn Storage.is_due_for_sweep(self, left: i128) -> Bool {
+  @clutter() - max_excess - i128(@occupied_tables) * spare_bytes > left
+}
+
+// Tidies all that it can without renumbering the first `pinned` tables. So it only trims those, and
+// drops any later one that's empty.
+pub fn Storage.sweep(edit self, pinned: Size) {
+  proved require layouts.bare < pinned <= @tables.size
+  claim every layout in 0..pinned { @shape(layout) == (old self).shape(layout) }
+  claim @clock == old @clock and @widths == old @widths
+  claim every entity: Entity { @keeps(old self, entity) }
+
+  for layout in reverse 0..@tables.size {
+    if layout >= pinned and @tables[layout].entities.is_empty() {
+      @drop_table(layout)
+    } else {
+      @trim_table(layout)
+    }
+  }
 }
 
 fn Storage.trim_table(edit self, layout: Size) {

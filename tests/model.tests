@@ -382,11 +382,11 @@ test "the world agrees with the model while watches are made, read and dropped" 
   }
 }
 
-// An entity that the model never hears of goes through every set of the first 11 components, which
-// leaves enough empty tables for the world to drop them.
+// An entity that the model never hears of goes through every set of the components, which leaves
+// enough empty tables for the world to drop them.
 fn Trial.litter(edit self) {
   stray = @world.spawn()
-  for step in 1..1 << 11 {
+  for step in 1..1 << @widths.size {
     component = Component { index: u32(step.trailing_zeros()) }
     if ((step ^ (step >> 1)) >> component.index & 1) == 1 {
       @world.add(stray, component, bytes_for(@widths[component.index], 0))
@@ -404,6 +404,22 @@ test "the world agrees with the model while empty tables are dropped" {
   for _ in 0..10 {
     for _ in 0..40 { trial.run(random_step(edit rng, kinds: 6)) }
     trial.litter()
+    trial.run(:read_watch(0))
+  }
+}
+
+test "the world agrees with the model while tables are dropped in the middle of the queue" {
+  set_time_limit(120s)
+  var trial = Trial.new([0, 1, 2, 3, 0, 4, 0, 7, 0, 16, 0, 300]), rng = random.new(each(0..2))
+  for _ in 0..4 {
+    trial.run(:begin_walk(0, 0))
+    for turn in 0..60 {
+      if turn == 30 { trial.litter() }
+      step = random_step(edit rng, kinds: 6)
+      if step is not :end_walk(_) { trial.run(step) }
+    }
+
+    while not trial.walks.is_empty() { trial.run(:end_walk(0)) }
     trial.run(:read_watch(0))
   }
 }
