@@ -4,6 +4,7 @@
 #include <set>
 
 #include "ecs.hpp"
+#include "failing.hpp"
 
 #define EXPECT(...) expect((__VA_ARGS__), #__VA_ARGS__, __LINE__)
 
@@ -301,6 +302,27 @@ void a_game_can_change_the_world_while_it_goes_through_a_report() {
   EXPECT(next.departures.empty() && next.arrivals.size() == 100);
 }
 
+void a_read_that_runs_out_of_memory_is_no_read(bool plays_on) {
+  for (int allocations = 0;; ++allocations) {
+    Game game;
+    ecs::Entity a = game.spawn_with_health(7);
+    ecs::Watch living = game.create_watch(ecs::Filter().has(game.health));
+    game.read_watch(living);
+    game.destroy(a);
+    ecs::Entity newest = game.spawn_with_health(8);
+    if (!runs_out(allocations, [&] { game.read_watch(living); })) return EXPECT(allocations > 0);
+
+    if (plays_on) {
+      game.destroy(newest);
+      newest = game.spawn_with_health(9);
+    }
+    ecs::Report report = game.read_watch(living);
+    EXPECT(report.departures.size() == 1 && report.departures[0].entity() == a);
+    EXPECT(report.departures[0].get(game.health).points == 7);
+    EXPECT(report.arrivals == std::vector{newest});
+  }
+}
+
 }  // namespace
 
 int main() {
@@ -319,4 +341,5 @@ int main() {
   a_watch_reports_who_left_and_entered();
   a_departure_outlives_its_report_and_its_world();
   a_game_can_change_the_world_while_it_goes_through_a_report();
+  for (bool plays_on : {false, true}) a_read_that_runs_out_of_memory_is_no_read(plays_on);
 }
