@@ -1,15 +1,18 @@
 // Plays random games through ecs.hpp, beside a plain model. tests/model.tests does that for the
 // exports, so this is about what the header adds: typed values, and visitors that change the world,
-// start other walks, stop early or throw.
+// start other walks, stop early or throw, and a game's allocator that fails.
 #include <algorithm>
+#include <climits>
 #include <cstdio>
 #include <cstdlib>
 #include <map>
 #include <random>
 #include <set>
+#include <tuple>
 #include <variant>
 
 #include "ecs.hpp"
+#include "failing.hpp"
 
 #define EXPECT(...) expect((__VA_ARGS__), #__VA_ARGS__, __LINE__)
 
@@ -163,7 +166,7 @@ class Game {
   void step() {
     --steps_left_;
     moments_.push_back({world_.now(), model_.time++});
-    std::size_t roll = below(120);
+    std::size_t roll = below(130);
     if (roll < 1) define();
     else if (roll < 15) spawn();
     else if (roll < 22) destroy();
@@ -176,7 +179,8 @@ class Game {
     else if (roll < 102) create_watch();
     else if (roll < 103) drop_watch();
     else if (roll < 112) read_watch();
-    else copy();
+    else if (roll < 120) copy();
+    else run_short_of_memory();
     if (open_walks_ == 0) model_.grant_wishes();
     compare();
   }
@@ -297,14 +301,15 @@ class Game {
   }
 
   // The game plays on while it goes through the report, and may read or drop the same watch.
-  void read_watch() {
+  void read_watch(int allocations = INT_MAX) {
     if (model_.lookouts.empty()) return;
     Model::Lookout& chosen = model_.lookouts[below(model_.lookouts.size())];
+    ecs::Report report;
+    if (runs_out(allocations, [&] { report = world_.read_watch(chosen.watch); })) return;
+
     Entities matching = model_.matches(chosen.wants, 0);
     Model::Lookout expected = std::exchange(chosen, {chosen.watch, chosen.wants, matching});
     const std::vector<Kind>& required = expected.wants.has;
-
-    ecs::Report report = world_.read_watch(expected.watch);
     for (const ecs::Departure& departure : report.departures) {
       if (steps_left_ > 0) step();
       auto left = expected.left.extract(departure.entity());
@@ -318,6 +323,31 @@ class Game {
     }
     for (ecs::Entity arrival : report.arrivals) EXPECT(expected.unbroken.insert(arrival).second);
     EXPECT(expected.left.empty() && expected.unbroken == matching);
+  }
+
+  // The model hears nothing of a call that runs out of the game's memory, so it disagrees later if
+  // that changed anything.
+  void run_short_of_memory() {
+    int allocations = below(4);
+    ecs::Filter filter;
+    Wants wants;
+    std::tie(filter, wants) = some_filter(false);
+    switch (below(4)) {
+      case 0:
+        return read_watch(allocations);
+      case 1: {
+        ecs::Query query;
+        if (runs_out(allocations, [&] { query = world_.create_query(filter); })) return;
+        return queries_.push_back({query, wants});
+      }
+      case 2: {
+        ecs::Watch watch;
+        if (runs_out(allocations, [&] { watch = world_.create_watch(filter); })) return;
+        return model_.lookouts.push_back({watch, wants});
+      }
+      default:
+        runs_out(allocations, [&] { world_.each(queries_[0].first, [](ecs::Entity) {}); });
+    }
   }
 
   void walk() {
@@ -399,5 +429,5 @@ class Game {
 }  // namespace
 
 int main() {
-  for (seed = 0; seed < 40; ++seed) Game().play(680);
+  for (seed = 0; seed < 40; ++seed) Game().play(740);
 }
