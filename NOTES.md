@@ -18,6 +18,7 @@ None.
 12. Nothing that's later done to the original reaches the copy, or the other way round.
 13. Sharing a world with a plugin never silently gives a wrong answer or damages the world.
 14. Beyond a small fixed allowance and the room that these notes grant, memory follows what the world holds now, whatever sets of components have passed through it.
+15. A read that fails loses no arrival and no departure.
 
 ## Other rules
 - Losing a component isn't a change. "Changed" means added or written, even with the same bytes.

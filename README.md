@@ -54,7 +54,7 @@ out/game
 
 The queue is applied in order when the last open walk ends, even if it ends by an exception. So a queued `add` overwrites whatever `set` wrote during the walk, even after it. A call that's refused, such as a change to a dead entity, throws `ecs::Error`. A game without exceptions can call the generated out/ecs.h directly. There, copy what `get` returns before you pass it to `add` or `set`, or the wrong bytes may be stored.
 
-Use a world from one thread at a time, and only with the ids that it gave out. Running out of memory in the library ends the process. NOTES.md has the finer rules.
+Use a world from one thread at a time, and only with the ids that it gave out. Running out of memory in the library itself ends the process, even with an allocator from `ecs_use_allocator`. NOTES.md has the finer rules.
 
 ### Copies
 A copy gets all of its original's components, whoever defined them, and the two then go their own ways.
@@ -82,6 +82,7 @@ for (ecs::Entity entity : report.arrivals) renderer.show(entity, *world.get(enti
 - At the first read, all that match are arrivals.
 - An entity that left and came back is in both lists, so handle the departures first. One that came and went between two reads is in neither.
 - A departure's `get` returns the value that the entity had just before it first stopped matching. It's refused for a component that isn't in the filter's `has`.
+- If the game's `operator new` throws during a read, that counts as no read, and the next one has all that's happened. With ecs.h alone, get the same by allocating first, for the sizes that `ecs_World_report_size` gives.
 - A report is the game's to keep. It stays the same while the game changes entities, drops the watch or destroys the world. With ecs.h alone, free it by `ecs_drop_Report`.
 
 ### Plugins

@@ -50,6 +50,9 @@ pub data Walk { serial: Int, batch_count: Int }
 // Who entered and left a watch's filter between two reads. It shares nothing with its world.
 pub type Report { arrived: List<Entity>, departed: Table }
 
+// How many entities a report has in each list.
+pub data ReportSize { arrivals: Int, departures: Int }
+
 // Each query, walk and watch gets the next serial number, so one that's over is never mistaken for
 // another. A walk keeps the rows that matched at its start, with a run for each batch.
 //
@@ -639,10 +642,26 @@ export fn World.drop_watch(edit self, watch: Watch) fails Problem {
   if @watch_peak.should_shrink(@watchers.size) { @watchers.shrink_to_fit() }
 }
 
+// Returns the size of the report that a read would give now. A game can then allocate what it needs
+// first, so that it can't run out of memory once the watch has been emptied.
+export fn World.report_size(self, watch: Watch) -> ReportSize fails Problem {
+  claim succeeds == (@is_ours() and @watchers.has(watch))
+
+  @check_ours()
+  watcher = @watchers.get(watch) else fail :unknown_watch
+  ReportSize { arrivals: watcher.arrived.size, departures: watcher.departed.entities.size }
+}
+
 // Reports what has happened since the watch's previous read. Queued changes haven't happened yet.
 export fn World.read_watch(edit self, watch: Watch) -> Report fails Problem {
   claim succeeds == (@is_ours() and (old @watchers).has(watch))
   claim identical(@storage, old @storage) and @keeps_watches_but(old self, watch)
+
+  // `report_size` foretold the lists' sizes.
+  claim if succeeds {
+    (old self).report_size(watch)
+      == ReportSize { arrivals: result.arrivals().size, departures: result.departures().size }
+  }
 
   // Each list has just the entities that it should, once each.
   claim if succeeds {

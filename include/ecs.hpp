@@ -418,13 +418,19 @@ class World {
   }
 
   // Reports what has happened since the previous read. At the first, all that match are arrivals.
+  // If it throws, even for lack of memory, it counts as no read.
   ECS_LOCAL Report read_watch(Watch watch) {
+    ecs_ReportSize size = detail::checked(ecs_World_report_size(world_.handle(), &watch)).ok;
+    Report report;
+    report.departures.reserve(size.departures);
+    report.arrivals.reserve(size.arrivals);
     auto owned = std::make_shared<detail::OwnedReport>();
+
+    // This empties the watch, so nothing after it may allocate.
     owned->fill(world_.handle(), watch);
     ecs_EntitySlice departed = ecs_Report_departures(owned->handle());
     ecs_EntitySlice arrived = ecs_Report_arrivals(owned->handle());
-    Report report{{}, {arrived.data, arrived.data + arrived.size}};
-    report.departures.reserve(departed.size);
+    report.arrivals.assign(arrived.data, arrived.data + arrived.size);
     for (std::size_t n = 0; n < departed.size; ++n) {
       report.departures.push_back(Departure(owned, n));
     }

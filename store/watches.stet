@@ -118,7 +118,7 @@ pub fn Watcher.drain(edit self, widths: [Size]) -> (List<Entity>, Table) {
   claim @filter == old @filter and @fits(widths)
   claim @arrived.is_empty() and @departed.entities.is_empty()
   claim every entity: Entity { result.0.count_of(entity) == Int((old @arrived).has(entity)) }
-  claim identical(result.1, old @departed)
+  claim result.0.size == old @arrived.size and identical(result.1, old @departed)
 
   emptied = Table.new(@departed.components, widths)
   (replace(edit @arrived, Set()).into_list(), replace(edit @departed, emptied))

@@ -279,7 +279,9 @@ fn Trial.read_watch(edit self, at: Size) {
   matching = @model.matches(lookout.filter, 0)
   unbroken = lookout.seen.difference(Set.of(lookout.left.keys()))
   moment = @world.now()
+  size = @world.report_size(watch)
   report = @world.read_watch(watch)
+  expect size.arrivals == report.arrivals().size and size.departures == report.departures().size
   expect @world.now() == moment
   expect Set.of(report.arrivals()) == matching.difference(unbroken)
   expect Set.of(report.departures()) == Set.of(lookout.left.keys())
@@ -313,6 +315,7 @@ fn Trial.try_misuses(edit self) {
   if @ended.last() is some(walk) { expect @world.end_walk(walk) fails :unknown_walk }
 
   if @dropped_watches.last() is some(watch) {
+    expect @world.report_size(watch) fails :unknown_watch
     expect @world.read_watch(watch) fails :unknown_watch
     expect @world.drop_watch(watch) fails :unknown_watch
   }

@@ -125,6 +125,8 @@ static Answer through_h(ecs_World* world, const Call& call) try {
     case Verb::create_watch: return say(checked(ecs_World_create_watch(world, &filter)).ok.serial);
     case Verb::drop_watch: checked(ecs_World_drop_watch(world, &call.watch)); break;
     case Verb::read_watch: {
+      ecs_ReportSize size = checked(ecs_World_report_size(world, &call.watch)).ok;
+      found = say(size.departures, size.arrivals);
       ecs_Report report = checked(ecs_World_read_watch(world, &call.watch)).ok;
       note(ecs_Report_departures(&report));
       note(ecs_Report_arrivals(&report));
