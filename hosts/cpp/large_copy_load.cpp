@@ -1,0 +1,72 @@
+// Times copying an entity that has large components, and checks that it's no slower than spawning
+// one and adding the same values by hand.
+#include <algorithm>
+#include <chrono>
+#include <cmath>
+#include <cstdio>
+#include <cstdlib>
+
+#include "ecs.hpp"
+
+namespace {
+
+template <std::size_t size>
+struct Blob { unsigned char bytes[size]; };
+
+constexpr double noise = 1.2;
+bool has_passed = true;
+
+// Each frame makes some entities, and then destroys them outside the timing.
+template <std::size_t size>
+void race(int kinds, int each_frame, bool is_in_walk) {
+  ecs::World world;
+  ecs::Query all = world.create_query({});
+  std::vector<ecs::Component<Blob<size>>> components;
+  std::vector<Blob<size>> values(kinds);
+  for (Blob<size>& value : values) {
+    components.push_back(world.define<Blob<size>>());
+    for (unsigned char& byte : value.bytes) byte = std::rand();
+  }
+  auto build = [&] {
+    ecs::Entity entity = world.spawn();
+    for (int kind = 0; kind < kinds; ++kind) world.add(entity, components[kind], values[kind]);
+    return entity;
+  };
+  ecs::Entity original = build();
+
+  std::vector<ecs::Entity> made(each_frame);
+  auto time_frame = [&](bool is_by_hand) {
+    auto make_all = [&](ecs::Entity) {
+      for (ecs::Entity& one : made) one = is_by_hand ? build() : world.copy(original);
+    };
+    auto start = std::chrono::steady_clock::now();
+    is_in_walk ? world.each(all, make_all) : make_all(original);
+    std::chrono::duration<double, std::micro> spent = std::chrono::steady_clock::now() - start;
+
+    Blob<size> last = world.get(made.back(), components.back()).value();
+    if (std::memcmp(&last, &values.back(), size) != 0) has_passed = false;
+    for (ecs::Entity one : made) world.destroy(one);
+    return spent.count() / each_frame;
+  };
+
+  // These are the quickest of many frames each, so a busy machine makes no difference.
+  double copied = INFINITY, by_hand = INFINITY;
+  for (int frame = 0; frame < 3000 / each_frame; ++frame) {
+    copied = std::min(copied, time_frame(false));
+    by_hand = std::min(by_hand, time_frame(true));
+  }
+
+  std::printf("%d of %zu KB, %d a frame%s: %.2f us to copy, %.2f by hand\n", kinds, size >> 10,
+              each_frame, is_in_walk ? ", in a walk" : "", copied, by_hand);
+  if (copied > noise * by_hand) has_passed = false;
+}
+
+}  // namespace
+
+int main() {
+  for (bool is_in_walk : {false, true}) {
+    race<64 << 10>(1, 10, is_in_walk);
+  }
+  if (!has_passed) std::fprintf(stderr, "large_copy_load: a copy was slow, or had wrong bytes\n");
+  return !has_passed;
+}
