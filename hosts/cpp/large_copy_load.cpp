@@ -65,7 +65,14 @@ void race(int kinds, int each_frame, bool is_in_walk) {
 
 int main() {
   for (bool is_in_walk : {false, true}) {
-    race<64 << 10>(1, 10, is_in_walk);
+    // A table that has held 40 gives back its room after each frame, and one of 10 doesn't.
+    for (int each_frame : {1, 10, 40}) {
+      for (int kinds : {1, 2}) {
+        race<4 << 10>(kinds, each_frame, is_in_walk);
+        race<16 << 10>(kinds, each_frame, is_in_walk);
+        race<64 << 10>(kinds, each_frame, is_in_walk);
+      }
+    }
   }
   if (!has_passed) std::fprintf(stderr, "large_copy_load: a copy was slow, or had wrong bytes\n");
   return !has_passed;
