@@ -48,7 +48,6 @@ None.
 - If the original is itself a copy that's still queued, the new copy gets what that one will start with. If it's a spawned entity that's still queued, the copy gets no components.
 - A copy's components count as newly added when it gets them, so a query for changes can find it and not its original. It's an arrival for each watch that it matches.
 - Copying is no slower than spawning an entity and adding the same components by hand, with two exceptions. An original with no components may take a few nanoseconds more than spawning, and a million small copies in one walk may take about half as long again as by hand.
-- A world keeps room for the bytes of the largest entity that it has copied.
 
 ### Watches
 - A watch's arrivals are the entities that match now, and haven't matched without a break since its previous read. At the first read, that's all that match.

@@ -95,7 +95,7 @@ c++ -std=c++17 -O2 -Iinclude -Iout engine.cpp -Lout -llogic -lecs -Wl,-rpath,'$O
 Ship libecs.so beside them, and compile each against the headers of that build. They then get the answers of a single program.
 
 Each file that's linked with libecs.a has its own copy of the store, and can only use the worlds that this copy made. Any other call is refused with `ecs_Problem_other_copy`, and changes nothing. These limits remain:
-- With ecs.h alone, `is_alive`, `get`, `set` and `now` aren't refused, and give the right answers. Nor is reading a report, with either header.
+- With ecs.h alone, `is_alive`, `get`, `set` and `now` aren't refused, and the calls on batches may not be. They give the right answers. So does reading a report, with either header.
 - Destroying a world or a report can't be refused. If another copy does it, both have to use the same allocator.
 - Whatever isn't refused needs both copies to be the same version of the store.
 - Through ecs.h, or if a plugin is reloaded at its old address, another copy is only recognized by its random hash seed. That could miss, roughly once in millions of loads.

@@ -71,16 +71,14 @@ pub type World {
   query_peak: Peak = Peak.new(),
   walk_peak: Peak = Peak.new(),
   watch_peak: Peak = Peak.new(),
-  spare_row: List<u8> = [],  // This only keeps its room, so that a copy needn't allocate.
 }
-  claim @spare_row.is_empty()
   // A call that's refused changes nothing.
   claim every pub method {
     if fails { identical(self, old self) }
   }
-  // Another copy of the library is refused. The calls that are let off use no Map or Set, and don't
-  // allocate, so they're right in any copy.
-  claim every pub method except [is_alive, get, set, now] {
+  // Another copy of the library is refused. The calls that are let off don't allocate or change a
+  // Map or a Set, so they're right in any copy, unless a batch's walk can't be found (`run_of`).
+  claim every pub method except [is_alive, get, set, now, batch_entities, get_batch, set_batch] {
     if not (old self).is_ours() { fails :other_copy }
   }
   claim every pub method { identical(@seal, old @seal) }
@@ -270,7 +268,22 @@ export fn World.spawn(edit self) -> Entity fails Problem {
   }
 
   @check_ours()
-  @create(layouts.bare, [])
+  entity = @ids.issue() else fail :out_of_ids
+  change = Change { entity, action: :spawn(layouts.bare) }
+  if @walks.is_empty() {
+    announce(change, @storage, edit @watchers)
+
+    // allow(slow-guard): The size check adds up one table's few widths. The thorough tests need it,
+    // since they call `insert` with bytes of the wrong size.
+    @storage.insert(entity)
+
+    // Without this, the watches' claims need a long search.
+    prove change.foretells(@storage, old @storage)
+  } else {
+    @queue.push(change, [])
+  }
+
+  entity
 }
 
 // Makes an entity with the components and bytes that another has now. During a walk it's alive at
@@ -309,11 +322,16 @@ export fn World.copy(edit self, original: Entity) -> Entity fails Problem {
 
   @check_ours()
   @check_alive(original)
-  var values = @spare_row.take()
-  layout = @storage.pack(original, edit values) else @queue.pack(original, edit values)
-  entity = @create(layout, values)
-  values.clear()
-  @spare_row = values
+  entity = @ids.issue() else fail :out_of_ids
+  if @walks.is_empty() and @storage.layout_of(original) is some(layout) {
+    change = Change { entity, action: :spawn(layout) }
+    announce(change, @storage, edit @watchers)
+    @storage.insert_copy(entity, original)
+    prove change.foretells(@storage, old @storage)
+  } else {
+    @queue.push_copy(entity, original, @storage)
+  }
+
   entity
 }
 
@@ -477,13 +495,12 @@ export fn World.begin_walk(edit self, query: Query, since: Tick) -> Walk fails P
 // Returns a batch's entities, which all have the same components. The result lasts only until the
 // next call that edits the world, so copy it out.
 export fn World.batch_entities(self, walk: Walk, batch: Int) -> [Entity] fails Problem {
-  claim if @is_ours() and @members(walk, batch) is some(entities) {
+  claim if @members(walk, batch) is some(entities) {
     succeeds and result == entities and not result.is_empty()
   } else {
     fails
   }
 
-  @check_ours()
   run = @run_of(walk, batch)
   @storage.tables[run.layout].entities[run.start..run.end]
 }
@@ -495,15 +512,13 @@ export fn World.get_batch(self, walk: Walk, batch: Int, component: Component) ->
   spec entities = @members(walk, batch) else []
   spec width = @storage.widths.get(component.index) else 0
 
-  claim succeeds
-    == (@is_ours() and any entity in entities { @storage.cell(entity, component) is not none })
+  claim succeeds == any entity in entities { @storage.cell(entity, component) is not none }
   claim if succeeds {
     result.size == entities.size * width and every n, entity in entities {
       @storage.cell(entity, component)?.bytes == nth_value(result, n, width)
     }
   }
 
-  @check_ours()
   run = @run_of(walk, batch)
   @check_defined(component)
   @storage.read_run(run, component) else fail :missing_component
@@ -516,8 +531,7 @@ export fn World.set_batch(edit self, walk: Walk, batch: Int, component: Componen
   spec width = (old @storage).widths.get(component.index) else 0
 
   claim succeeds
-    == (@is_ours()
-      and values.size == entities.size * width
+    == (values.size == entities.size * width
       and any entity in entities { (old @storage).cell(entity, component) is not none })
   claim if succeeds {
     every n, entity in entities {
@@ -533,7 +547,6 @@ export fn World.set_batch(edit self, walk: Walk, batch: Int, component: Componen
     }
   }
 
-  @check_ours()
   run = @run_of(walk, batch)
   if run.size().checked_mul(@size_of(component)) != values.size { fail :wrong_size }
   if not @storage.write_run(run, component, values) { fail :missing_component }
@@ -775,39 +788,7 @@ spec fn World.queued_if_walking(self, before: World, change: Change, value: [u8]
     or (@queue.extends(before.queue, change, value) and identical(@storage, before.storage))
 }
 
-// Makes an entity from a packed row. This is inline, as is what it calls to store or queue the row,
-// so that `spawn` skips the work that only a copy needs.
-inline fn World.create(edit self, layout: Size, values: [u8]) -> Entity fails Problem {
-  proved require @storage.fits_row(layout, values)
-
-  entity = @ids.issue() else fail :out_of_ids
-  change = Change { entity, action: :spawn(layout) }
-  if @walks.is_empty() {
-    announce(change, @storage, edit @watchers)
-
-    // allow(slow-guard): The size check adds up one table's few widths. The thorough tests need it,
-    // since they call `insert` with bytes of the wrong size.
-    @storage.insert(entity, layout, values)
-
-    // Without this, the watches' claims need a long search.
-    prove every filter: Filter {
-      every other: Entity {
-        filter.finds(@storage, other)
-          == if other == entity {
-            change.leaves_matching(filter, old @storage)
-          } else {
-            filter.finds(old @storage, other)
-          }
-      }
-    }
-  } else {
-    @queue.push(change, values)
-  }
-
-  entity
-}
-
-fn World.request(edit self, change: Change, value: [u8]) {
+inline fn World.request(edit self, change: Change, value: [u8]) {
   proved require @is_alive(change.entity) and change.action is not :spawn(_)
   proved require change.fits(value, @storage)
   claim @watches_follow(old self) and @keeps_stayers_that_match(old self)
@@ -823,7 +804,7 @@ fn World.request(edit self, change: Change, value: [u8]) {
 
 // Trims and drops just enough tables, so that no one call has a backlog to clear. This renumbers
 // others, so no walk may be open.
-fn tidy(edit storage: Storage, edit queries: Map<Query, Standing>) {
+inline fn tidy(edit storage: Storage, edit queries: Map<Query, Standing>) {
   proved require every _, standing in queries { standing.agrees_with(storage.tables) }
   claim not storage.is_untidy()
   claim storage.clock == (old storage).clock and storage.widths == (old storage).widths
@@ -843,7 +824,12 @@ fn tidy(edit storage: Storage, edit queries: Map<Query, Standing>) {
 }
 
 fn World.run_of(self, walk: Walk, batch: Int) -> Run fails Problem {
-  runs = @walks.get(walk) else fail :unknown_walk
+  // A walk that's found is the right one in any copy, so only a miss has to pay for the check.
+  runs = @walks.get(walk) else {
+    @check_ours()
+    fail :unknown_walk
+  }
+
   runs.get(batch) else fail :unknown_batch
 }
 

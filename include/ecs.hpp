@@ -117,10 +117,13 @@ class Filter {
 
 namespace detail {
 
-// Every result in ecs.h has the same two kinds.
+[[noreturn, gnu::cold]] inline void refuse(ecs_Problem problem) { throw Error(problem); }
+
+// Every result in ecs.h has the same two kinds. Copying a whole one, just after the library has
+// written it a field at a time, would stall the processor for longer than some calls take.
 template <class Result>
-Result checked(Result result) {
-  if (result.kind == ecs_NothingOrProblem_failed) throw Error(result.failed);
+const Result& checked(const Result& result) {
+  if (result.kind == ecs_NothingOrProblem_failed) refuse(result.failed);
   return result;
 }
 
@@ -175,7 +178,7 @@ class OwnedWorld {
 
  private:
   ECS_LOCAL void check_copy() const {
-    if (maker_ != this_copy()) throw Error(ecs_Problem_other_copy);
+    if (maker_ != this_copy()) refuse(ecs_Problem_other_copy);
   }
 
   const void* maker_;  // This comes first, so that another version of this header finds it too.

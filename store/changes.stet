@@ -54,6 +54,20 @@ pub spec fn Change.leaves_matching(self, filter: Filter, storage: Storage) -> Bo
     and every component in filter.lacks { not @leaves_with(component, storage) }
 }
 
+// Whether each filter finds just what it should, now that the change has been made to `before`.
+pub spec fn Change.foretells(self, storage: Storage, before: Storage) -> Bool {
+  every filter: Filter {
+    every other: Entity {
+      filter.finds(storage, other)
+        == if other == @entity {
+          @leaves_matching(filter, before)
+        } else {
+          filter.finds(before, other)
+        }
+    }
+  }
+}
+
 // Whether the change would stop an entity from matching a filter.
 pub spec fn Change.ejects(self, entity: Entity, filter: Filter) -> Bool {
   @entity == entity and match @action {
@@ -65,7 +79,7 @@ pub spec fn Change.ejects(self, entity: Entity, filter: Filter) -> Bool {
 }
 
 // The value is an addition's bytes or a spawning's packed row, and otherwise empty.
-pub fn Change.apply(
+pub inline fn Change.apply(
   self,
   value: [u8],
   edit ids: Ids,
@@ -134,7 +148,7 @@ pub fn Change.apply(
 
   announce(self, storage, edit watchers)
   match @action {
-    // allow(slow-guard): See `World.create`.
+    // allow(slow-guard): See `World.spawn`.
     :spawn(layout) => storage.insert(@entity, layout, value)
     :add(component) => storage.add(@entity, component, value)
     :remove(component) => storage.remove(@entity, component)
@@ -164,7 +178,7 @@ pub fn Change.apply(
 pub data Queued { change: Change, start: Size, end: Size }
 
 // The changes' values share one buffer, so queuing one seldom allocates. `copies` finds the entry
-// of each entity that will be spawned with components, so that it can be copied in turn.
+// of each entity that will be spawned with components, so that a copy of it can share its bytes.
 pub type Queue {
   pub readonly entries: List<Queued> = [],
   bytes: List<u8> = [],
@@ -294,31 +308,48 @@ pub inline fn Queue.push(edit self, change: Change, value: [u8]) {
 
   claim @extends(old self, change, value)
 
-  if change.action is :spawn(layout) and layout != layouts.bare {
-    @copies[change.entity] = @entries.size
-  }
-
   start = @bytes.size
   @bytes.extend(value)
-  @entries.push(Queued { change, start, end: @bytes.size })
+  list(Queued { change, start, end: @bytes.size }, edit @entries, edit @copies)
 }
 
-// Packs the row that an entity will be spawned with into `values`, and returns its layout.
-pub fn Queue.pack(self, entity: Entity, edit values: List<u8>) -> Size {
-  proved require values.is_empty()
-  claim every storage: Storage {
-    if @fits(storage) {
-      storage.fits_row(result, values) and every component: Component {
-        storage.unpack(result, values, component) == @first_bytes(storage, entity, component)
-      }
+// Queues an entity's spawning, with the row that another has now, or will be spawned with.
+pub fn Queue.push_copy(edit self, entity: Entity, original: Entity, storage: Storage) {
+  spec last = old @entries.size
+
+  proved require @fits(storage) and every entry in @entries { entry.change.entity != entity }
+  claim @entries.last() is some(entry)
+    and entry.change.entity == entity
+    and entry.change.action is :spawn(layout)
+    and @extends(old self, entry.change, @given(last))
+    and storage.fits_row(layout, @given(last))
+    and every component: Component {
+      storage.unpack(layout, @given(last), component)
+        == if storage.holds(original) {
+          storage.cell(original, component)?.bytes
+        } else {
+          (old self).first_bytes(storage, original, component)
+        }
     }
+
+  start = @bytes.size
+  entry = if storage.pack(original, edit @bytes) is some(layout) {
+    Queued { change: Change { entity, action: :spawn(layout) }, start, end: @bytes.size }
+  } else if @copies.get(original) is some(at) {
+    Queued { ..@entries[at], change: Change { entity, action: @entries[at].change.action } }
+  } else {
+    Queued { change: Change { entity, action: :spawn(layouts.bare) }, start, end: start }
   }
 
-  at = @copies.get(entity) else return layouts.bare
-  entry = @entries[at]
-  :spawn(layout) = entry.change.action else panic("only spawnings are listed in `copies`")
-  values.extend(@bytes[entry.start..entry.end])
-  layout
+  list(entry, edit @entries, edit @copies)
+}
+
+inline fn list(entry: Queued, edit entries: List<Queued>, edit copies: Map<Entity, Size>) {
+  if entry.change.action is :spawn(layout) and layout != layouts.bare {
+    copies[entry.change.entity] = entries.size
+  }
+
+  entries.push(entry)
 }
 
 // Makes the changes, in order.

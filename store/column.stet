@@ -1,12 +1,17 @@
 // One component's values for all the rows of a table, packed end to end.
 
-// A row's stamp says when its value was added or last written.
+// A row's stamp says when its value was added or last written. `bytes` goes on past the last row if
+// some have been removed, so that `push_copy` has somewhere to write without clearing it first.
 pub type Column {
   pub readonly width: Size,
   pub readonly stamps: List<Int> = [],
   bytes: List<u8> = [],
 }
-  claim @bytes.size == @stamps.size * @width
+  claim @bytes.size >= @stamps.size * @width
+
+// A list can't be extended from itself, so new room is cleared and then copied into. That costs
+// little if it's done this much at a time, while it's still in the processor's nearest cache.
+const piece_size = 8192
 
 // One of the values that are packed end to end, counting from 0.
 pub spec fn nth_value(values: [u8], n: Int, width: Int) -> [u8] {
@@ -45,7 +50,34 @@ pub fn Column.push(edit self, value: [u8], stamp: Int) {
   claim @cell(old @stamps.size) == value
   claim every row in 0..old @stamps.size { @cell(row) == (old self).cell(row) }
 
-  @bytes.extend(value)
+  start = @stamps.size * @width
+  if @bytes.size - start >= @width {
+    @bytes[start..start + @width].copy_from(value)
+  } else {
+    @bytes.truncate(start)
+    @bytes.extend(value)
+  }
+
+  @stamps.push(stamp)
+}
+
+// Adds a row with the same value as one that's here.
+pub fn Column.push_copy(edit self, original: Size, stamp: Int) {
+  require original < @stamps.size
+  claim @width == old @width and @stamps == old @stamps + [stamp]
+  claim @cell(old @stamps.size) == (old self).cell(original)
+  claim every row in 0..old @stamps.size { @cell(row) == (old self).cell(row) }
+
+  from = original * @width
+  to = @stamps.size * @width
+  var done: Size = 0
+  while done < @width {
+    end = min(@width, max(@bytes.size - to, done + piece_size))
+    @bytes.grow_to(to + end, 0)
+    @bytes.copy_items(from + done, to + done, end - done)
+    done = end
+  }
+
   @stamps.push(stamp)
 }
 
@@ -67,8 +99,10 @@ pub fn Column.write(edit self, start: Size, end: Size, values: [u8], stamp: Int)
 }
 
 pub fn Column.shrink_to_fit(edit self) {
-  claim identical(self, old self)
+  claim @width == old @width and @stamps == old @stamps
+  claim every row in 0..@stamps.size { @cell(row) == (old self).cell(row) }
 
+  @bytes.truncate(@stamps.size * @width)
   @bytes.shrink_to_fit()
   @stamps.shrink_to_fit()
 }
@@ -84,6 +118,5 @@ pub fn Column.swap_remove(edit self, row: Size) {
 
   last = @stamps.size - 1
   @bytes.copy_items(last * @width, row * @width, @width)
-  @bytes.truncate(last * @width)
   @stamps.swap_remove(row)
 }

@@ -18,4 +18,4 @@ pub fn Seal.new() -> Seal {
   Seal { keys }
 }
 
-pub fn Seal.is_ours(self) -> Bool { @keys.has(0) }
+pub inline fn Seal.is_ours(self) -> Bool { @keys.has(0) }

@@ -23,7 +23,7 @@ pub type Storage {
   layouts: Layouts,
   locations: List<Location?> = [],
   occupied_tables: Size = 0,
-  excess: i128 = 0,
+  excess: Int = 0,
   last_tidied: Size = 0,
   peak: Peak = Peak.new(),
 }
@@ -155,7 +155,9 @@ fn Storage.locate(self, entity: Entity) -> Location? {
   if location.generation == entity.generation { location } else { none }
 }
 
-// Returns none if the entity isn't stored.
+// This and the next return none if the entity isn't stored.
+pub fn Storage.layout_of(self, entity: Entity) -> Size? { @locate(entity)?.layout }
+
 pub fn Storage.components_of(self, entity: Entity) -> [Component]? {
   claim (result is not none) == @holds(entity)
   claim if result is some(present) {
@@ -196,16 +198,18 @@ pub fn Storage.copy_row(self, entity: Entity, edit target: Table) {
   target.push_from(@tables[at.layout], at.row, [], @clock)
 }
 
-// Packs an entity's row into `values`, and returns its layout, or none if it isn't stored.
+// Appends an entity's packed row to `values`, and returns its layout, or none if it isn't stored.
 pub fn Storage.pack(self, entity: Entity, edit values: List<u8>) -> Size? {
-  proved require values.is_empty()
+  spec start = old values.size
+
   claim (result is not none) == @holds(entity)
+  claim values.size >= start and values[..start] == old values
   claim if result is some(layout) {
-    @fits_row(layout, values) and every component: Component {
-      @unpack(layout, values, component) == @cell(entity, component)?.bytes
+    @fits_row(layout, values[start..]) and every component: Component {
+      @unpack(layout, values[start..], component) == @cell(entity, component)?.bytes
     }
   } else {
-    values.is_empty()
+    values.size == start
   }
 
   at = try @locate(entity)
@@ -296,6 +300,24 @@ pub inline fn Storage.insert(
   @locations[entity.index] = Location { generation: entity.generation, layout, row }
 }
 
+// Stores an entity beside another, with the same components. No stored entity may have its index.
+pub fn Storage.insert_copy(edit self, entity: Entity, original: Entity) {
+  require @locations.get(entity.index) is not some(some(_))
+  proved require @holds(original)
+  claim @holds(entity) and every component: Component {
+    @shows(fate_of((old self).cell(original, component)?.bytes), old self, entity, component)
+  }
+
+  claim every other: Entity { other == entity or @keeps(old self, other) }
+
+  at = @locate(original) else panic("only a stored entity is copied")
+  row = @tables[at.layout].entities.size
+  if at.layout != layouts.bare { @clock += 1 }
+  @tables[at.layout].push_copy(entity, at.row, @clock)
+  @locations.grow_to(Int(entity.index) + 1, none)
+  @locations[entity.index] = Location { ..at, generation: entity.generation, row }
+}
+
 // This and the next two do nothing to an entity that isn't stored.
 pub fn Storage.erase(edit self, entity: Entity) {
   claim not @holds(entity)
@@ -341,8 +363,6 @@ fn Storage.toggle(edit self, entity: Entity, component: Component, added: [u8]) 
   if row == 0 { @occupied_tables += 1 }
   @clock += 1
   @tables.edit_two(from.layout, layout, (edit source, edit target) => {
-    // allow(slow-guard): The size check costs 10 to 25 ns a move. The thorough tests need it, since
-    // they call `push_from` with bytes of the wrong size.
     target.push_from(source, from.row, added, @clock)
   })
 
@@ -465,14 +485,14 @@ fn relocate(entities: [Entity], layout: Size, edit locations: [Location?]) {
 }
 
 // Removes a row, and records where the table's last entity went.
-fn vacate(edit source: Table, edit locations: [Location?], edit excess: i128, at: Location) {
-  proved require at.row < source.entities.size and 0 <= excess < 1 << 100
+inline fn vacate(edit source: Table, edit locations: [Location?], edit excess: Int, at: Location) {
+  proved require at.row < source.entities.size
   proved require every entity in source.entities { entity.index < locations.size }
 
   moved = source.entities[source.entities.size - 1]
-  excess -= source.excess
+  before = source.excess
   source.swap_remove(at.row)
-  excess += source.excess
+  excess += source.excess - before
   locations[moved.index] = Location { ..at, generation: moved.generation }
 }
 

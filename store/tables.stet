@@ -30,11 +30,14 @@ pub const spare_bytes = 2048
 // A world's tables may have this much excess among them.
 pub const max_excess = 4 << 20
 
-// Once a table is over that limit by itself, it doesn't matter by how much.
-pub type Excess = Int where 0 <= it <= max_excess + 1
+// A table that's this large is over the limit by itself, so there's no need to count any further.
+const max_bulk = 2 * max_excess
 
-// This is about what a column takes, apart from its values and stamps.
+pub type Bulk = Int where 0 <= it <= max_bulk
+
+// These are about what a column takes before it has any rows, and what a stamp takes.
 const column_bytes = 128
+const stamp_bytes = 8
 
 // `components` names the columns. It's a list of its own so that searching it is quick. `peak_rows`
 // stands for how much room the lists have. It and `excess` are brought up to date when a row is
@@ -43,8 +46,9 @@ pub type Table {
   pub readonly components: List<Component>,
   pub readonly entities: List<Entity> = [],
   columns: List<Column>,
+  row_bytes: Bulk,
   peak_rows: Size = 0,
-  pub readonly excess: Excess = 0,
+  pub readonly excess: Bulk = 0,
 }
   claim @columns.size == @components.size
   claim every at, component in @components { @components.find(component) == at }
@@ -76,6 +80,12 @@ pub spec fn Table.cell(self, row: Int, component: Component) -> Cell? {
   Cell { bytes: column.cell(row), stamp: try column.stamps.get(row) }
 }
 
+spec fn Table.holds_the_same(self, before: Table) -> Bool {
+  @components == before.components and @entities == before.entities and every row: Int {
+    every component: Component { @cell(row, component) == before.cell(row, component) }
+  }
+}
+
 // A packed row is one entity's values, end to end. Its table's shape says where each of them is.
 pub spec data Shape { components: List<Component>, widths: List<Int> }
 
@@ -104,7 +114,9 @@ pub fn Table.new(components: [Component], widths: [Size]) -> Table {
   claim result.components == components and result.entities.is_empty()
   claim every component in components { result.width(component) == widths.get(component.index) }
 
-  Table { components, columns: components.map(component => Column.new(widths[component.index])) }
+  columns = components.map(component => Column.new(widths[component.index]))
+  row_bytes = columns.sum(column => i128(column.width) + stamp_bytes)
+  Table { components, columns, row_bytes: Int(min(row_bytes, max_bulk)) }
 }
 
 pub fn Table.has(self, component: Component) -> Bool { @components.has(component) }
@@ -178,22 +190,43 @@ pub fn Table.fits_row(self, values: [u8]) -> Bool {
   values.size == @columns.sum(column => i128(column.width))
 }
 
-// Puts a row's values in `values`, end to end.
+// Appends a row's values to `values`, end to end.
 pub fn Table.pack(self, row: Size, edit values: List<u8>) {
-  proved require row < @entities.size and values.is_empty()
-  claim values.size == @shape().packed_size()
+  spec start = old values.size
+
+  proved require row < @entities.size
+  claim values.size == start + @shape().packed_size() and values[..start] == old values
   claim every component: Component {
-    @shape().unpack(values, component) == @cell(row, component)?.bytes
+    @shape().unpack(values[start..], component) == @cell(row, component)?.bytes
   }
 
   for at, column in @columns {
-    invariant values.size == @shape().offset(at)
+    invariant values.size == start + @shape().offset(at) and values[..start] == old values
     invariant every done in 0..at {
-      values.slice(@shape().offset(done), @shape().offset(done + 1)) == @columns[done].cell(row)
+      values[start..].slice(@shape().offset(done), @shape().offset(done + 1))
+        == @columns[done].cell(row)
     }
 
     values.extend(column.value(row))
   }
+}
+
+// Adds a row with the same values as one that's here. They all count as added now.
+pub fn Table.push_copy(edit self, entity: Entity, original: Size, now: Int) {
+  require original < @entities.size
+  claim @components == old @components and @entities == old @entities + [entity]
+  claim every component in @components {
+    @cell(old @entities.size, component) is some(cell)
+      and cell.bytes == (old self).cell(original, component)?.bytes
+      and cell.stamp == now
+  }
+
+  claim every kept in 0..old @entities.size {
+    every component: Component { @cell(kept, component) == (old self).cell(kept, component) }
+  }
+
+  for edit column in @columns { column.push_copy(original, now) }
+  @entities.push(entity)
 }
 
 // Adds a row from values that are packed end to end.
@@ -234,7 +267,7 @@ pub inline fn Table.push_packed(edit self, entity: Entity, values: [u8], now: In
 // the other table lacks gets `added`. It's inline since every move between tables comes here.
 pub inline fn Table.push_from(edit self, source: Table, row: Size, added: [u8], now: Int) {
   require row < source.entities.size
-  require every at, component in @components {
+  proved require every at, component in @components {
     @columns.get(at)?.width == added.size or source.has(component)
   }
 
@@ -296,7 +329,7 @@ pub fn Table.swap_remove(edit self, row: Size) {
 // Gives back the room for rows, if there's too much of it. Any excess that's left is that of an
 // empty table's own columns.
 pub fn Table.trim(edit self) {
-  claim identical(self, Table { ..old self, peak_rows: @peak_rows, excess: @excess })
+  claim @holds_the_same(old self)
 
   if @excess == 0 { return }
   if @is_sparse() { @shrink_to_fit() }
@@ -306,21 +339,18 @@ pub fn Table.trim(edit self) {
 // Shrinking copies the rows that are left, so it waits until three times as many have gone.
 fn Table.is_sparse(self) -> Bool { @entities.size <= @peak_rows / 4 }
 
-fn Table.measure_excess(self) -> Excess {
-  proved require @peak_rows <= spare_rows or not @is_sparse()
+inline fn Table.measure_excess(self) -> Bulk {
+  if not @is_sparse() or @peak_rows > spare_rows { return 0 }
 
-  if not @is_sparse() { return 0 }
-
-  row_bytes = @columns.sum(column => i128(column.width) + 8)  // A stamp has 8.
-  own_bytes = if @entities.is_empty() { @columns.size * column_bytes } else { 0 }
-  Int(
-    (row_bytes * (@peak_rows - @entities.size) + own_bytes - spare_bytes).clamp(0, max_excess + 1)
-  )
+  for_rows = (@peak_rows - @entities.size) * @row_bytes
+  for_columns = if @entities.is_empty() { @columns.size * column_bytes } else { 0 }
+  (for_rows + for_columns - spare_bytes).clamp(0, max_bulk)
 }
 
 // Gives back the room that a crowd has left behind.
 fn Table.shrink_to_fit(edit self) {
-  claim identical(self, Table { ..old self, peak_rows: @entities.size })
+  claim @holds_the_same(old self) and @shape() == (old self).shape()
+  claim @peak_rows == @entities.size and @excess == old @excess
 
   for edit column in @columns { column.shrink_to_fit() }
   @entities.shrink_to_fit()
