@@ -2,7 +2,7 @@
 
 import ./ids { Entity, Ids }
 import ./layouts
-import ./queries { Filter }
+import ./queries { Filter, finds_alike }
 import ./storage { Fate, Storage, fate_of }
 import ./tables { Component }
 import ./watches { Watch, Watcher, announce }
@@ -374,6 +374,10 @@ pub fn Queue.apply(self, edit ids: Ids, edit storage: Storage, edit watchers: Ma
 
   claim ids.follows(old ids)
   claim storage.clock >= (old storage).clock and storage.widths == (old storage).widths
+  claim storage.tables.size >= (old storage).tables.size
+    and every layout, was in (old storage).tables {
+      storage.tables[layout].components == was.components
+    }
 
   // What no change names is left alone.
   claim every entity: Entity {
@@ -454,7 +458,9 @@ pub fn Queue.apply(self, edit ids: Ids, edit storage: Storage, edit watchers: Ma
 
     entry.change.apply(@bytes[entry.start..entry.end], edit ids, edit storage, edit watchers)
     if storage.is_due_for_sweep(clutter) {
+      spec unswept = storage
       storage.sweep(pinned)
+      prove finds_alike(storage, unswept)
       clutter = storage.clutter()
     }
   }

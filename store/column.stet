@@ -72,6 +72,9 @@ pub fn Column.push_copy(edit self, original: Size, stamp: Int) {
   to = @stamps.size * @width
   var done: Size = 0
   while done < @width {
+    invariant done <= @width and @bytes.size >= to + done and @bytes[..to] == (old @bytes)[..to]
+    invariant @bytes[to..to + done] == (old @bytes)[from..from + done]
+
     end = min(@width, max(@bytes.size - to, done + piece_size))
     @bytes.grow_to(to + end, 0)
     @bytes.copy_items(from + done, to + done, end - done)

@@ -23,7 +23,7 @@ pub type Storage {
   layouts: Layouts,
   locations: List<Location?> = [],
   occupied_tables: Size = 0,
-  excess: Int = 0,
+  excess: i128 = 0,
   last_tidied: Size = 0,
   peak: Peak = Peak.new(),
 }
@@ -485,8 +485,8 @@ fn relocate(entities: [Entity], layout: Size, edit locations: [Location?]) {
 }
 
 // Removes a row, and records where the table's last entity went.
-inline fn vacate(edit source: Table, edit locations: [Location?], edit excess: Int, at: Location) {
-  proved require at.row < source.entities.size
+inline fn vacate(edit source: Table, edit locations: [Location?], edit excess: i128, at: Location) {
+  proved require at.row < source.entities.size and 0 <= excess < 1 << 100
   proved require every entity in source.entities { entity.index < locations.size }
 
   moved = source.entities[source.entities.size - 1]

@@ -298,6 +298,13 @@ pub inline fn Table.push_from(edit self, source: Table, row: Size, added: [u8], 
         } == (source.cell(row, @components[done]) else Cell { bytes: added, stamp: now })
     }
 
+    invariant every done in 0..at {
+      every kept in 0..@entities.size {
+        @columns[done].cell(kept) == (old @columns)[done].cell(kept)
+          and @columns[done].stamps[kept] == (old @columns)[done].stamps[kept]
+      }
+    }
+
     if source.components.find(component) is some(from) {
       @columns[at].push(source.columns[from].value(row), source.columns[from].stamps[row])
     } else {
