@@ -179,6 +179,7 @@ int main() {
   chunks_gain_and_lose_markers();
   load_and_clear({50'000, 24, 50}, false);
   load_both_ways({5000, 64, 0});
+  load_and_clear({3000, 16, 2000}, false);  // Each query remembers the empty tables that are kept.
   for (unsigned seed = 0; seed < 6; ++seed) load_both_ways(some_level(seed));
   queries_watches_and_walks_come_and_go();
   for (unsigned seed = 0; seed < 16; ++seed) a_crowd_wanders(some_crowd(seed), seed);
