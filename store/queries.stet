@@ -1,5 +1,6 @@
 // A standing query remembers which tables match its filter, so it tests each table only once.
 
+import bitset { BitSet }
 import ./ids { Entity }
 import ./peak { Peak }
 import ./storage { Storage }
@@ -46,11 +47,13 @@ spec fn has_changed(source: Table, row: Int, watched: [Component], since: Int) -
 // answers stay true until one is dropped.
 pub type Standing {
   pub readonly filter: Filter,
-  layouts: Set<Size> = Set(),
+  layouts: BitSet = BitSet.new(),
   tested: Size = 0,
   peak: Peak = Peak.new(),
 }
-  claim every layout in @layouts { layout < @tested }
+  claim every layout: Int {
+    if @layouts.has(layout) { layout < @tested }
+  }
 
 // Whether what a query remembers is true of these tables.
 pub spec fn Standing.agrees_with(self, all: [Table]) -> Bool {
@@ -71,18 +74,22 @@ pub fn Standing.follow_drop(edit self, all: [Table], dropped: Size) {
 
   if @tested > all.size {
     @tested = all.size
-    @layouts.swap_remove(all.size)
+    @layouts.remove(all.size)
   }
 
   if dropped < @tested {
     if @filter.admits(all[dropped].components) {
       @layouts.add(dropped)
     } else {
-      @layouts.swap_remove(dropped)
+      @layouts.remove(dropped)
     }
   }
 
-  if @peak.should_shrink(@layouts.size) { @layouts.shrink_to_fit() }
+  // A BitSet can't shrink, so the query starts again, and tests what's left when it's next used.
+  if @peak.should_shrink(all.size) {
+    @layouts = BitSet.new()
+    @tested = 0
+  }
 }
 
 // Returns the rows that match now.
@@ -99,14 +106,16 @@ pub fn Standing.runs(edit self, all: [Table], since: Int) -> List<Run> {
   @catch_up(all)
 
   var runs = List<Run>()
-  for layout in @layouts {
+  var next = 0
+  while @layouts.first_from(next) is some(layout) {
     invariant every other, source in all {
       every row in 0..source.entities.size {
         times_covered(runs, other, row)
-          == Int(@filter.matches_row(source, row, since) and not _rest.has(other))
+          == Int(@filter.matches_row(source, row, since) and other < next)
       }
     }
 
+    next = layout + 1
     end = all[layout].entities.size
     if end == 0 { continue }
 
