@@ -44,7 +44,7 @@ pub fn Layouts.new() -> Layouts {
 
 // Returns the layout that differs from `from` just in whether it has the component. A layout that's
 // new gets the next number.
-pub fn Layouts.toggle(edit self, from: Size, component: Component) -> Size {
+pub inline fn Layouts.toggle(edit self, from: Size, component: Component) -> Size {
   require from < @all.size
   claim result < @all.size and differ_by(@all[from], @all[result], component)
   claim @all == if result < old @all.size { old @all } else { old @all + [@all[result]] }

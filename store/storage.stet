@@ -169,7 +169,7 @@ pub fn Storage.components_of(self, entity: Entity) -> [Component]? {
   @tables[(try @locate(entity)).layout].components
 }
 
-pub fn Storage.get(self, entity: Entity, component: Component) -> [u8]? {
+pub inline fn Storage.get(self, entity: Entity, component: Component) -> [u8]? {
   claim result == @cell(entity, component)?.bytes
 
   at = try @locate(entity)
@@ -372,7 +372,7 @@ fn Storage.toggle(edit self, entity: Entity, component: Component, added: [u8]) 
 }
 
 // Finds the layout that differs by one component, and makes its table if it's new.
-fn Storage.neighbor(edit self, from: Size, component: Component) -> Size {
+inline fn Storage.neighbor(edit self, from: Size, component: Component) -> Size {
   proved require from < @tables.size and component.index < @widths.size
   claim result < @tables.size
     and layouts.differ_by(@tables[from].components, @tables[result].components, component)
