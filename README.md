@@ -98,7 +98,8 @@ Each file that's linked with libecs.a has its own copy of the store, and can onl
 - With ecs.h alone, `is_alive`, `get`, `set` and `now` aren't refused, and the calls on batches may not be. They give the right answers. So does reading a report, with either header.
 - Destroying a world or a report can't be refused. If another copy does it, both have to use the same allocator.
 - Whatever isn't refused needs both copies to be the same version of the store.
-- Through ecs.h, or if a plugin is reloaded at its old address, another copy is only recognized by its random hash seed. That could miss, roughly once in millions of loads.
+- With ecs.h alone, another copy is only recognized by its random hash seed. That could miss, roughly once in millions of loads.
+- A plugin that made a world, and is then reloaded at its old address, has a new copy that ecs.hpp can't tell from the old. It's treated as it would be with ecs.h alone.
 - However a plugin is linked, destroy the reports that it read through ecs.hpp before it's unloaded.
 
 ## Speed
@@ -113,9 +114,18 @@ These are the best of 60 runs of hosts/cpp/load.cpp on one machine, with 10,000 
 
 A frame that replaces ten sprites and reads a watch takes about 2 microseconds, whether there are 100 sprites or a million (hosts/cpp/watch_load.cpp). Each spawning, copy, destruction, addition and removal is tested against every watch's filter, so drop a watch that's no longer needed.
 
-Copying an entity with five components takes about 140 ns, and spawning one and adding them by hand takes 350 (hosts/cpp/copy_load.cpp). With one component, or with values of several kilobytes, the two are about level. With none, a copy takes about 10 ns more than `spawn`, since it has to look at the original.
+Copying an entity with five components takes about 110 ns, and spawning one and adding them by hand takes 310 (hosts/cpp/copy_load.cpp). With one large component the two are level, at about 2 microseconds for 64 KB, or 4 in a walk (hosts/cpp/large_copy_load.cpp). With none, a copy may take a few nanoseconds more than `spawn`.
 
-Empty tables are kept for reuse, up to the limit below. If a game keeps passing through more sets of components than that, its tables have to be made again, and adding or removing takes about three times as long.
+Empty tables are kept for reuse, up to the limits below. If a game keeps passing through more sets of components than that, its tables have to be made again, and adding or removing takes six times as long or more.
+
+## Memory
+Memory follows what the world holds now, apart from a few megabytes of spare tables, and the room that NOTES.md grants. These are from `mallinfo2`, for games like those in hosts/cpp/memory_load.cpp.
+
+| Game | While it's played | Once it's cleared |
+|-|-|-|
+| Sixteen components of 64 KB that gain and lose ten markers | 7 MB | 6 MB |
+| 50,000 entities with random sets of 24 kinds, under 50 queries | 198 MB | 5 MB |
+| 5,000 with random sets of 64 kinds, loaded in one walk | 43 MB | 3 MB |
 
 ## What's proved
 These are proved of the functions in ecs.h, for every call that returns.
@@ -132,7 +142,7 @@ These are proved of the functions in ecs.h, for every call that returns.
 - A batch's `get` and `set` do what `get` and `set` would for each of its entities, in their order.
 - A spawned entity has no components. A new entity never gets the id of an earlier one, and a destroyed one never comes back.
 - Two entities share a table exactly if they have the same components.
-- Empty tables never outnumber the others by more than 1,024. That limits their number, and not the memory that they hold.
+- Empty tables never outnumber the others by more than 1,024. Each table also estimates the spare room that it has beyond 2 KB, and between calls those estimates never add up to more than 4 MB. That they reflect real memory is only tested.
 
 **Copies**
 - A copy starts with exactly the components and bytes that its original had at the call. During a walk, it gets them when the queue is applied.
@@ -155,29 +165,33 @@ These are proved of the functions in ecs.h, for every call that returns.
 - A departure has the bytes that its own entity had just before it first stopped matching, even in the middle of the queue. It has them for the filter's required components, and no other.
 - A watch only remembers entities that match now, or that matched at its previous read, however long ago that was.
 - Making, reading or dropping a watch alters no other watch, no entity and no time of change.
+- `report_size` gives the sizes of the lists that a read would, and changes nothing.
 - A watch lasts until it's dropped, and its id is never used again.
 
 **Refusals and ranges**
-- A valid call is accepted, unless the world has used up its 2^32 places for entities, or for kinds of component. That a destroyed entity frees its place is only tested.
+- A valid call is accepted, unless the world takes it to come from another copy of the store, or has used up its 2^32 places for entities, or for kinds of component. That a destroyed entity frees its place is only tested.
 - A call that's refused changes nothing.
+- Every call that's taken to come from another copy is refused for that reason, apart from `is_alive`, `get`, `set`, `now` and the calls on batches. The copy that made a world is never taken for another. That any other is recognized is only tested.
 - No index, size or sum goes out of range, whatever ids and bytes a game passes, apart from the two counters below.
 
 The generated ecs.h lists `World`'s `every pub method` claims under "not proved". They are proved, for each method, as `stet prove ecs.stet --list-claims` shows. Stet's headers put any claim of that form there. A header from `stet build`, which proves nothing, puts every claim there.
 
 ## Where the proofs stop
 - They're about the Stet source, and not the machine code or the C that wraps it.
-- They assume that the game passes true pointers and sizes, uses a world from one thread at a time, and copies bytes out of the library before it passes them back.
+- They assume that the game passes true pointers and sizes, uses a world from one thread at a time and through one copy of the store, and copies bytes out of the library before it passes them back.
 - The counters of changes and of serial numbers are checked at run time, and would end the process at 2^63. So would running out of memory.
-- The library checks its own records at run time in two places: when it copies a queued copy, and when it saves a departure's values. No claim says that those checks pass, and one that failed would end the process.
+- The library checks its own records at run time in two places: when it copies an entity outside a walk, and when it saves a departure's values. No claim says that those checks pass, and one that failed would end the process.
 
 ## What's only tested
 - All of ecs.hpp, including the loop that takes `each` through a walk's batches, and the end of a walk that's left early. It's tested with g++, under sanitizers.
-- Which reason is given for a refusal.
+- Which reason is given for a refusal, apart from `other_copy`.
 - That every call finishes.
-- That most of a table's memory is given back when a crowd leaves it. An empty table can still keep room for several entities, which adds up if their components are large (REVIEWS.md).
+- That a plugin gets a single program's answers or is refused, whether it's linked with the engine or loaded later. That's tested on Linux.
+- That a read in which the game's allocator fails loses nothing.
+- That memory follows what the world holds, whatever the size and number of its components, and that loading a level in a walk takes at most three times as much as outside one.
 - That a watch's memory doesn't grow in a long game.
 - That a read after the first takes about as long in a large world as in a small one.
-- That copying an entity with several small components is quicker than making it by hand. With large ones it can be slower (REVIEWS.md).
+- That copying an entity is no slower than making it by hand, within the noise of timing.
 - That a report in C++ stays the same while the game plays on, and outlives its watch and its world.
 
 ## Where things are
@@ -185,8 +199,8 @@ The generated ecs.h lists `World`'s `every pub method` claims under "not proved"
 |-|-|
 | include/ecs.hpp | The C++ interface |
 | ecs.stet | The exports, and the claims behind the list above |
-| store/ | Ids, tables, standing queries, watches and the queue |
-| hosts/cpp/ | A small game (demo.cpp), the C++ tests, random games against a plain model, and tests of memory and load. `sh test/hosts.sh` builds and runs them all. |
+| store/ | Ids, tables, standing queries, watches, the queue, and the seal that recognizes another copy |
+| hosts/cpp/ | A small game (demo.cpp), the C++ tests, random games against a plain model, and tests of memory and load. The scripts in test/ build and run them. |
 | hosts/cpp/plugins/ | An engine and a plugin that share worlds. `sh test/plugins.sh` links them in each way. |
 | tests/model.tests | Generated games, played against a plain model |
 | tests/copies.tests | Examples of copying an entity |

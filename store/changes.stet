@@ -310,7 +310,7 @@ pub inline fn Queue.push(edit self, change: Change, value: [u8]) {
 
   start = @bytes.size
   @bytes.extend(value)
-  list(Queued { change, start, end: @bytes.size }, edit @entries, edit @copies)
+  enter(Queued { change, start, end: @bytes.size }, edit @entries, edit @copies)
 }
 
 // Queues an entity's spawning, with the row that another has now, or will be spawned with.
@@ -341,10 +341,10 @@ pub fn Queue.push_copy(edit self, entity: Entity, original: Entity, storage: Sto
     Queued { change: Change { entity, action: :spawn(layouts.bare) }, start, end: start }
   }
 
-  list(entry, edit @entries, edit @copies)
+  enter(entry, edit @entries, edit @copies)
 }
 
-inline fn list(entry: Queued, edit entries: List<Queued>, edit copies: Map<Entity, Size>) {
+inline fn enter(entry: Queued, edit entries: List<Queued>, edit copies: Map<Entity, Size>) {
   if entry.change.action is :spawn(layout) and layout != layouts.bare {
     copies[entry.change.entity] = entries.size
   }
