@@ -793,6 +793,14 @@ inline fn World.request(edit self, change: Change, value: [u8]) {
   proved require change.fits(value, @storage)
   claim @watches_follow(old self) and @keeps_stayers_that_match(old self)
   claim @records_partings(old self)
+  claim match change.action {
+    :add(component) => @storage.differs_only_in(old @storage, change.entity, component)
+      and (not @walks.is_empty()
+        or @storage.shows(:written(value), old @storage, change.entity, component))
+    :remove(component) => @storage.differs_only_in(old @storage, change.entity, component)
+      and (not @walks.is_empty() or @storage.cell(change.entity, component) is none)
+    else => true
+  }
 
   if @walks.is_empty() {
     change.apply(value, edit @ids, edit @storage, edit @watchers)
