@@ -172,14 +172,14 @@ These are proved of the functions in ecs.h, for every call that returns.
 - A valid call is accepted, unless the world takes it to come from another copy of the store, or has used up its 2^32 places for entities, or for kinds of component. That a destroyed entity frees its place is only tested.
 - A call that's refused changes nothing.
 - Every call that's taken to come from another copy is refused for that reason, apart from `is_alive`, `get`, `set`, `now` and the calls on batches. The copy that made a world is never taken for another. That any other is recognized is only tested.
-- No index, size or sum goes out of range, whatever ids and bytes a game passes, apart from the two counters below.
+- No index, size or sum goes out of range, whatever ids and bytes a game passes, apart from the counters below.
 
 The generated ecs.h lists `World`'s `every pub method` claims under "not proved". They are proved, for each method, as `stet prove ecs.stet --list-claims` shows. Stet's headers put any claim of that form there. A header from `stet build`, which proves nothing, puts every claim there.
 
 ## Where the proofs stop
 - They're about the Stet source, and not the machine code or the C that wraps it.
 - They assume that the game passes true pointers and sizes, uses a world from one thread at a time and through one copy of the store, and copies bytes out of the library before it passes them back.
-- The counters of changes and of serial numbers are checked at run time, and would end the process at 2^63. So would running out of memory.
+- The counters of changes and of serial numbers are checked at run time, and would end the process at 2^63. So would running out of memory. The tallies of tables and their spare room are checked too, but memory would run out long before they could overflow.
 - The library checks its own records at run time in two places: when it copies an entity outside a walk, and when it saves a departure's values. No claim says that those checks pass, and one that failed would end the process.
 
 ## What's only tested
