@@ -57,7 +57,7 @@ The queue is applied in order when the last open walk ends, even if it ends by a
 Use a world from one thread at a time, and only with the ids that it gave out. Running out of memory in the library itself ends the process, even with an allocator from `ecs_use_allocator`. NOTES.md has the finer rules.
 
 ### Copies
-A copy gets all of its original's components, whoever defined them, and the two then go their own ways.
+A copy is a new entity. It gets all of its original's components, markers included, and the two then go their own ways.
 ```cpp
 ecs::Entity half = world.copy(slime);
 world.add(half, health, {25});  // Unlike `set`, this also works during a walk.
@@ -65,7 +65,7 @@ world.add(half, health, {25});  // Unlike `set`, this also works during a walk.
 - Bytes are copied as they are, so an id in a component still refers to the same entity, even if that's the original.
 - A copy's components count as newly added. So a query with `changed` can find the copy and not its original.
 - During a walk, a copy is like a spawned entity: it's alive at once, but has no components until the queue is applied. It then gets those that its original had at the call, without any changes to it that were still queued.
-- A copy that's still queued can be copied in turn, and both start with the same components.
+- A copy that's still queued can be copied in turn, and both start with the same components. A copy of a spawned entity that's still queued starts with none.
 
 ### Watches
 A watch keeps what a game has outside the world, such as sprites or physics bodies, in step with its entities.
@@ -79,7 +79,8 @@ for (const ecs::Departure& departure : report.departures) {
 }
 for (ecs::Entity entity : report.arrivals) renderer.show(entity, *world.get(entity, sprite));
 ```
-- At the first read, all that match are arrivals.
+- The arrivals are the entities that have started to match since the previous read, and still do. At the first read, that's all that match.
+- The departures matched at the previous read, and have since lost a required component, gained one that's ruled out, or been destroyed. Queued changes count one at a time, as they're applied.
 - An entity that left and came back is in both lists, so handle the departures first. One that came and went between two reads is in neither.
 - A departure's `get` returns the value that the entity had just before it first stopped matching. It's refused for a component that isn't in the filter's `has`.
 - If the game's `operator new` throws during a read, that counts as no read, and the next one has all that's happened. With ecs.h alone, get the same by allocating first, for the sizes that `ecs_World_report_size` gives.
@@ -114,7 +115,10 @@ These are the best of 60 runs of hosts/cpp/load.cpp on one machine, with 10,000 
 
 A frame that replaces ten sprites and reads a watch takes about 2 microseconds, whether there are 100 sprites or a million (hosts/cpp/watch_load.cpp). Each spawning, copy, destruction, addition and removal is tested against every watch's filter, so drop a watch that's no longer needed.
 
-Copying an entity with five components takes about 110 ns, and spawning one and adding them by hand takes 310 (hosts/cpp/copy_load.cpp). With one large component the two are level, at about 2 microseconds for 64 KB, or 4 in a walk (hosts/cpp/large_copy_load.cpp). With none, a copy may take a few nanoseconds more than `spawn`.
+Copying an entity with five components takes about 110 ns, and spawning one and adding them by hand takes 310 (hosts/cpp/copy_load.cpp). With one component of 64 KB and ten copies in each frame, the two are level, at about 2 microseconds, or 4 in a walk (hosts/cpp/large_copy_load.cpp). Copying is no slower than building by hand, within these limits:
+- A large copy is slower if its table has to grow. A hundred copies of 64 KB in each frame took 5 to 25 percent longer than by hand.
+- A million small copies in one walk may take about half as long again as by hand.
+- Copying an entity that has no components may take a few nanoseconds more than `spawn`.
 
 Empty tables are kept for reuse, up to the limits below. If a game keeps passing through more sets of components than that, its tables have to be made again, and adding or removing takes six times as long or more.
 
@@ -191,7 +195,7 @@ The generated ecs.h lists `World`'s `every pub method` claims under "not proved"
 - That memory follows what the world holds, whatever the size and number of its components, and that loading a level in a walk takes at most three times as much as outside one.
 - That a watch's memory doesn't grow in a long game.
 - That a read after the first takes about as long in a large world as in a small one.
-- That copying an entity is no slower than making it by hand, within the noise of timing.
+- That copying an entity is no slower than making it by hand, within the noise of timing and the limits under Speed.
 - That a report in C++ stays the same while the game plays on, and outlives its watch and its world.
 
 ## Where things are
