@@ -264,3 +264,39 @@ test "a batch's values have to fit a component that it has" {
   expect world.set_batch(walk, 0, undefined, []) fails :unknown_component
   expect world.set_batch(walk, 0, health, [1, 2]) fails :wrong_size
 }
+
+test "a queued addition overwrites a later write, and counts as a change when it's applied" {
+  var world = new_world()
+  wolf = world.spawn_with_health(50)
+  walk = world.walk_over(Filter {})
+  world.add(wolf, health, [100])
+  world.set(wolf, health, [5])
+  moment = world.now()
+  expect world.get(wolf, health) == [5]
+
+  world.end_walk(walk)
+  hurt = world.create_query(Filter { changed: [health] })
+  expect world.get(wolf, health) == [100] and world.count(hurt, moment) == 1
+}
+
+test "a walk goes on after its query is dropped" {
+  var world = new_world(), pack = List<Entity>(), visited = List<Entity>()
+  for _ in 0..3 { pack.push(world.spawn_with_health(9)) }
+  world.add(pack[2], frozen, [])
+  living = world.create_query(Filter { has: [health] })
+  walk = world.begin_walk(living, beginning)
+  for batch in 0..walk.batch_count {
+    for entity in copy world.batch_entities(walk, batch) {
+      if visited.is_empty() { world.drop_query(living) }
+      visited.push(entity)
+      world.destroy(entity)
+    }
+  }
+
+  world.end_walk(walk)
+  expect visited.sorted_by(entity => entity.index) == pack
+  expect world.count(living, beginning) fails :unknown_query
+
+  everything = world.create_query(Filter {})
+  expect world.count(everything, beginning) == 0
+}

@@ -229,3 +229,52 @@ test "a copy arrives in just the watches that it matches" {
   expect report.arrivals() == [b] and report.departures() == []
   expect world.read_watch(unseen).arrivals() == []
 }
+
+test "a large copy has all of its bytes, even in the room that another has left" {
+  var world = new_world()
+  terrain = world.define_component(20_000)
+  bytes = List.filled_by(20_000, i => u8(i % 251))
+  a = world.spawn()
+  world.add(a, terrain, bytes)
+  b = world.copy(a)
+  world.set(b, terrain, List.filled(20_000, u8(255)))
+  world.destroy(b)
+  c = world.copy(a)
+  d = world.copy(c)
+  for entity in [a, c, d] { expect world.get(entity, terrain) == bytes }
+}
+
+test "a queued copy finds its table, though that's emptied and others are swept away first" {
+  var world = new_world()
+  var markers = List<Component>()
+  for _ in 0..13 { markers.push(world.define_component(0)) }
+  a = world.spawn_with(Parts { health: 50 })
+  stray = world.spawn()
+  living = world.create_watch(Filter { has: [health] })
+  _ = world.read_watch(living)
+
+  walk = world.walk_over_all()
+  world.destroy(a)
+
+  // A Gray code goes through every set of the markers, by changing one at a time.
+  for step in 1..1 << markers.size {
+    at = step.trailing_zeros()
+    is_gained = ((step ^ (step >> 1)) >> at & 1) == 1
+    if is_gained { world.add(stray, markers[at], []) } else { world.remove(stray, markers[at]) }
+  }
+
+  b = world.copy(a)
+  c = world.copy(b)
+  world.end_walk(walk)
+  for entity in [b, c] {
+    expect world.parts(entity) == Parts { health: 50 }
+    expect markers.all(marker => world.get(entity, marker) is none)
+  }
+
+  healthy = world.create_query(Filter { has: [health] })
+  expect world.count(healthy, beginning) == 2
+
+  report = world.read_watch(living)
+  expect report.departures() == [a] and report.get(0, health) == [50]
+  expect report.arrivals().sorted_by(entity => entity.index) == [b, c]
+}

@@ -1,6 +1,6 @@
 // Examples of what a watch reports.
 
-import ../ecs { Report, Tick, Walk, World }
+import ../ecs { Report, ReportSize, Tick, Walk, World }
 import ../store/ids { Entity }
 import ../store/queries { Filter }
 import ../store/tables { Component }
@@ -232,4 +232,38 @@ test "a call that's refused leaves a watch as it was" {
   _ = world.create_watch(visible)
   expect world.read_watch(watch) fails :unknown_watch
   expect world.drop_watch(watch) fails :unknown_watch
+}
+
+test "starting to match is an arrival, and isn't a change" {
+  var world = new_world()
+  a = world.spawn()
+  world.add(a, health, [50])
+  world.add(a, hidden, [])
+  hurt = world.create_query(Filter { lacks: [hidden], changed: [health] })
+  shown = world.create_watch(Filter { has: [health], lacks: [hidden] })
+  first = world.now()
+  world.set(a, health, [9])
+  second = world.now()
+  world.remove(a, hidden)
+  expect world.count(hurt, first) == 1 and world.count(hurt, second) == 0
+  expect world.news(shown) == Summary { entered: [a] }
+}
+
+test "a report's size leaves out what's queued, and asking for it isn't a read" {
+  var world = new_world()
+  a = world.spawn_sprite(7)
+  drawn = world.watch_from_now(Filter { has: [sprite] })
+  walk = world.walk_over_all()
+  world.destroy(a)
+  b = world.spawn_sprite(7)
+  c = world.spawn_sprite(7)
+  expect world.report_size(drawn) == ReportSize { arrivals: 0, departures: 0 }
+
+  world.end_walk(walk)
+  for _ in 0..2 {
+    expect world.report_size(drawn) == ReportSize { arrivals: 2, departures: 1 }
+  }
+
+  expect world.news(drawn) == Summary { left: [(a, 7)], entered: [b, c] }
+  expect world.report_size(drawn) == ReportSize { arrivals: 0, departures: 0 }
 }
