@@ -7,16 +7,11 @@
 #include <cstdlib>
 
 #include "ecs.hpp"
+#include "expect.hpp"
 
 namespace {
 
 struct Label { int kind, padding[3]; };
-
-void check(bool holds, const char* what) {
-  if (holds) return;
-  std::fprintf(stderr, "copy_load: wrong %s\n", what);
-  std::exit(1);
-}
 
 // Makes each entity like the one before, and returns the nanoseconds that one took. In a walk, that
 // includes applying the queue.
@@ -39,9 +34,9 @@ double time_to_make(std::size_t copies, int kinds, bool is_in_walk, bool is_by_h
   is_in_walk ? world.each(all, make_all) : make_all(latest);
   std::chrono::duration<double, std::nano> spent = std::chrono::steady_clock::now() - start;
 
-  check(world.count(all) == copies + 1, "count of entities");
+  EXPECT(world.count(all) == copies + 1);
   for (int kind = 0; kind < kinds; ++kind) {
-    check(world.get(latest, labels[kind]).value().kind == kind, "bytes");
+    EXPECT(world.get(latest, labels[kind]).value().kind == kind);
   }
   return spent.count() / copies;
 }
@@ -68,7 +63,7 @@ int main(int argc, char** argv) {
                   is_in_walk ? ", in a walk" : "", copied, by_hand);
 
       // With one component or none the two do about the same work, so that allows for noise.
-      check(copied < (kinds <= 1 ? 2 : 1) * by_hand, "time for a copy");
+      EXPECT(copied < (kinds <= 1 ? 2 : 1) * by_hand);
     }
   }
 }

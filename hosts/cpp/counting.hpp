@@ -42,9 +42,3 @@ inline void expect_under(std::size_t limit, const std::string& game) {
   std::fprintf(stderr, "%s holds %zu bytes, not under %zu\n", game.c_str(), bytes_held, limit);
   std::exit(1);
 }
-
-inline void expect(bool holds, const char* what) {
-  if (holds) return;
-  std::fprintf(stderr, "wrong %s\n", what);
-  std::exit(1);
-}

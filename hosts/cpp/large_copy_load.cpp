@@ -7,6 +7,7 @@
 #include <cstdlib>
 
 #include "ecs.hpp"
+#include "expect.hpp"
 
 namespace {
 
@@ -14,12 +15,6 @@ template <std::size_t size>
 struct Blob { unsigned char bytes[size]; };
 
 constexpr double noise = 1.2;
-
-void check(bool holds, const char* what) {
-  if (holds) return;
-  std::fprintf(stderr, "large_copy_load: wrong %s\n", what);
-  std::exit(1);
-}
 
 // Each frame makes some entities, and then destroys them outside the timing.
 template <std::size_t size>
@@ -61,7 +56,7 @@ bool copying_keeps_up(int kinds, int each_frame, bool is_in_walk) {
 
   // Checking this in each frame would leave the values in the cache, and not the original.
   Blob<size> last = world.get(world.copy(original), components.back()).value();
-  check(std::memcmp(&last, &values.back(), size) == 0, "bytes");
+  EXPECT(std::memcmp(&last, &values.back(), size) == 0);
 
   std::printf("%d of %zu KB, %d a frame%s: %.2f us to copy, %.2f by hand\n", kinds, size >> 10,
               each_frame, is_in_walk ? ", in a walk" : "", copied, by_hand);
@@ -72,7 +67,7 @@ bool copying_keeps_up(int kinds, int each_frame, bool is_in_walk) {
 template <std::size_t size>
 void race(int kinds, int each_frame, bool is_in_walk) {
   auto run = [&] { return copying_keeps_up<size>(kinds, each_frame, is_in_walk); };
-  check(run() || run() || run(), "time for a copy");
+  EXPECT(run() || run() || run());
 }
 
 }  // namespace

@@ -4,6 +4,7 @@
 #include <cstdlib>
 
 #include "ecs.hpp"
+#include "expect.hpp"
 
 namespace {
 
@@ -12,12 +13,6 @@ struct Label { ecs::Entity owner; int kind, writes; };
 
 // Entity n has the kinds that are set in its low bits, which spreads them over 256 tables.
 constexpr int kinds = 8;
-
-void check(bool holds, const char* what) {
-  if (holds) return;
-  std::fprintf(stderr, "load: wrong %s\n", what);
-  std::exit(1);
-}
 
 template <class Work>
 void timed(const char* name, std::size_t entities, Work work) {
@@ -83,20 +78,20 @@ int main(int argc, char** argv) {
     world.each(all, [&](ecs::Entity entity) { world.remove(entity, extra); });
   });
   timed("find the 1% that changed", size, [&] {
-    check(world.count(changed, moment) == (size + 100) / 101, "count of changes");
+    EXPECT(world.count(changed, moment) == (size + 100) / 101);
   });
 
   for (std::size_t n = 0; n < size; ++n) {
-    check(world.get(entities[n], common)->writes == 2, "count of visits");
+    EXPECT(world.get(entities[n], common)->writes == 2);
     for (int kind = 0; kind < kinds; ++kind) {
       std::optional<Label> label = world.get(entities[n], labels[kind]);
-      check(label.has_value() == bool(n >> kind & 1), "components");
-      check(!label || (label->owner == entities[n] && label->kind == kind), "bytes");
+      EXPECT(label.has_value() == bool(n >> kind & 1));
+      EXPECT(!label || (label->owner == entities[n] && label->kind == kind));
     }
   }
 
   timed("queued destroy", size, [&] {
     world.each(all, [&](ecs::Entity entity) { world.destroy(entity); });
   });
-  check(world.count(all) == 0, "count of survivors");
+  EXPECT(world.count(all) == 0);
 }

@@ -6,6 +6,7 @@
 #include <string>
 
 #include "counting.hpp"
+#include "expect.hpp"
 
 namespace {
 
@@ -123,9 +124,9 @@ void sprites_are_replaced_a_million_times() {
   ecs::Report report = world.read_watch(watch);
   std::multimap<ecs::Entity, int> departed;
   for (const auto& one : report.departures) departed.emplace(one.entity(), one.get(sprite).number);
-  expect(departed == originals, "departures");
+  EXPECT(departed == originals);
   std::multiset<ecs::Entity> arrived(report.arrivals.begin(), report.arrivals.end());
-  expect(arrived == std::multiset<ecs::Entity>(alive.begin(), alive.end()), "arrivals");
+  EXPECT(arrived == std::multiset<ecs::Entity>(alive.begin(), alive.end()));
 }
 
 // The same creatures keep leaving and coming back. One watch is read once, one in each frame, and

@@ -4,6 +4,7 @@
 #include <random>
 
 #include "counting.hpp"
+#include "expect.hpp"
 
 namespace {
 
@@ -30,7 +31,7 @@ void chunks_gain_and_lose_markers() {
     ecs::Component<Marker> marker = markers[rng() % 10];
     world.each(all, [&](ecs::Entity one) {
       Chunk chunk = world.get(one, terrain).value();
-      expect(std::memcmp(&chunk, &chunks.at(one.index), sizeof chunk) == 0, "bytes in a chunk");
+      EXPECT(std::memcmp(&chunk, &chunks.at(one.index), sizeof chunk) == 0);
       world.has(one, marker) ? world.remove(one, marker) : world.add(one, marker);
     });
     expect_under(allowance, "a game of sixteen chunks");
@@ -73,11 +74,11 @@ std::size_t load_and_clear(Level level, bool is_in_walk) {
   std::size_t peak = most_held;
 
   for (std::size_t n = 0; n < level.queries; ++n) {
-    expect(world.count(queries[n]) == owners[n % level.kinds], "count in a level");
+    EXPECT(world.count(queries[n]) == owners[n % level.kinds]);
   }
   world.each(all, [&](ecs::Entity one) { world.destroy(one); });
   expect_under(allowance, "a cleared level of " + std::to_string(level.entities));
-  for (ecs::Query query : queries) expect(world.count(query) == 0, "count in a cleared level");
+  for (ecs::Query query : queries) EXPECT(world.count(query) == 0);
   return peak;
 }
 
@@ -85,7 +86,7 @@ void load_both_ways(Level level) {
   std::size_t outside = load_and_clear(level, false), inside = load_and_clear(level, true);
   std::printf("%zu entities of %zu kinds: %.1f MB to load, and %.1f MB in a walk\n", level.entities,
               level.kinds, outside / 1e6, inside / 1e6);
-  expect(inside <= 3 * outside, "peak for loading in a walk");
+  EXPECT(inside <= 3 * outside);
 }
 
 // A level has about 100,000 components, on many small entities or a few wide ones.

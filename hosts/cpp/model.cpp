@@ -3,8 +3,6 @@
 // start other walks, stop early or throw, and a game's allocator that fails.
 #include <algorithm>
 #include <climits>
-#include <cstdio>
-#include <cstdlib>
 #include <map>
 #include <random>
 #include <set>
@@ -12,29 +10,10 @@
 #include <variant>
 
 #include "ecs.hpp"
+#include "expect.hpp"
 #include "failing.hpp"
 
-#define EXPECT(...) expect((__VA_ARGS__), #__VA_ARGS__, __LINE__)
-
 namespace {
-
-unsigned seed;
-
-void expect(bool holds, const char* condition, int line) {
-  if (holds) return;
-  std::fprintf(stderr, "model.cpp:%d: expected %s, with seed %u\n", line, condition, seed);
-  std::exit(1);
-}
-
-template <class Call>
-std::optional<ecs_Problem> refusal_of(Call call) {
-  try {
-    call();
-  } catch (const ecs::Error& error) {
-    return error.problem();
-  }
-  return std::nullopt;
-}
 
 using Bytes = std::vector<unsigned char>;
 using Entities = std::set<ecs::Entity>;
@@ -131,6 +110,8 @@ struct Escape {};
 
 class Game {
  public:
+  explicit Game(unsigned seed) : rng_(seed) {}
+
   void play(int steps) {
     define();
     spawn();
@@ -416,7 +397,7 @@ class Game {
     }
   }
 
-  std::mt19937 rng_{seed};
+  std::mt19937 rng_;
   ecs::World world_;
   Model model_;
   std::vector<AnyComponent> components_;
@@ -429,5 +410,8 @@ class Game {
 }  // namespace
 
 int main() {
-  for (seed = 0; seed < 40; ++seed) Game().play(740);
+  for (unsigned seed = 0; seed < 40; ++seed) {
+    failure_note = "The game's seed is " + std::to_string(seed) + ".";
+    Game(seed).play(740);
+  }
 }

@@ -1,30 +1,11 @@
 // Tests the library as a game sees it, through ecs.hpp.
-#include <cstdio>
-#include <cstdlib>
 #include <set>
 
 #include "ecs.hpp"
+#include "expect.hpp"
 #include "failing.hpp"
 
-#define EXPECT(...) expect((__VA_ARGS__), #__VA_ARGS__, __LINE__)
-
 namespace {
-
-void expect(bool holds, const char* condition, int line) {
-  if (holds) return;
-  std::fprintf(stderr, "tests.cpp:%d: expected %s\n", line, condition);
-  std::exit(1);
-}
-
-template <class Call>
-bool is_refused(ecs_Problem problem, Call call) {
-  try {
-    call();
-  } catch (const ecs::Error& error) {
-    return error.problem() == problem;
-  }
-  return false;
-}
 
 struct Health { int points; };
 struct alignas(32) Velocity { double x, y, z; };
@@ -76,11 +57,11 @@ void a_component_may_overload_its_address() {
 void a_refusal_is_an_exception() {
   Game game;
   ecs::Entity wolf = game.spawn();
-  EXPECT(is_refused(ecs_Problem_missing_component, [&] { game.set(wolf, game.health, {1}); }));
+  EXPECT(refusal_of([&] { game.set(wolf, game.health, {1}); }) == ecs_Problem_missing_component);
 
   game.destroy(wolf);
   EXPECT(!game.is_alive(wolf) && !game.is_alive(ecs::Entity{}));
-  EXPECT(is_refused(ecs_Problem_dead_entity, [&] { game.add(wolf, game.frozen); }));
+  EXPECT(refusal_of([&] { game.add(wolf, game.frozen); }) == ecs_Problem_dead_entity);
   EXPECT(ecs::Error(ecs_Problem_dead_entity).what() == std::string("the entity isn't alive"));
 }
 
@@ -88,17 +69,8 @@ void another_worlds_component_cannot_overrun_a_value() {
   Game game;
   ecs::Entity wolf = game.spawn_with_health(9);
   ecs::Component<Velocity> foreign = ecs::World().define<Velocity>();
-  EXPECT(is_refused(ecs_Problem_wrong_size, [&] { game.get(wolf, foreign); }));
-  EXPECT(is_refused(ecs_Problem_wrong_size, [&] { game.set(wolf, foreign, {}); }));
-}
-
-void a_component_that_was_never_defined_is_not_the_first_one() {
-  struct Mana { int points; };
-  Game game;
-  ecs::Entity wolf = game.spawn_with_health(9);
-  ecs::Component<Mana> mana{};
-  EXPECT(is_refused(ecs_Problem_unknown_component, [&] { game.add(wolf, mana, {5}); }));
-  EXPECT(game.get(wolf, game.health)->points == 9);
+  EXPECT(refusal_of([&] { game.get(wolf, foreign); }) == ecs_Problem_wrong_size);
+  EXPECT(refusal_of([&] { game.set(wolf, foreign, {}); }) == ecs_Problem_wrong_size);
 }
 
 // The world has a first entity, component, query and watch, for an unset id to be mistaken for.
@@ -111,7 +83,7 @@ void no_call_takes_an_unset_id_for_a_real_one() {
 
   ecs::Component<Health> unset{};
   EXPECT(!game.has(wolf, unset) && !game.get(wolf, unset));
-  auto is_unknown = [](auto call) { return is_refused(ecs_Problem_unknown_component, call); };
+  auto is_unknown = [](auto call) { return refusal_of(call) == ecs_Problem_unknown_component; };
   EXPECT(is_unknown([&] { game.add(wolf, unset); }));
   EXPECT(is_unknown([&] { game.set(wolf, unset, {}); }));
   EXPECT(is_unknown([&] { game.remove(wolf, unset); }));
@@ -128,19 +100,19 @@ void no_call_takes_an_unset_id_for_a_real_one() {
   ecs::Entity nobody{};
   EXPECT(!game.is_alive(nobody) && !game.has(nobody, game.health));
   EXPECT(!game.get(nobody, game.health));
-  EXPECT(is_refused(ecs_Problem_dead_entity, [&] { game.add(nobody, game.health); }));
-  EXPECT(is_refused(ecs_Problem_dead_entity, [&] { game.set(nobody, game.health, {}); }));
-  EXPECT(is_refused(ecs_Problem_dead_entity, [&] { game.remove(nobody, game.health); }));
-  EXPECT(is_refused(ecs_Problem_dead_entity, [&] { game.destroy(nobody); }));
-  EXPECT(is_refused(ecs_Problem_dead_entity, [&] { game.copy(nobody); }));
+  EXPECT(refusal_of([&] { game.add(nobody, game.health); }) == ecs_Problem_dead_entity);
+  EXPECT(refusal_of([&] { game.set(nobody, game.health, {}); }) == ecs_Problem_dead_entity);
+  EXPECT(refusal_of([&] { game.remove(nobody, game.health); }) == ecs_Problem_dead_entity);
+  EXPECT(refusal_of([&] { game.destroy(nobody); }) == ecs_Problem_dead_entity);
+  EXPECT(refusal_of([&] { game.copy(nobody); }) == ecs_Problem_dead_entity);
 
   ecs::Query unmade{};
-  EXPECT(is_refused(ecs_Problem_unknown_query, [&] { game.count(unmade); }));
-  EXPECT(is_refused(ecs_Problem_unknown_query, [&] { game.each(unmade, [](ecs::Entity) {}); }));
-  EXPECT(is_refused(ecs_Problem_unknown_query, [&] { game.drop_query(unmade); }));
+  EXPECT(refusal_of([&] { game.count(unmade); }) == ecs_Problem_unknown_query);
+  EXPECT(refusal_of([&] { game.each(unmade, [](ecs::Entity) {}); }) == ecs_Problem_unknown_query);
+  EXPECT(refusal_of([&] { game.drop_query(unmade); }) == ecs_Problem_unknown_query);
 
-  EXPECT(is_refused(ecs_Problem_unknown_watch, [&] { game.read_watch(ecs::Watch{}); }));
-  EXPECT(is_refused(ecs_Problem_unknown_watch, [&] { game.drop_watch(ecs::Watch{}); }));
+  EXPECT(refusal_of([&] { game.read_watch(ecs::Watch{}); }) == ecs_Problem_unknown_watch);
+  EXPECT(refusal_of([&] { game.drop_watch(ecs::Watch{}); }) == ecs_Problem_unknown_watch);
 
   EXPECT(game.now().count == start.count && game.get(wolf, game.health)->points == 9);
 }
@@ -155,7 +127,7 @@ void a_copy_has_its_own_values() {
   game.destroy(wolf);
   EXPECT(game.get(twin, game.health)->points == 9 && game.get(twin, game.velocity)->z == 3);
   EXPECT(game.has(twin, game.frozen));
-  EXPECT(is_refused(ecs_Problem_dead_entity, [&] { game.copy(wolf); }));
+  EXPECT(refusal_of([&] { game.copy(wolf); }) == ecs_Problem_dead_entity);
 }
 
 void a_query_stays_current() {
@@ -168,7 +140,7 @@ void a_query_stays_current() {
   EXPECT(game.count(active) == 0 && game.count(game.create_query({})) == 1);
 
   game.drop_query(active);
-  EXPECT(is_refused(ecs_Problem_unknown_query, [&] { game.count(active); }));
+  EXPECT(refusal_of([&] { game.count(active); }) == ecs_Problem_unknown_query);
 }
 
 void a_visitor_can_change_the_world() {
@@ -201,13 +173,13 @@ void a_walk_that_is_left_early_still_ends() {
   });
   EXPECT(game.count(all) == 3);
 
-  EXPECT(is_refused(ecs_Problem_dead_entity, [&] {
+  auto refusal = refusal_of([&] {
     game.each(all, [&](ecs::Entity entity) {
       game.destroy(entity);
       game.destroy(ecs::Entity{});
     });
-  }));
-  EXPECT(game.count(all) == 2);
+  });
+  EXPECT(refusal == ecs_Problem_dead_entity && game.count(all) == 2);
 }
 
 void a_walk_finds_what_changed_since_a_tick() {
@@ -239,12 +211,12 @@ void batches_are_read_and_written_whole() {
     std::vector<Velocity> velocities = batch.get(game.velocity);
     for (std::size_t i = 0; i < healths.size(); ++i) healths[i].points += int(velocities[i].x);
     batch.set(game.health, healths);
-    EXPECT(is_refused(ecs_Problem_wrong_size, [&] { batch.set(game.health, {}); }));
+    EXPECT(refusal_of([&] { batch.set(game.health, {}); }) == ecs_Problem_wrong_size);
     kept = batch;
   });
 
   for (int n = 0; n < 10; ++n) EXPECT(game.get(pack[n], game.health)->points == n * 11);
-  EXPECT(is_refused(ecs_Problem_unknown_walk, [&] { kept->get(game.health); }));
+  EXPECT(refusal_of([&] { kept->get(game.health); }) == ecs_Problem_unknown_walk);
 }
 
 void a_watch_reports_who_left_and_entered() {
@@ -261,9 +233,9 @@ void a_watch_reports_who_left_and_entered() {
   EXPECT(second.arrivals == std::vector{lamb});
 
   game.drop_watch(active);
-  EXPECT(is_refused(ecs_Problem_unknown_watch, [&] { game.read_watch(active); }));
-  EXPECT(is_refused(ecs_Problem_changed_in_watch,
-                    [&] { game.create_watch(ecs::Filter().changed(game.health)); }));
+  EXPECT(refusal_of([&] { game.read_watch(active); }) == ecs_Problem_unknown_watch);
+  EXPECT(refusal_of([&] { game.create_watch(ecs::Filter().changed(game.health)); }) ==
+         ecs_Problem_changed_in_watch);
 }
 
 void a_departure_outlives_its_report_and_its_world() {
@@ -282,8 +254,8 @@ void a_departure_outlives_its_report_and_its_world() {
   game.reset();
   EXPECT(departure.entity() == wolf && departure.get(velocity).z == 3);
   departure.get(frozen);
-  EXPECT(is_refused(ecs_Problem_not_required, [&] { departure.get(health); }));
-  EXPECT(is_refused(ecs_Problem_not_required, [&] { departure.get(ecs::Component<Health>{}); }));
+  EXPECT(refusal_of([&] { departure.get(health); }) == ecs_Problem_not_required);
+  EXPECT(refusal_of([&] { departure.get(ecs::Component<Health>{}); }) == ecs_Problem_not_required);
 }
 
 void a_game_can_change_the_world_while_it_goes_through_a_report() {
@@ -331,7 +303,6 @@ int main() {
   a_refusal_is_an_exception();
   another_worlds_component_cannot_overrun_a_value();
   no_call_takes_an_unset_id_for_a_real_one();
-  a_component_that_was_never_defined_is_not_the_first_one();
   a_copy_has_its_own_values();
   a_query_stays_current();
   a_visitor_can_change_the_world();

@@ -8,18 +8,13 @@
 #include <deque>
 
 #include "ecs.hpp"
+#include "expect.hpp"
 
 namespace {
 
 struct Sprite { ecs::Entity owner; };
 
 constexpr std::size_t replaced = 10, small_world = 100;
-
-void check(bool holds, const char* what) {
-  if (holds) return;
-  std::fprintf(stderr, "watch_load: wrong %s\n", what);
-  std::exit(1);
-}
 
 // Returns microseconds. It's the quickest of many frames, so a busy machine makes no difference.
 double frame_time(std::size_t sprites) {
@@ -32,7 +27,7 @@ double frame_time(std::size_t sprites) {
   };
   while (alive.size() < sprites) spawn();
   ecs::Watch drawn = world.create_watch(ecs::Filter().has(sprite));
-  check(world.read_watch(drawn).arrivals.size() == sprites, "first report");
+  EXPECT(world.read_watch(drawn).arrivals.size() == sprites);
 
   double quickest = INFINITY;
   for (int frame = 0; frame < 2000; ++frame) {
@@ -44,9 +39,9 @@ double frame_time(std::size_t sprites) {
     }
 
     ecs::Report report = world.read_watch(drawn);
-    check(report.departures.size() == replaced && report.arrivals.size() == replaced, "report");
+    EXPECT(report.departures.size() == replaced && report.arrivals.size() == replaced);
     for (const ecs::Departure& departure : report.departures) {
-      check(departure.get(sprite).owner == departure.entity(), "bytes");
+      EXPECT(departure.get(sprite).owner == departure.entity());
     }
 
     std::chrono::duration<double, std::micro> spent = std::chrono::steady_clock::now() - start;
@@ -67,5 +62,5 @@ int main(int argc, char** argv) {
   }
 
   double small = frame_time(small_world);
-  check(frame_time(requested) < 5 * small, "time for a frame in the large world");
+  EXPECT(frame_time(requested) < 5 * small);
 }

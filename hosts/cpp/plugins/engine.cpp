@@ -3,25 +3,16 @@
 // Usage: engine PLUGIN one-copy|own-copy
 #include <dlfcn.h>
 
-#include <cstdio>
-#include <cstdlib>
 #include <random>
 #include <string_view>
 
+#include "../expect.hpp"
 #include "calls.hpp"
-
-#define EXPECT(...) expect((__VA_ARGS__), #__VA_ARGS__, __LINE__)
 
 namespace {
 
 const Side* plugin;
 bool has_own_copy;
-
-void expect(bool holds, const char* condition, int line) {
-  if (holds) return;
-  std::fprintf(stderr, "engine.cpp:%d: expected %s\n", line, condition);
-  std::exit(1);
-}
 
 // Whether a call was refused because it came through the wrong copy of the store, as it did.
 bool is_turned_away(const Side& caller, const Answer& answer, const Side& maker = this_side) {
