@@ -115,7 +115,7 @@ These are the best of 60 runs of hosts/cpp/load.cpp on one machine, with 10,000 
 
 A frame that replaces ten sprites and reads a watch takes about 2 microseconds, whether there are 100 sprites or a million (hosts/cpp/watch_load.cpp). Each spawning, copy, destruction, addition and removal is tested against every watch's filter, so drop a watch that's no longer needed.
 
-Copying an entity with five components takes about 110 ns, and spawning one and adding them by hand takes 310 (hosts/cpp/copy_load.cpp). With one component of 64 KB and ten copies in each frame, the two are level, at about 2 microseconds, or 4 in a walk (hosts/cpp/large_copy_load.cpp). Copying is no slower than building by hand, within these limits:
+Copying an entity with five components takes about 110 ns, and spawning one and adding them by hand takes 310 (hosts/cpp/small_copy_load.cpp). With one component of 64 KB and ten copies in each frame, the two are level, at about 2 microseconds, or 4 in a walk (hosts/cpp/large_copy_load.cpp). Copying is no slower than building by hand, within these limits:
 - A large copy is slower if its table has to grow. A hundred copies of 64 KB in each frame took 5 to 25 percent longer than by hand.
 - A million small copies in one walk may take about half as long again as by hand.
 - Copying an entity that has no components may take a few nanoseconds more than `spawn`.

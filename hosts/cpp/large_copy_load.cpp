@@ -1,13 +1,11 @@
 // Times copying an entity that has large components, and checks that it's no slower than spawning
 // one and adding the same values by hand.
-#include <algorithm>
-#include <chrono>
-#include <cmath>
 #include <cstdio>
 #include <cstdlib>
 
 #include "ecs.hpp"
 #include "expect.hpp"
+#include "timing.hpp"
 
 namespace {
 
@@ -35,30 +33,19 @@ bool copying_keeps_up(int kinds, int each_frame, bool is_in_walk) {
   ecs::Entity original = build();
 
   std::vector<ecs::Entity> made(each_frame);
-  auto time_frame = [&](bool is_by_hand) {
-    auto make_all = [&](ecs::Entity) {
-      for (ecs::Entity& one : made) one = is_by_hand ? build() : world.copy(original);
-    };
-    auto start = std::chrono::steady_clock::now();
-    is_in_walk ? world.each(all, make_all) : make_all(original);
-    std::chrono::duration<double, std::micro> spent = std::chrono::steady_clock::now() - start;
-
+  auto [copied, by_hand] = run_race(3000 / each_frame, [&](bool is_by_hand) {
+    double time = time_to_make(world, all, is_in_walk, each_frame, [&](std::size_t n) {
+      made[n] = is_by_hand ? build() : world.copy(original);
+    });
     for (ecs::Entity one : made) world.destroy(one);
-    return spent.count() / each_frame;
-  };
-
-  // These are the quickest of many frames each, so a busy machine makes no difference.
-  double copied = INFINITY, by_hand = INFINITY;
-  for (int frame = 0; frame < 3000 / each_frame; ++frame) {
-    copied = std::min(copied, time_frame(false));
-    by_hand = std::min(by_hand, time_frame(true));
-  }
+    return time;
+  });
 
   // Checking this in each frame would leave the values in the cache, and not the original.
   Blob<size> last = world.get(world.copy(original), components.back()).value();
   EXPECT(std::memcmp(&last, &values.back(), size) == 0);
 
-  std::printf("%d of %zu KB, %d a frame%s: %.2f us to copy, %.2f by hand\n", kinds, size >> 10,
+  std::printf("%d of %zu KB, %d a frame%s: %.0f ns to copy, %.0f by hand\n", kinds, size >> 10,
               each_frame, is_in_walk ? ", in a walk" : "", copied, by_hand);
   return copied <= noise * by_hand;
 }

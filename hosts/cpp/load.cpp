@@ -1,10 +1,10 @@
 // Times each kind of call on a large world, and checks the answers. Usage: load ENTITIES
-#include <chrono>
 #include <cstdio>
 #include <cstdlib>
 
 #include "ecs.hpp"
 #include "expect.hpp"
+#include "timing.hpp"
 
 namespace {
 
@@ -16,10 +16,7 @@ constexpr int kinds = 8;
 
 template <class Work>
 void timed(const char* name, std::size_t entities, Work work) {
-  auto start = std::chrono::steady_clock::now();
-  work();
-  std::chrono::duration<double, std::nano> spent = std::chrono::steady_clock::now() - start;
-  std::printf("%-32s %7.1f ns an entity\n", name, spent.count() / entities);
+  std::printf("%-32s %7.1f ns an entity\n", name, nanoseconds_for(work) / entities);
 }
 
 }  // namespace

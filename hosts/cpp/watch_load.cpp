@@ -1,7 +1,6 @@
 // Times a frame in which ten sprites are replaced and a watch is read, and checks that it takes
 // about as long in a large world as in a small one. Usage: watch_load SPRITES
 #include <algorithm>
-#include <chrono>
 #include <cmath>
 #include <cstdio>
 #include <cstdlib>
@@ -9,6 +8,7 @@
 
 #include "ecs.hpp"
 #include "expect.hpp"
+#include "timing.hpp"
 
 namespace {
 
@@ -29,9 +29,7 @@ double frame_time(std::size_t sprites) {
   ecs::Watch drawn = world.create_watch(ecs::Filter().has(sprite));
   EXPECT(world.read_watch(drawn).arrivals.size() == sprites);
 
-  double quickest = INFINITY;
-  for (int frame = 0; frame < 2000; ++frame) {
-    auto start = std::chrono::steady_clock::now();
+  auto play_frame = [&] {
     for (std::size_t n = 0; n < replaced; ++n) {
       world.destroy(alive.front());
       alive.pop_front();
@@ -43,9 +41,11 @@ double frame_time(std::size_t sprites) {
     for (const ecs::Departure& departure : report.departures) {
       EXPECT(departure.get(sprite).owner == departure.entity());
     }
+  };
 
-    std::chrono::duration<double, std::micro> spent = std::chrono::steady_clock::now() - start;
-    quickest = std::min(quickest, spent.count());
+  double quickest = INFINITY;
+  for (int frame = 0; frame < 2000; ++frame) {
+    quickest = std::min(quickest, nanoseconds_for(play_frame) / 1000);
   }
 
   std::printf("replace %zu of %zu sprites, read a watch: %.1f us\n", replaced, sprites, quickest);

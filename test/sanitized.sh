@@ -31,5 +31,5 @@ dist/load 100000
 compile watch_load
 dist/watch_load 1000000
 
-compile copy_load
-dist/copy_load 2000
+compile small_copy_load
+dist/small_copy_load 2000

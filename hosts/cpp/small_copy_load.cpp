@@ -1,21 +1,18 @@
-// Times copying an entity, and checks that it's no slower than spawning one and adding the same
-// components by hand. Usage: copy_load COPIES
-#include <algorithm>
-#include <chrono>
-#include <cmath>
+// Times copying an entity that has small components, and checks that it's no slower than spawning
+// one and adding the same components by hand. Usage: small_copy_load COPIES
 #include <cstdio>
 #include <cstdlib>
 
 #include "ecs.hpp"
 #include "expect.hpp"
+#include "timing.hpp"
 
 namespace {
 
 struct Label { int kind, padding[3]; };
 
-// Makes each entity like the one before, and returns the nanoseconds that one took. In a walk, that
-// includes applying the queue.
-double time_to_make(std::size_t copies, int kinds, bool is_in_walk, bool is_by_hand) {
+// Each turn has a new world, and makes each entity like the one before.
+double time_turn(std::size_t copies, int kinds, bool is_in_walk, bool is_by_hand) {
   ecs::World world;
   std::vector<ecs::Component<Label>> labels;
   for (int kind = 0; kind < kinds; ++kind) labels.push_back(world.define<Label>());
@@ -26,19 +23,15 @@ double time_to_make(std::size_t copies, int kinds, bool is_in_walk, bool is_by_h
   };
   ecs::Entity latest = build();
   ecs::Query all = world.create_query({});
-  auto make_all = [&](ecs::Entity) {
-    for (std::size_t n = 0; n < copies; ++n) latest = is_by_hand ? build() : world.copy(latest);
-  };
-
-  auto start = std::chrono::steady_clock::now();
-  is_in_walk ? world.each(all, make_all) : make_all(latest);
-  std::chrono::duration<double, std::nano> spent = std::chrono::steady_clock::now() - start;
+  double time = time_to_make(world, all, is_in_walk, copies, [&](std::size_t) {
+    latest = is_by_hand ? build() : world.copy(latest);
+  });
 
   EXPECT(world.count(all) == copies + 1);
   for (int kind = 0; kind < kinds; ++kind) {
     EXPECT(world.get(latest, labels[kind]).value().kind == kind);
   }
-  return spent.count() / copies;
+  return time;
 }
 
 }  // namespace
@@ -46,19 +39,15 @@ double time_to_make(std::size_t copies, int kinds, bool is_in_walk, bool is_by_h
 int main(int argc, char** argv) {
   long copies = argc == 2 ? std::atol(argv[1]) : 0;
   if (copies <= 0) {
-    std::fprintf(stderr, "usage: copy_load COPIES\n");
+    std::fprintf(stderr, "usage: small_copy_load COPIES\n");
     return 2;
   }
 
   for (bool is_in_walk : {false, true}) {
     for (int kinds : {0, 1, 5, 20}) {
-      // These are the quickest of several turns each, so a busy machine makes no difference.
-      double copied = INFINITY, by_hand = INFINITY;
-      for (int turn = 0; turn < 15; ++turn) {
-        copied = std::min(copied, time_to_make(copies, kinds, is_in_walk, false));
-        by_hand = std::min(by_hand, time_to_make(copies, kinds, is_in_walk, true));
-      }
-
+      auto [copied, by_hand] = run_race(15, [&](bool is_by_hand) {
+        return time_turn(copies, kinds, is_in_walk, is_by_hand);
+      });
       std::printf("%d components%s: %.0f ns to copy, %.0f by hand\n", kinds,
                   is_in_walk ? ", in a walk" : "", copied, by_hand);
 
