@@ -1,15 +1,13 @@
-// Keeps each entity in the table for its components, and moves it when it gains or loses one. Every
-// change here takes effect at once.
+// Keeps each entity in the table for its components. Every change here takes effect at once. This
+// file finds, reads and writes an entity's values, and its parts do the rest.
+
+part storage/moves, storage/tidying, storage/lemmas
 
 import ./column { nth_value }
 import ./ids { Entity }
 import ./layouts { Layouts }
 import ./peak { Peak }
 import ./tables { Cell, Component, Run, Shape, Table, max_excess, spare_bytes, times_covered }
-
-// An empty table saves work if its layout comes back, but there's no end of layouts. So empty
-// tables may outnumber the others by this many, which is a megabyte or two.
-const spare_tables = 1024
 
 // The generation says which of an index's entities is there.
 type Location { generation: u32, layout: Size, row: Size }
@@ -275,298 +273,4 @@ pub fn Storage.write_run(edit self, run: Run, component: Component, values: [u8]
   if not @tables[run.layout].write(run, component, values, now) { return false }
   @clock = now
   true
-}
-
-// Stores an entity, and gives it a packed row's components. No stored entity may have its index.
-pub inline fn Storage.insert(
-  edit self,
-  entity: Entity,
-  layout: Size = layouts.bare,
-  values: [u8] = [],
-) {
-  require @locations.get(entity.index) is not some(some(_))
-  require layout < @tables.size and @tables[layout].fits_row(values)
-  claim @holds(entity) and every component: Component {
-    @shows(fate_of((old self).unpack(layout, values, component)), old self, entity, component)
-  }
-
-  claim every other: Entity { other == entity or @keeps(old self, other) }
-
-  row = @tables[layout].entities.size
-  if row == 0 { @occupied_tables += 1 }
-  if layout != layouts.bare { @clock += 1 }
-  @tables[layout].push_packed(entity, values, @clock)
-  @locations.grow_to(Int(entity.index) + 1, none)
-  @locations[entity.index] = Location { generation: entity.generation, layout, row }
-}
-
-// Stores an entity beside another, with the same components. No stored entity may have its index.
-pub fn Storage.insert_copy(edit self, entity: Entity, original: Entity) {
-  require @locations.get(entity.index) is not some(some(_))
-  proved require @holds(original)
-  claim @holds(entity) and every component: Component {
-    @shows(fate_of((old self).cell(original, component)?.bytes), old self, entity, component)
-  }
-
-  claim every other: Entity { other == entity or @keeps(old self, other) }
-
-  at = @locate(original) else panic("only a stored entity is copied")
-  row = @tables[at.layout].entities.size
-  if at.layout != layouts.bare { @clock += 1 }
-  @tables[at.layout].push_copy(entity, at.row, @clock)
-  @locations.grow_to(Int(entity.index) + 1, none)
-  @locations[entity.index] = Location { ..at, generation: entity.generation, row }
-}
-
-// This and the next two do nothing to an entity that isn't stored.
-pub fn Storage.erase(edit self, entity: Entity) {
-  claim not @holds(entity)
-  claim every other: Entity { other == entity or @keeps(old self, other) }
-
-  at = @locate(entity) else return
-  vacate(edit @tables[at.layout], edit @locations, edit @excess, at)
-  if @tables[at.layout].entities.is_empty() { @occupied_tables -= 1 }
-  @locations[entity.index] = none
-}
-
-// Gives an entity a component, or overwrites the one that it has.
-pub fn Storage.add(edit self, entity: Entity, component: Component, value: [u8]) {
-  require @widths.get(component.index) == value.size
-  claim if @holds(entity) { @shows(:written(value), old self, entity, component) }
-  claim @differs_only_in(old self, entity, component)
-
-  if not @write(entity, component, value) { @toggle(entity, component, value) }
-}
-
-pub fn Storage.remove(edit self, entity: Entity, component: Component) {
-  claim @cell(entity, component) is none
-  claim @differs_only_in(old self, entity, component)
-
-  if @get(entity, component) is not none { @toggle(entity, component, []) }
-}
-
-// Moves an entity to the table that differs from its own by one component. If it gains that
-// component, `added` is the value.
-fn Storage.toggle(edit self, entity: Entity, component: Component, added: [u8]) {
-  proved require @cell(entity, component) is not none or @widths.get(component.index) == added.size
-  claim if (old self).cell(entity, component) is not none {
-    @cell(entity, component) is none
-  } else if @holds(entity) {
-    @shows(:written(added), old self, entity, component)
-  }
-
-  claim @differs_only_in(old self, entity, component)
-
-  from = @locate(entity) else return
-  layout = @neighbor(from.layout, component)
-  row = @tables[layout].entities.size
-  if row == 0 { @occupied_tables += 1 }
-  @clock += 1
-  @tables.edit_two(from.layout, layout, (edit source, edit target) => {
-    target.push_from(source, from.row, added, @clock)
-  })
-
-  vacate(edit @tables[from.layout], edit @locations, edit @excess, from)
-  if @tables[from.layout].entities.is_empty() { @occupied_tables -= 1 }
-  @locations[entity.index] = Location { ..from, layout, row }
-}
-
-// Finds the layout that differs by one component, and makes its table if it's new.
-inline fn Storage.neighbor(edit self, from: Size, component: Component) -> Size {
-  proved require from < @tables.size and component.index < @widths.size
-  claim result < @tables.size
-    and layouts.differ_by(@tables[from].components, @tables[result].components, component)
-
-  layout = @layouts.toggle(from, component)
-  if layout == @tables.size { @tables.push(Table.new(@layouts.all[layout], @widths)) }
-  layout
-}
-
-pub fn Storage.is_untidy(self) -> Bool { @has_too_many_tables() or @has_too_much_excess() }
-
-fn Storage.has_too_many_tables(self) -> Bool {
-  @tables.size - @occupied_tables > @occupied_tables + spare_tables
-}
-
-fn Storage.has_too_much_excess(self) -> Bool { @excess > max_excess }
-
-// Trims or drops the next table, if that would help. It goes round them in turn, so that a new one
-// isn't the first to go. If it drops one, it moves the last table into its place, which it returns.
-pub fn Storage.tidy_next(edit self) -> Size? {
-  claim @tables.size == old @tables.size - Int(result is not none)
-  claim every layout, stored in @tables {
-    layout == result or stored.components == (old @tables)[layout].components
-  }
-
-  claim @clock == old @clock and @widths == old @widths
-  claim every entity: Entity { @keeps(old self, entity) }
-
-  layout = if @last_tidied + 1 < @tables.size { @last_tidied + 1 } else { layouts.bare }
-  @last_tidied = layout
-  if @has_too_much_excess() { @trim_table(layout) }
-  if layout == layouts.bare or not @tables[layout].entities.is_empty() { return none }
-
-  is_too_wide = @has_too_much_excess() and @tables[layout].excess > 0
-  if not is_too_wide and not @has_too_many_tables() { return none }
-  @drop_table(layout)
-  layout
-}
-
-// Roughly how many bytes the tables hold and have no use for.
-pub fn Storage.clutter(self) -> i128 {
-  @excess + i128(@tables.size - @occupied_tables) * spare_bytes
-}
-
-// A sweep visits every table, so it waits until there's much more clutter than the last one left.
-pub fn Storage.is_due_for_sweep(self, left: i128) -> Bool {
-  @clutter() - max_excess - i128(@occupied_tables) * spare_bytes > left
-}
-
-// Tidies all that it can without renumbering the first `pinned` tables. So it only trims those, and
-// drops any later one that's empty.
-pub fn Storage.sweep(edit self, pinned: Size) {
-  proved require layouts.bare < pinned <= @tables.size
-  claim every layout in 0..pinned { @shape(layout) == (old self).shape(layout) }
-  claim @clock == old @clock and @widths == old @widths
-  claim every entity: Entity { @keeps(old self, entity) }
-
-  for layout in reverse 0..@tables.size {
-    if layout >= pinned and @tables[layout].entities.is_empty() {
-      @drop_table(layout)
-    } else {
-      @trim_table(layout)
-    }
-  }
-}
-
-fn Storage.trim_table(edit self, layout: Size) {
-  proved require layout < @tables.size
-  claim @tables.size == old @tables.size and @keeps_shapes(old self)
-  claim every entity: Entity { @keeps(old self, entity) }
-
-  @excess -= @tables[layout].excess
-  @tables[layout].trim()
-  @excess += @tables[layout].excess
-}
-
-// Drops an empty table, and moves the last table into its place.
-fn Storage.drop_table(edit self, layout: Size) {
-  proved require layouts.bare < layout < @tables.size and @tables[layout].entities.is_empty()
-  claim @tables.size == old @tables.size - 1
-  claim every kept in 0..@tables.size { kept == layout or @shape(kept) == (old self).shape(kept) }
-  claim every entity: Entity { @keeps(old self, entity) }
-
-  @excess -= @tables[layout].excess
-  @layouts.swap_remove(layout)
-  @tables.swap_remove(layout)
-  if layout < @tables.size { relocate(@tables[layout].entities, layout, edit @locations) }
-  if @peak.should_shrink(@tables.size) { @tables.shrink_to_fit() }
-}
-
-// Records that a table's entities are in the same rows, under its new number.
-fn relocate(entities: [Entity], layout: Size, edit locations: [Location?]) {
-  proved require every row, entity in entities {
-    locations.get(entity.index) is some(some(at))
-      and at.row == row
-      and at.generation == entity.generation
-  }
-
-  claim every row, entity in entities {
-    locations[entity.index] == Location { generation: entity.generation, layout, row }
-  }
-
-  claim every index, location in locations {
-    location == (old locations)[index] or any entity in entities { entity.index == index }
-  }
-
-  for row, entity in entities {
-    locations[entity.index] = Location { generation: entity.generation, layout, row }
-  }
-}
-
-// Removes a row, and records where the table's last entity went.
-inline fn vacate(edit source: Table, edit locations: [Location?], edit excess: i128, at: Location) {
-  proved require at.row < source.entities.size and 0 <= excess < 1 << 100
-  proved require every entity in source.entities { entity.index < locations.size }
-
-  moved = source.entities[source.entities.size - 1]
-  before = source.excess
-  source.swap_remove(at.row)
-  excess += source.excess - before
-  locations[moved.index] = Location { ..at, generation: moved.generation }
-}
-
-// Two entities share a table exactly if they have the same components.
-pub proof fn Storage.packs_alike_together(self, a: Entity, b: Entity) {
-  spec are_alike = every component: Component {
-    (@cell(a, component) is none) == (@cell(b, component) is none)
-  }
-
-  require @holds(a), @holds(b)
-
-  claim are_alike == any stored in @tables { stored.entities.has(a) and stored.entities.has(b) }
-
-  if are_alike and @locate(a) is some(first) and @locate(b) is some(second) {
-    @layouts.are_distinct(first.layout, second.layout)
-  }
-}
-
-// The entities that are stored are those in the tables, and each has its table's components.
-pub proof fn Storage.is_its_tables(self) {
-  claim every entity: Entity {
-    @holds(entity) == any stored in @tables { stored.entities.has(entity) }
-  }
-
-  claim every stored in @tables {
-    every entity in stored.entities {
-      every component: Component {
-        stored.components.has(component) == (@cell(entity, component) is not none)
-      }
-    }
-  }
-}
-
-// An entity appears once for each run that includes its own row, since it's in no other.
-pub proof fn Storage.listed_as_covered(self, runs: [Run]) {
-  require every run in runs { run.is_inside(@tables) }
-  claim every entity: Entity {
-    @times_listed(runs, entity)
-      == if @locate(entity) is some(at) { times_covered(runs, at.layout, at.row) } else { 0 }
-  }
-
-  if runs.last() is some(run) {
-    @listed_as_covered(runs[..runs.size - 1])
-    @counted_in_rows(run.layout, run.start, run.end)
-  }
-}
-
-proof fn Storage.counted_in_rows(self, layout: Int, start: Int, end: Int) {
-  require 0 <= layout < @tables.size, 0 <= start <= end <= @tables[layout].entities.size
-  claim every entity: Entity {
-    @tables[layout].entities[start..end].count_of(entity)
-      == Int(@locate(entity) is some(at) and at.layout == layout and start <= at.row < end)
-  }
-
-  if start < end { @counted_in_rows(layout, start, end - 1) }
-}
-
-// If the runs list the same entities as a list does, their sizes add up to its size.
-pub proof fn Storage.sizes_add_up(self, runs: [Run], entities: [Entity]) {
-  require every run in runs { run.is_inside(@tables) }
-  require every entity: Entity { @times_listed(runs, entity) == entities.count_of(entity) }
-  claim runs.sum(run => run.size()) == entities.size
-
-  @listed_end_to_end(runs)
-  permutation_size(runs.flat_map(run => @entities_in(run)), entities)
-}
-
-proof fn Storage.listed_end_to_end(self, runs: [Run]) {
-  spec listed = runs.flat_map(run => @entities_in(run))
-
-  require every run in runs { run.is_inside(@tables) }
-
-  claim listed.size == runs.sum(run => run.size())
-  claim every entity: Entity { listed.count_of(entity) == @times_listed(runs, entity) }
-
-  if not runs.is_empty() { @listed_end_to_end(runs[..runs.size - 1]) }
 }

@@ -1,0 +1,109 @@
+// Trims tables that have too much room, and drops those that are empty.
+
+part of storage
+
+// An empty table saves work if its layout comes back, but there's no end of layouts. So empty
+// tables may outnumber the others by this many, which is a megabyte or two.
+const spare_tables = 1024
+
+pub fn Storage.is_untidy(self) -> Bool { @has_too_many_tables() or @has_too_much_excess() }
+
+fn Storage.has_too_many_tables(self) -> Bool {
+  @tables.size - @occupied_tables > @occupied_tables + spare_tables
+}
+
+fn Storage.has_too_much_excess(self) -> Bool { @excess > max_excess }
+
+// Trims or drops the next table, if that would help. It goes round them in turn, so that a new one
+// isn't the first to go. If it drops one, it moves the last table into its place, which it returns.
+pub fn Storage.tidy_next(edit self) -> Size? {
+  claim @tables.size == old @tables.size - Int(result is not none)
+  claim every layout, stored in @tables {
+    layout == result or stored.components == (old @tables)[layout].components
+  }
+
+  claim @clock == old @clock and @widths == old @widths
+  claim every entity: Entity { @keeps(old self, entity) }
+
+  layout = if @last_tidied + 1 < @tables.size { @last_tidied + 1 } else { layouts.bare }
+  @last_tidied = layout
+  if @has_too_much_excess() { @trim_table(layout) }
+  if layout == layouts.bare or not @tables[layout].entities.is_empty() { return none }
+
+  is_too_wide = @has_too_much_excess() and @tables[layout].excess > 0
+  if not is_too_wide and not @has_too_many_tables() { return none }
+  @drop_table(layout)
+  layout
+}
+
+// Roughly how many bytes the tables hold and have no use for.
+pub fn Storage.clutter(self) -> i128 {
+  @excess + i128(@tables.size - @occupied_tables) * spare_bytes
+}
+
+// A sweep visits every table, so it waits until there's much more clutter than the last one left.
+pub fn Storage.is_due_for_sweep(self, left: i128) -> Bool {
+  @clutter() - max_excess - i128(@occupied_tables) * spare_bytes > left
+}
+
+// Tidies all that it can without renumbering the first `pinned` tables. So it only trims those, and
+// drops any later one that's empty.
+pub fn Storage.sweep(edit self, pinned: Size) {
+  proved require layouts.bare < pinned <= @tables.size
+  claim every layout in 0..pinned { @shape(layout) == (old self).shape(layout) }
+  claim @clock == old @clock and @widths == old @widths
+  claim every entity: Entity { @keeps(old self, entity) }
+
+  for layout in reverse 0..@tables.size {
+    if layout >= pinned and @tables[layout].entities.is_empty() {
+      @drop_table(layout)
+    } else {
+      @trim_table(layout)
+    }
+  }
+}
+
+fn Storage.trim_table(edit self, layout: Size) {
+  proved require layout < @tables.size
+  claim @tables.size == old @tables.size and @keeps_shapes(old self)
+  claim every entity: Entity { @keeps(old self, entity) }
+
+  @excess -= @tables[layout].excess
+  @tables[layout].trim()
+  @excess += @tables[layout].excess
+}
+
+// Drops an empty table, and moves the last table into its place.
+fn Storage.drop_table(edit self, layout: Size) {
+  proved require layouts.bare < layout < @tables.size and @tables[layout].entities.is_empty()
+  claim @tables.size == old @tables.size - 1
+  claim every kept in 0..@tables.size { kept == layout or @shape(kept) == (old self).shape(kept) }
+  claim every entity: Entity { @keeps(old self, entity) }
+
+  @excess -= @tables[layout].excess
+  @layouts.swap_remove(layout)
+  @tables.swap_remove(layout)
+  if layout < @tables.size { relocate(@tables[layout].entities, layout, edit @locations) }
+  if @peak.should_shrink(@tables.size) { @tables.shrink_to_fit() }
+}
+
+// Records that a table's entities are in the same rows, under its new number.
+fn relocate(entities: [Entity], layout: Size, edit locations: [Location?]) {
+  proved require every row, entity in entities {
+    locations.get(entity.index) is some(some(at))
+      and at.row == row
+      and at.generation == entity.generation
+  }
+
+  claim every row, entity in entities {
+    locations[entity.index] == Location { generation: entity.generation, layout, row }
+  }
+
+  claim every index, location in locations {
+    location == (old locations)[index] or any entity in entities { entity.index == index }
+  }
+
+  for row, entity in entities {
+    locations[entity.index] = Location { generation: entity.generation, layout, row }
+  }
+}
