@@ -8,12 +8,13 @@
 // store/.
 must only panic explicitly
 
-import ./store/changes { Change, Queue }
+import ./store/changes { Change }
 import ./store/column { nth_value }
 import ./store/ids { Entity, Ids }
 import ./store/layouts
 import ./store/peak { Peak }
 import ./store/queries { Filter, Standing, finds_alike }
+import ./store/queue { Queue }
 import ./store/seal { Seal }
 import ./store/storage { Storage }
 import ./store/tables { Component, Run, Table }
