@@ -12,7 +12,7 @@ import ./store/changes { Change }
 import ./store/column { nth_value }
 import ./store/ids { Entity, Ids }
 import ./store/layouts
-import ./store/peak { Peak }
+import ./store/room { ShrinkingMap }
 import ./store/queries { Filter, Standing, finds_alike }
 import ./store/queue { Queue }
 import ./store/seal { Seal }
@@ -64,14 +64,11 @@ pub type World {
   seal: Seal,  // This comes first, so that another version of the library finds it too.
   ids: Ids,
   storage: Storage,
-  queries: Map<Query, Standing> = Map(),
-  walks: Map<Walk, List<Run>> = Map(),
-  watchers: Map<Watch, Watcher> = Map(),
+  queries: ShrinkingMap<Query, Standing> = ShrinkingMap.new(),
+  walks: ShrinkingMap<Walk, List<Run>> = ShrinkingMap.new(),
+  watchers: ShrinkingMap<Watch, Watcher> = ShrinkingMap.new(),
   queue: Queue,
   last_serial: Int = 0,
-  query_peak: Peak = Peak.new(),
-  walk_peak: Peak = Peak.new(),
-  watch_peak: Peak = Peak.new(),
 }
   // A call that's refused changes nothing.
   claim every pub method {
@@ -97,11 +94,11 @@ pub type World {
   claim every entry in @queue.entries { @ids.is_alive(entry.change.entity) }
   claim @queue.fits(@storage)
   // What a standing query remembers is never stale.
-  claim every _, standing in @queries { standing.agrees_with(@storage.tables) }
+  claim every _, standing in @queries.items { standing.agrees_with(@storage.tables) }
   // A query keeps the filter that it was made with.
-  claim every query, _ in @queries { query.serial <= @last_serial }
+  claim every query, _ in @queries.items { query.serial <= @last_serial }
   claim every pub method {
-    every query, standing in old @queries {
+    every query, standing in old @queries.items {
       if @queries.get(query) is some(kept) { kept.filter == standing.filter }
     }
   }
@@ -142,12 +139,12 @@ pub type World {
     }
   }
   // An open walk's batches never change.
-  claim every walk, _ in @walks { walk.serial <= @last_serial }
-  claim every _, runs in @walks {
+  claim every walk, _ in @walks.items { walk.serial <= @last_serial }
+  claim every _, runs in @walks.items {
     every run in runs { run.is_inside(@storage.tables) }
   }
   claim every pub method {
-    every walk, runs in old @walks {
+    every walk, runs in old @walks.items {
       if @walks.has(walk) {
         @walks.get(walk) == runs
           and every run in runs { @storage.entities_in(run) == (old @storage).entities_in(run) }
@@ -165,7 +162,7 @@ pub type World {
     }
   }
   // A watch is never stale. It keeps its filter, and only a read changes whom it has reported.
-  claim every watch, watcher in @watchers {
+  claim every watch, watcher in @watchers.items {
     watch.serial <= @last_serial and watcher.agrees_with(@storage)
   }
   claim every pub method except [read_watch] { @watches_follow(old self) }
@@ -272,7 +269,7 @@ export fn World.spawn(edit self) -> Entity fails Problem {
   entity = @ids.issue() else fail :out_of_ids
   change = Change { entity, action: :spawn(layouts.bare) }
   if @walks.is_empty() {
-    announce(change, @storage, edit @watchers)
+    announce(change, @storage, edit @watchers.items)
 
     // allow(slow-guard): The size check adds up one table's few widths. The thorough tests need it,
     // since they call `insert` with bytes of the wrong size.
@@ -326,7 +323,7 @@ export fn World.copy(edit self, original: Entity) -> Entity fails Problem {
   entity = @ids.issue() else fail :out_of_ids
   if @walks.is_empty() and @storage.layout_of(original) is some(layout) {
     change = Change { entity, action: :spawn(layout) }
-    announce(change, @storage, edit @watchers)
+    announce(change, @storage, edit @watchers.items)
     @storage.insert_copy(entity, original)
     prove change.foretells(@storage, old @storage)
   } else {
@@ -438,7 +435,7 @@ export fn World.create_query(edit self, filter: Filter) -> Query fails Problem {
   @check_ours()
   for component in filter.has + filter.lacks + filter.changed { @check_defined(component) }
   query = Query { serial: @next_serial() }
-  @queries[query] = Standing.new(filter)
+  @queries.items[query] = Standing.new(filter)
   query
 }
 
@@ -450,21 +447,21 @@ export fn World.drop_query(edit self, query: Query) fails Problem {
   }
 
   @check_ours()
-  if @queries.swap_remove(query) is none { fail :unknown_query }
-  if @query_peak.should_shrink(@queries.size) { @queries.shrink_to_fit() }
+  if not @queries.remove(query) { fail :unknown_query }
 }
 
 // Returns how many entities match a query. `since` only matters if its filter has `changed`.
 export fn World.count(edit self, query: Query, since: Tick) -> Int fails Problem {
   claim succeeds == (@is_ours() and (old @queries).has(query))
   claim if succeeds {
-    result == @ids.living().count(entity => @matches(entity, (old @queries)[query].filter, since))
+    result
+      == @ids.living().count(entity => @matches(entity, (old @queries).items[query].filter, since))
   }
 
   @check_ours()
   runs = @matching_runs(query, since)
   spec matching =
-    @ids.living().filter(entity => @matches(entity, (old @queries)[query].filter, since))
+    @ids.living().filter(entity => @matches(entity, (old @queries).items[query].filter, since))
   proof @storage.sizes_add_up(runs, matching)
   runs.sum(run => run.size())
 }
@@ -482,14 +479,14 @@ export fn World.begin_walk(edit self, query: Query, since: Tick) -> Walk fails P
   claim if succeeds {
     @walks.get(result) is some(runs) and runs.size == result.batch_count and every entity: Entity {
       @storage.times_listed(runs, entity)
-        == Int((old self).matches(entity, (old @queries)[query].filter, since))
+        == Int((old self).matches(entity, (old @queries).items[query].filter, since))
     }
   }
 
   @check_ours()
   runs = @matching_runs(query, since)
   walk = Walk { serial: @next_serial(), batch_count: runs.size }
-  @walks[walk] = runs
+  @walks.items[walk] = runs
   walk
 }
 
@@ -595,7 +592,7 @@ export fn World.end_walk(edit self, walk: Walk) fails Problem {
   }
 
   // Each queued change counts for a watch, even if a later one undoes it.
-  claim every watch, watcher in @watchers {
+  claim every watch, watcher in @watchers.items {
     (old @watchers).get(watch) is some(before) and every entity: Entity {
       is_ejected =
         @walks.is_empty() and (old @queue).ejects(old @queue.entries.size, entity, before.filter)
@@ -604,7 +601,7 @@ export fn World.end_walk(edit self, walk: Walk) fails Problem {
     }
   }
 
-  claim every watch, watcher in @watchers {
+  claim every watch, watcher in @watchers.items {
     (old @watchers).get(watch) is some(before)
       and watcher.keeps_partings(before)
       and (not @walks.is_empty()
@@ -612,12 +609,11 @@ export fn World.end_walk(edit self, walk: Walk) fails Problem {
   }
 
   @check_ours()
-  if @walks.swap_remove(walk) is none { fail :unknown_walk }
-  if @walk_peak.should_shrink(@walks.size) { @walks.shrink_to_fit() }
+  if not @walks.remove(walk) { fail :unknown_walk }
   if not @walks.is_empty() { return }
 
-  replace(edit @queue, Queue.new()).apply(edit @ids, edit @storage, edit @watchers)
-  tidy(edit @storage, edit @queries)
+  replace(edit @queue, Queue.new()).apply(edit @ids, edit @storage, edit @watchers.items)
+  tidy(edit @storage, edit @queries.items)
 }
 
 // Makes a watch, which keeps track of who enters and leaves a filter until it's dropped.
@@ -642,7 +638,7 @@ export fn World.create_watch(edit self, filter: Filter) -> Watch fails Problem {
   if not filter.changed.is_empty() { fail :changed_in_watch }
   for component in filter.has + filter.lacks { @check_defined(component) }
   watch = Watch { serial: @next_serial() }
-  @watchers[watch] = Watcher.new(filter, @storage)
+  @watchers.items[watch] = Watcher.new(filter, @storage)
   watch
 }
 
@@ -652,8 +648,7 @@ export fn World.drop_watch(edit self, watch: Watch) fails Problem {
   claim (fails or not @watchers.has(watch)) and @keeps_watches_but(old self, watch)
 
   @check_ours()
-  if @watchers.swap_remove(watch) is none { fail :unknown_watch }
-  if @watch_peak.should_shrink(@watchers.size) { @watchers.shrink_to_fit() }
+  if not @watchers.remove(watch) { fail :unknown_watch }
 }
 
 // Returns the size of the report that a read would give now. A game can then allocate what it needs
@@ -752,14 +747,14 @@ spec fn World.keeps(self, before: World, entity: Entity) -> Bool {
 
 // Whether each watch has its filter still, and has reported the same entities.
 spec fn World.watches_follow(self, before: World) -> Bool {
-  every watch, was in before.watchers {
+  every watch, was in before.watchers.items {
     if @watchers.get(watch) is some(kept) { kept.follows(@storage, was, before.storage) }
   }
 }
 
 // Whether those that have stayed in each watch are just those that had before, and still match.
 spec fn World.keeps_stayers_that_match(self, before: World) -> Bool {
-  every watch, was in before.watchers {
+  every watch, was in before.watchers.items {
     if @watchers.get(watch) is some(kept) {
       every entity: Entity {
         kept.has_stayed(@storage, entity)
@@ -770,7 +765,7 @@ spec fn World.keeps_stayers_that_match(self, before: World) -> Bool {
 }
 
 spec fn World.records_partings(self, before: World) -> Bool {
-  every watch, was in before.watchers {
+  every watch, was in before.watchers.items {
     if @watchers.get(watch) is some(kept) {
       kept.keeps_partings(was) and kept.took_partings(was, before.storage)
     }
@@ -804,8 +799,8 @@ inline fn World.request(edit self, change: Change, value: [u8]) {
   }
 
   if @walks.is_empty() {
-    change.apply(value, edit @ids, edit @storage, edit @watchers)
-    tidy(edit @storage, edit @queries)
+    change.apply(value, edit @ids, edit @storage, edit @watchers.items)
+    tidy(edit @storage, edit @queries.items)
   } else {
     @queue.push(change, value)
   }
@@ -850,7 +845,7 @@ fn World.matching_runs(edit self, query: Query, since: Tick) -> List<Run> fails 
   claim if succeeds {
     every entity: Entity {
       @storage.times_listed(result, entity)
-        == Int((old self).matches(entity, (old @queries)[query].filter, since))
+        == Int((old self).matches(entity, (old @queries).items[query].filter, since))
     }
   } by {
     @storage.listed_as_covered(result)

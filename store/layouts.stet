@@ -1,6 +1,6 @@
 // Numbers the sets of components that have a table. Such a set is a layout.
 
-import ./peak { Peak }
+import ./room { ListPeak }
 import ./tables { Component }
 
 // The number of the layout that has no components.
@@ -12,7 +12,7 @@ pub type Layouts {
   pub readonly all: List<List<Component>>,
   numbers: Map<List<Component>, Size>,
   neighbors: Map<(Size, Component), Size> = Map(),
-  peak: Peak = Peak.new(),
+  peak: ListPeak = ListPeak.new(),
 }
   claim @all.size > 0 and @all[bare].is_empty()
   claim every layout in @all { is_in_order(layout) }

@@ -2,7 +2,7 @@
 
 import bitset { BitSet }
 import ./ids { Entity }
-import ./peak { Peak }
+import ./room { ListPeak }
 import ./storage { Storage }
 import ./tables { Component, Run, Table, times_covered }
 
@@ -49,7 +49,7 @@ pub type Standing {
   pub readonly filter: Filter,
   layouts: BitSet = BitSet.new(),
   tested: Size = 0,
-  peak: Peak = Peak.new(),
+  peak: ListPeak = ListPeak.new(),
 }
   claim every layout: Int {
     if @layouts.has(layout) { layout < @tested }

@@ -6,7 +6,7 @@ part storage/moves, storage/tidying, storage/lemmas
 import ./column { nth_value }
 import ./ids { Entity }
 import ./layouts { Layouts }
-import ./peak { Peak }
+import ./room { ListPeak }
 import ./tables { Cell, Component, Run, Shape, Table, max_excess, spare_bytes, times_covered }
 
 // The generation says which of an index's entities is there.
@@ -23,7 +23,7 @@ pub type Storage {
   occupied_tables: Size = 0,
   excess: i128 = 0,
   last_tidied: Size = 0,
-  peak: Peak = Peak.new(),
+  peak: ListPeak = ListPeak.new(),
 }
   claim @excess == @tables.sum(stored => stored.excess)
   claim @occupied_tables == @tables.count(stored => not stored.entities.is_empty())

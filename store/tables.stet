@@ -3,6 +3,7 @@
 
 import ./column { Column, nth_value }
 import ./ids { Entity }
+import ./room { RowPeak, spare_rows }
 
 // A kind of component, such as health or velocity.
 pub data Component { index: u32 }
@@ -21,9 +22,6 @@ pub spec fn times_covered(runs: [Run], layout: Int, row: Int) -> Int {
   runs.count(run => run.layout == layout and run.start <= row < run.end)
 }
 
-// Room for this few rows is likely to be used again, so a table doesn't give it back until asked.
-const spare_rows = 16
-
 // Any table may keep this many bytes that it has no use for. The rest is its excess.
 pub const spare_bytes = 2048
 
@@ -39,15 +37,14 @@ pub type Bulk = Int where 0 <= it <= max_bulk
 const column_bytes = 128
 const stamp_bytes = 8
 
-// `components` names the columns. It's a list of its own so that searching it is quick. `peak_rows`
-// stands for how much room the lists have. It and `excess` are brought up to date when a row is
-// removed, so that adding one costs nothing.
+// `components` names the columns. It's a list of its own so that searching it is quick. `peak` and
+// `excess` are only brought up to date when a row is removed, so that adding one costs nothing.
 pub type Table {
   pub readonly components: List<Component>,
   pub readonly entities: List<Entity> = [],
   columns: List<Column>,
   row_bytes: Bulk,
-  peak_rows: Size = 0,
+  peak: RowPeak = RowPeak.new(),
   pub readonly excess: Bulk = 0,
 }
   claim @columns.size == @components.size
@@ -325,11 +322,11 @@ pub fn Table.swap_remove(edit self, row: Size) {
       and every component: Component { @cell(kept, component) == (old self).cell(was, component) }
   }
 
-  @peak_rows = max(@peak_rows, @entities.size)
+  @peak.record(@entities.size)
   for edit column in @columns { column.swap_remove(row) }
   @entities.swap_remove(row)
 
-  if @peak_rows > spare_rows and @is_sparse() { @shrink_to_fit() }
+  if @peak.should_shrink(@entities.size) { @shrink_to_fit() }
   @excess = @measure_excess()
 }
 
@@ -339,17 +336,14 @@ pub fn Table.trim(edit self) {
   claim @holds_the_same(old self)
 
   if @excess == 0 { return }
-  if @is_sparse() { @shrink_to_fit() }
+  if @peak.is_sparse(@entities.size) { @shrink_to_fit() }
   @excess = @measure_excess()
 }
 
-// Shrinking copies the rows that are left, so it waits until three times as many have gone.
-fn Table.is_sparse(self) -> Bool { @entities.size <= @peak_rows / 4 }
-
 inline fn Table.measure_excess(self) -> Bulk {
-  if not @is_sparse() or @peak_rows > spare_rows { return 0 }
+  if not @peak.is_sparse(@entities.size) or @peak.most > spare_rows { return 0 }
 
-  for_rows = (@peak_rows - @entities.size) * @row_bytes
+  for_rows = (@peak.most - @entities.size) * @row_bytes
   for_columns = if @entities.is_empty() { @columns.size * column_bytes } else { 0 }
   (for_rows + for_columns - spare_bytes).clamp(0, max_bulk)
 }
@@ -357,9 +351,9 @@ inline fn Table.measure_excess(self) -> Bulk {
 // Gives back the room that a crowd has left behind.
 fn Table.shrink_to_fit(edit self) {
   claim @holds_the_same(old self) and @shape() == (old self).shape()
-  claim @peak_rows == @entities.size and @excess == old @excess
+  claim @peak.most == @entities.size and @excess == old @excess
 
   for edit column in @columns { column.shrink_to_fit() }
   @entities.shrink_to_fit()
-  @peak_rows = @entities.size
+  @peak.reset(@entities.size)
 }
