@@ -13,7 +13,7 @@ import ./store/column { nth_value }
 import ./store/ids { Entity, Ids }
 import ./store/layouts
 import ./store/room { ShrinkingMap }
-import ./store/queries { Filter, Standing, finds_alike }
+import ./store/queries { Filter, Query, Standing, finds_alike }
 import ./store/queue { Queue }
 import ./store/seal { Seal }
 import ./store/storage { Storage }
@@ -41,9 +41,6 @@ export fn describe(problem: Problem) -> Str { problem.message }
 
 // A moment in a world's history, from `now`. Everything has changed since tick 0.
 pub data Tick { count: Int }
-
-// A standing query, from `create_query`.
-pub data Query { serial: Int }
 
 // An open walk. Its entities come in batches, which are numbered from 0, and are never empty.
 pub data Walk { serial: Int, batch_count: Int }
@@ -613,7 +610,7 @@ export fn World.end_walk(edit self, walk: Walk) fails Problem {
   if not @walks.is_empty() { return }
 
   replace(edit @queue, Queue.new()).apply(edit @ids, edit @storage, edit @watchers.items)
-  tidy(edit @storage, edit @queries.items)
+  @storage.tidy(edit @queries.items)
 }
 
 // Makes a watch, which keeps track of who enters and leaves a filter until it's dropped.
@@ -800,30 +797,9 @@ inline fn World.request(edit self, change: Change, value: [u8]) {
 
   if @walks.is_empty() {
     change.apply(value, edit @ids, edit @storage, edit @watchers.items)
-    tidy(edit @storage, edit @queries.items)
+    @storage.tidy(edit @queries.items)
   } else {
     @queue.push(change, value)
-  }
-}
-
-// Trims and drops just enough tables, so that no one call has a backlog to clear. This renumbers
-// others, so no walk may be open.
-inline fn tidy(edit storage: Storage, edit queries: Map<Query, Standing>) {
-  proved require every _, standing in queries { standing.agrees_with(storage.tables) }
-  claim not storage.is_untidy()
-  claim storage.clock == (old storage).clock and storage.widths == (old storage).widths
-  claim every entity: Entity { storage.keeps(old storage, entity) }
-  claim finds_alike(storage, old storage)
-  claim every _, standing in queries { standing.agrees_with(storage.tables) }
-  claim every query: Query {
-    queries.get(query)?.filter == (old queries).get(query)?.filter
-  }
-
-  while storage.is_untidy() {
-    invariant every _, standing in queries { standing.agrees_with(storage.tables) }
-
-    dropped = storage.tidy_next() else continue
-    for _, edit standing in queries { standing.follow_drop(storage.tables, dropped) }
   }
 }
 

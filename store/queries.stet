@@ -6,6 +6,9 @@ import ./room { ListPeak }
 import ./storage { Storage }
 import ./tables { Component, Run, Table, times_covered }
 
+// A standing query, from `create_query`.
+pub data Query { serial: Int }
+
 // An entity matches if it has every component in `has`, and none of those in `lacks`. Unless
 // `changed` is empty, it must also have one of those that was added or written since a given tick.
 pub data Filter {

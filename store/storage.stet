@@ -6,8 +6,9 @@ part storage/moves, storage/tidying, storage/lemmas
 import ./column { nth_value }
 import ./ids { Entity }
 import ./layouts { Layouts }
-import ./room { ListPeak }
-import ./tables { Cell, Component, Run, Shape, Table, max_excess, spare_bytes, times_covered }
+import ./queries { Query, Standing, finds_alike }
+import ./room { ListPeak, byte_cap, max_excess, spare_bytes, spare_tables }
+import ./tables { Cell, Component, Run, Shape, Table, times_covered }
 
 // The generation says which of an index's entities is there.
 type Location { generation: u32, layout: Size, row: Size }
@@ -20,13 +21,12 @@ pub type Storage {
   pub readonly clock: Int = 0,
   layouts: Layouts,
   locations: List<Location?> = [],
-  occupied_tables: Size = 0,
-  excess: i128 = 0,
+  tally: Tally = Tally {},
   last_tidied: Size = 0,
   peak: ListPeak = ListPeak.new(),
 }
-  claim @excess == @tables.sum(stored => stored.excess)
-  claim @occupied_tables == @tables.count(stored => not stored.entities.is_empty())
+  claim @tally.excess == @tables.sum(stored => stored.excess)
+  claim @tally.occupied_tables == @tables.count(stored => not stored.entities.is_empty())
   claim @tables.size == @layouts.all.size
   claim every layout, stored in @tables { stored.components == @layouts.all[layout] }
   // A component's values have its own size, in every table.
@@ -50,7 +50,7 @@ pub type Storage {
     }
   }
   claim every pub method { @clock >= old @clock }
-  claim every pub method except [tidy_next, sweep] { @keeps_shapes(old self) }
+  claim every pub method except [tidy, sweep] { @keeps_shapes(old self) }
 
 pub spec fn Storage.holds(self, entity: Entity) -> Bool { @locate(entity) is not none }
 

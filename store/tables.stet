@@ -3,7 +3,7 @@
 
 import ./column { Column, nth_value }
 import ./ids { Entity }
-import ./room { RowPeak, spare_rows }
+import ./room { CappedBytes, RowPeak, byte_cap, excess_of, stamp_bytes }
 
 // A kind of component, such as health or velocity.
 pub data Component { index: u32 }
@@ -22,30 +22,15 @@ pub spec fn times_covered(runs: [Run], layout: Int, row: Int) -> Int {
   runs.count(run => run.layout == layout and run.start <= row < run.end)
 }
 
-// Any table may keep this many bytes that it has no use for. The rest is its excess.
-pub const spare_bytes = 2048
-
-// A world's tables may have this much excess among them.
-pub const max_excess = 4 << 20
-
-// A table that's this large is over the limit by itself, so there's no need to count any further.
-const max_bulk = 2 * max_excess
-
-pub type Bulk = Int where 0 <= it <= max_bulk
-
-// These are about what a column takes before it has any rows, and what a stamp takes.
-const column_bytes = 128
-const stamp_bytes = 8
-
 // `components` names the columns. It's a list of its own so that searching it is quick. `peak` and
 // `excess` are only brought up to date when a row is removed, so that adding one costs nothing.
 pub type Table {
   pub readonly components: List<Component>,
   pub readonly entities: List<Entity> = [],
   columns: List<Column>,
-  row_bytes: Bulk,
+  row_bytes: CappedBytes,
   peak: RowPeak = RowPeak.new(),
-  pub readonly excess: Bulk = 0,
+  pub readonly excess: CappedBytes = 0,
 }
   claim @columns.size == @components.size
   claim every at, component in @components { @components.find(component) == at }
@@ -113,7 +98,7 @@ pub fn Table.new(components: [Component], widths: [Size]) -> Table {
 
   columns = components.map(component => Column.new(widths[component.index]))
   row_bytes = columns.sum(column => i128(column.width) + stamp_bytes)
-  Table { components, columns, row_bytes: Int(min(row_bytes, max_bulk)) }
+  Table { components, columns, row_bytes: Int(min(row_bytes, byte_cap)) }
 }
 
 pub fn Table.has(self, component: Component) -> Bool { @components.has(component) }
@@ -327,7 +312,7 @@ pub fn Table.swap_remove(edit self, row: Size) {
   @entities.swap_remove(row)
 
   if @peak.should_shrink(@entities.size) { @shrink_to_fit() }
-  @excess = @measure_excess()
+  @excess = excess_of(@peak, @entities.size, @row_bytes, @columns.size)
 }
 
 // Gives back the room for rows, if there's too much of it. Any excess that's left is that of an
@@ -337,15 +322,7 @@ pub fn Table.trim(edit self) {
 
   if @excess == 0 { return }
   if @peak.is_sparse(@entities.size) { @shrink_to_fit() }
-  @excess = @measure_excess()
-}
-
-inline fn Table.measure_excess(self) -> Bulk {
-  if not @peak.is_sparse(@entities.size) or @peak.most > spare_rows { return 0 }
-
-  for_rows = (@peak.most - @entities.size) * @row_bytes
-  for_columns = if @entities.is_empty() { @columns.size * column_bytes } else { 0 }
-  (for_rows + for_columns - spare_bytes).clamp(0, max_bulk)
+  @excess = excess_of(@peak, @entities.size, @row_bytes, @columns.size)
 }
 
 // Gives back the room that a crowd has left behind.

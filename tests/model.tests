@@ -1,9 +1,9 @@
 // Runs the world beside a plain model, which has no tables, keeps no queries and reuses nothing.
 
 import random
-import ../ecs { Query, Tick, Walk, World }
+import ../ecs { Tick, Walk, World }
 import ../store/ids { Entity }
-import ../store/queries { Filter }
+import ../store/queries { Filter, Query }
 import ../store/tables { Component }
 import ../store/watches { Watch }
 

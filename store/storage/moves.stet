@@ -18,7 +18,7 @@ pub inline fn Storage.insert(
   claim every other: Entity { other == entity or @keeps(old self, other) }
 
   row = @tables[layout].entities.size
-  if row == 0 { @occupied_tables += 1 }
+  if row == 0 { @tally.occupied_tables += 1 }
   if layout != layouts.bare { @clock += 1 }
   @tables[layout].push_packed(entity, values, @clock)
   @locations.grow_to(Int(entity.index) + 1, none)
@@ -49,8 +49,7 @@ pub fn Storage.erase(edit self, entity: Entity) {
   claim every other: Entity { other == entity or @keeps(old self, other) }
 
   at = @locate(entity) else return
-  vacate(edit @tables[at.layout], edit @locations, edit @excess, at)
-  if @tables[at.layout].entities.is_empty() { @occupied_tables -= 1 }
+  vacate(edit @tables[at.layout], edit @locations, edit @tally, at)
   @locations[entity.index] = none
 }
 
@@ -85,14 +84,13 @@ fn Storage.toggle(edit self, entity: Entity, component: Component, added: [u8]) 
   from = @locate(entity) else return
   layout = @neighbor(from.layout, component)
   row = @tables[layout].entities.size
-  if row == 0 { @occupied_tables += 1 }
+  if row == 0 { @tally.occupied_tables += 1 }
   @clock += 1
   @tables.edit_two(from.layout, layout, (edit source, edit target) => {
     target.push_from(source, from.row, added, @clock)
   })
 
-  vacate(edit @tables[from.layout], edit @locations, edit @excess, from)
-  if @tables[from.layout].entities.is_empty() { @occupied_tables -= 1 }
+  vacate(edit @tables[from.layout], edit @locations, edit @tally, from)
   @locations[entity.index] = Location { ..from, layout, row }
 }
 
@@ -108,13 +106,15 @@ inline fn Storage.neighbor(edit self, from: Size, component: Component) -> Size 
 }
 
 // Removes a row, and records where the table's last entity went.
-inline fn vacate(edit source: Table, edit locations: [Location?], edit excess: i128, at: Location) {
-  proved require at.row < source.entities.size and 0 <= excess < 1 << 100
+inline fn vacate(edit source: Table, edit locations: [Location?], edit tally: Tally, at: Location) {
+  proved require at.row < source.entities.size
+  proved require tally.occupied_tables > 0 and 0 <= tally.excess <= largest_tally
   proved require every entity in source.entities { entity.index < locations.size }
 
   moved = source.entities[source.entities.size - 1]
   before = source.excess
   source.swap_remove(at.row)
-  excess += source.excess - before
+  tally.excess += source.excess - before
+  if source.entities.is_empty() { tally.occupied_tables -= 1 }
   locations[moved.index] = Location { ..at, generation: moved.generation }
 }

@@ -1,22 +1,49 @@
-// Trims tables that have too much room, and drops those that are empty.
+// Trims the tables that have too much room, and drops those that are empty. store/room.stet says
+// how this fits in, and what spare, excess and clutter are.
 
 part of storage
 
-// An empty table saves work if its layout comes back, but there's no end of layouts. So empty
-// tables may outnumber the others by this many, which is a megabyte or two.
-const spare_tables = 1024
+// Totals over all the tables, so that a call can tell at once whether there's tidying to do. The
+// excess is an i128 because the prover allows for 2^56 tables, whose sum wouldn't fit an Int.
+type Tally { occupied_tables: Size = 0, excess: i128 = 0 }
 
-pub fn Storage.is_untidy(self) -> Bool { @has_too_many_tables() or @has_too_much_excess() }
+// The excess that so many tables could have. It's only for showing that a sum can't overflow.
+const largest_tally: i128 = i128(byte_cap) << 56
 
-fn Storage.has_too_many_tables(self) -> Bool {
-  @tables.size - @occupied_tables > @occupied_tables + spare_tables
+// Trims and drops just enough tables, so that no one call has a backlog to clear. This renumbers
+// others, so no walk may be open.
+pub inline fn Storage.tidy(edit self, edit queries: Map<Query, Standing>) {
+  proved require every _, standing in queries { standing.agrees_with(@tables) }
+  claim not @is_untidy()
+  claim @clock == old @clock and @widths == old @widths
+  claim every entity: Entity { @keeps(old self, entity) }
+  claim finds_alike(self, old self)
+  claim every _, standing in queries { standing.agrees_with(@tables) }
+  claim every query: Query {
+    queries.get(query)?.filter == (old queries).get(query)?.filter
+  }
+
+  while @is_untidy() {
+    invariant every _, standing in queries { standing.agrees_with(@tables) }
+
+    dropped = @tidy_next() else continue
+    for _, edit standing in queries { standing.follow_drop(@tables, dropped) }
+  }
 }
 
-fn Storage.has_too_much_excess(self) -> Bool { @excess > max_excess }
+fn Storage.is_untidy(self) -> Bool { @has_too_many_tables() or @has_too_much_excess() }
+
+fn Storage.has_too_many_tables(self) -> Bool {
+  @empty_tables() > @tally.occupied_tables + spare_tables
+}
+
+fn Storage.has_too_much_excess(self) -> Bool { @tally.excess > max_excess }
+
+fn Storage.empty_tables(self) -> Int { @tables.size - @tally.occupied_tables }
 
 // Trims or drops the next table, if that would help. It goes round them in turn, so that a new one
 // isn't the first to go. If it drops one, it moves the last table into its place, which it returns.
-pub fn Storage.tidy_next(edit self) -> Size? {
+fn Storage.tidy_next(edit self) -> Size? {
   claim @tables.size == old @tables.size - Int(result is not none)
   claim every layout, stored in @tables {
     layout == result or stored.components == (old @tables)[layout].components
@@ -36,14 +63,15 @@ pub fn Storage.tidy_next(edit self) -> Size? {
   layout
 }
 
-// Roughly how many bytes the tables hold and have no use for.
-pub fn Storage.clutter(self) -> i128 {
-  @excess + i128(@tables.size - @occupied_tables) * spare_bytes
-}
+pub fn Storage.clutter(self) -> i128 { @tally.excess + i128(@empty_tables()) * spare_bytes }
 
-// A sweep visits every table, so it waits until there's much more clutter than the last one left.
+// Whether the clutter has grown by more than an allowance, from what the last sweep `left`. The
+// allowance is what tables may keep anyway: `max_excess` among them, and `spare_bytes` for each one
+// that's in use. A sweep visits every table, so the second part also makes sweeps rarer as they get
+// slower.
 pub fn Storage.is_due_for_sweep(self, left: i128) -> Bool {
-  @clutter() - max_excess - i128(@occupied_tables) * spare_bytes > left
+  allowance = max_excess + i128(@tally.occupied_tables) * spare_bytes
+  @clutter() - allowance > left
 }
 
 // Tidies all that it can without renumbering the first `pinned` tables. So it only trims those, and
@@ -68,9 +96,9 @@ fn Storage.trim_table(edit self, layout: Size) {
   claim @tables.size == old @tables.size and @keeps_shapes(old self)
   claim every entity: Entity { @keeps(old self, entity) }
 
-  @excess -= @tables[layout].excess
+  @tally.excess -= @tables[layout].excess
   @tables[layout].trim()
-  @excess += @tables[layout].excess
+  @tally.excess += @tables[layout].excess
 }
 
 // Drops an empty table, and moves the last table into its place.
@@ -80,7 +108,7 @@ fn Storage.drop_table(edit self, layout: Size) {
   claim every kept in 0..@tables.size { kept == layout or @shape(kept) == (old self).shape(kept) }
   claim every entity: Entity { @keeps(old self, entity) }
 
-  @excess -= @tables[layout].excess
+  @tally.excess -= @tables[layout].excess
   @layouts.swap_remove(layout)
   @tables.swap_remove(layout)
   if layout < @tables.size { relocate(@tables[layout].entities, layout, edit @locations) }
