@@ -318,8 +318,8 @@ export fn World.copy(edit self, original: Entity) -> Entity fails Problem {
   @check_ours()
   @check_alive(original)
   entity = @ids.issue() else fail :out_of_ids
-  if @walks.is_empty() and @storage.layout_of(original) is some(layout) {
-    change = Change { entity, action: :spawn(layout) }
+  if @walks.is_empty() {
+    change = Change { entity, action: :spawn(@storage.layout_of(original)) }
     announce(change, @storage, edit @watchers.items)
     @storage.insert_copy(entity, original)
     prove change.foretells(@storage, old @storage)

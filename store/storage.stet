@@ -153,9 +153,19 @@ fn Storage.locate(self, entity: Entity) -> Location? {
   if location.generation == entity.generation { location } else { none }
 }
 
-// This and the next return none if the entity isn't stored.
-pub fn Storage.layout_of(self, entity: Entity) -> Size? { @locate(entity)?.layout }
+inline fn Storage.location_of(self, entity: Entity) -> Location {
+  proved require @holds(entity)
 
+  @locate(entity) else panic("a stored entity has a location")
+}
+
+pub fn Storage.layout_of(self, entity: Entity) -> Size {
+  proved require @holds(entity)
+
+  @location_of(entity).layout
+}
+
+// Returns none if the entity isn't stored.
 pub fn Storage.components_of(self, entity: Entity) -> [Component]? {
   claim (result is not none) == @holds(entity)
   claim if result is some(present) {
@@ -174,8 +184,8 @@ pub inline fn Storage.get(self, entity: Entity, component: Component) -> [u8]? {
   @tables[at.layout].value(at.row, component)
 }
 
-// Adds an entity to a table that isn't one of these, with its values for that table's components.
-pub fn Storage.copy_row(self, entity: Entity, edit target: Table) {
+// Keeps an entity's values in a watch's table of departures, for just that table's components.
+pub fn Storage.save_departure(self, entity: Entity, edit target: Table) {
   spec row = (old target).entities.size
 
   proved require @holds(entity) and every component in target.components {
@@ -192,7 +202,7 @@ pub fn Storage.copy_row(self, entity: Entity, edit target: Table) {
       }
   }
 
-  at = @locate(entity) else panic("only a stored entity is copied")
+  at = @location_of(entity)
   target.push_from(@tables[at.layout], at.row, [], @clock)
 }
 

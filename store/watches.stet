@@ -170,7 +170,7 @@ fn Watcher.observe(edit self, change: Change, storage: Storage) {
   if not matches_now {
     @arrived.add(entity)
   } else if not @arrived.swap_remove(entity) {
-    storage.copy_row(entity, edit @departed)
+    storage.save_departure(entity, edit @departed)
   }
 }
 

@@ -17,12 +17,9 @@ pub inline fn Storage.insert(
 
   claim every other: Entity { other == entity or @keeps(old self, other) }
 
-  row = @tables[layout].entities.size
-  if row == 0 { @tally.occupied_tables += 1 }
-  if layout != layouts.bare { @clock += 1 }
+  @prepare_to_insert(entity, layout)
   @tables[layout].push_packed(entity, values, @clock)
-  @locations.grow_to(Int(entity.index) + 1, none)
-  @locations[entity.index] = Location { generation: entity.generation, layout, row }
+  occupy(@tables[layout], layout, entity, edit @locations, edit @tally)
 }
 
 // Stores an entity beside another, with the same components. No stored entity may have its index.
@@ -35,12 +32,16 @@ pub fn Storage.insert_copy(edit self, entity: Entity, original: Entity) {
 
   claim every other: Entity { other == entity or @keeps(old self, other) }
 
-  at = @locate(original) else panic("only a stored entity is copied")
-  row = @tables[at.layout].entities.size
-  if at.layout != layouts.bare { @clock += 1 }
+  at = @location_of(original)
+  @prepare_to_insert(entity, at.layout)
   @tables[at.layout].push_copy(entity, at.row, @clock)
+  occupy(@tables[at.layout], at.layout, entity, edit @locations, edit @tally)
+}
+
+// Makes a place for a new entity's location, and moves the clock on if it has components to stamp.
+inline fn Storage.prepare_to_insert(edit self, entity: Entity, layout: Size) {
   @locations.grow_to(Int(entity.index) + 1, none)
-  @locations[entity.index] = Location { ..at, generation: entity.generation, row }
+  if layout != layouts.bare { @clock += 1 }
 }
 
 // This and the next two do nothing to an entity that isn't stored.
@@ -83,15 +84,13 @@ fn Storage.toggle(edit self, entity: Entity, component: Component, added: [u8]) 
 
   from = @locate(entity) else return
   layout = @neighbor(from.layout, component)
-  row = @tables[layout].entities.size
-  if row == 0 { @tally.occupied_tables += 1 }
   @clock += 1
   @tables.edit_two(from.layout, layout, (edit source, edit target) => {
     target.push_from(source, from.row, added, @clock)
   })
 
   vacate(edit @tables[from.layout], edit @locations, edit @tally, from)
-  @locations[entity.index] = Location { ..from, layout, row }
+  occupy(@tables[layout], layout, entity, edit @locations, edit @tally)
 }
 
 // Finds the layout that differs by one component, and makes its table if it's new.
@@ -103,6 +102,22 @@ inline fn Storage.neighbor(edit self, from: Size, component: Component) -> Size 
   layout = @layouts.toggle(from, component)
   if layout == @tables.size { @tables.push(Table.new(@layouts.all[layout], @widths)) }
   layout
+}
+
+// Records that an entity has just been given a table's last row. This and `vacate` take fields, and
+// not the storage, since its claims don't hold in the middle of a move.
+inline fn occupy(
+  target: Table,
+  layout: Size,
+  entity: Entity,
+  edit locations: [Location?],
+  edit tally: Tally,
+) {
+  proved require not target.entities.is_empty() and entity.index < locations.size
+
+  row = target.entities.size - 1
+  if row == 0 { tally.occupied_tables += 1 }
+  locations[entity.index] = Location { generation: entity.generation, layout, row }
 }
 
 // Removes a row, and records where the table's last entity went.
