@@ -13,12 +13,12 @@ import ./store/column { nth_value }
 import ./store/ids { Entity, Ids }
 import ./store/layouts
 import ./store/room { ShrinkingMap }
-import ./store/queries { Filter, Query, Standing, finds_alike }
+import ./store/queries { Filter, Queries, Query, Standing, finds_alike }
 import ./store/queue { Queue }
 import ./store/seal { Seal }
 import ./store/storage { Storage }
 import ./store/tables { Component, Run, Table }
-import ./store/watches { Watch, Watcher, announce }
+import ./store/watches { Watch, Watcher, Watchers }
 
 // Why a call was refused. A call that's refused changes nothing.
 pub table Problem   | message: Str {
@@ -61,9 +61,9 @@ pub type World {
   seal: Seal,  // This comes first, so that another version of the library finds it too.
   ids: Ids,
   storage: Storage,
-  queries: ShrinkingMap<Query, Standing> = ShrinkingMap.new(),
+  queries: Queries = Queries.new(),
   walks: ShrinkingMap<Walk, List<Run>> = ShrinkingMap.new(),
-  watchers: ShrinkingMap<Watch, Watcher> = ShrinkingMap.new(),
+  watchers: Watchers = Watchers.new(),
   queue: Queue,
   last_serial: Int = 0,
 }
@@ -263,22 +263,7 @@ export fn World.spawn(edit self) -> Entity fails Problem {
   }
 
   @check_ours()
-  entity = @ids.issue() else fail :out_of_ids
-  change = Change { entity, action: :spawn(layouts.bare) }
-  if @walks.is_empty() {
-    announce(change, @storage, edit @watchers.items)
-
-    // allow(slow-guard): The size check adds up one table's few widths. The thorough tests need it,
-    // since they call `insert` with bytes of the wrong size.
-    @storage.insert(entity)
-
-    // Without this, the watches' claims need a long search.
-    prove change.foretells(@storage, old @storage)
-  } else {
-    @queue.push(change, [])
-  }
-
-  entity
+  @create(original: none)
 }
 
 // Makes an entity with the components and bytes that another has now. During a walk it's alive at
@@ -317,17 +302,7 @@ export fn World.copy(edit self, original: Entity) -> Entity fails Problem {
 
   @check_ours()
   @check_alive(original)
-  entity = @ids.issue() else fail :out_of_ids
-  if @walks.is_empty() {
-    change = Change { entity, action: :spawn(@storage.layout_of(original)) }
-    announce(change, @storage, edit @watchers.items)
-    @storage.insert_copy(entity, original)
-    prove change.foretells(@storage, old @storage)
-  } else {
-    @queue.push_copy(entity, original, @storage)
-  }
-
-  entity
+  @create(original)
 }
 
 // Destroys an entity. During a walk it stays alive until the queue is applied.
@@ -609,8 +584,8 @@ export fn World.end_walk(edit self, walk: Walk) fails Problem {
   if not @walks.remove(walk) { fail :unknown_walk }
   if not @walks.is_empty() { return }
 
-  replace(edit @queue, Queue.new()).apply(edit @ids, edit @storage, edit @watchers.items)
-  @storage.tidy(edit @queries.items)
+  replace(edit @queue, Queue.new()).apply(edit @ids, edit @storage, edit @watchers)
+  @storage.tidy(edit @queries)
 }
 
 // Makes a watch, which keeps track of who enters and leaves a filter until it's dropped.
@@ -781,6 +756,25 @@ spec fn World.queued_if_walking(self, before: World, change: Change, value: [u8]
     or (@queue.extends(before.queue, change, value) and identical(@storage, before.storage))
 }
 
+// Gives out an id, and makes its entity at once or queues that. It's a copy if it has an original.
+inline fn World.create(edit self, original: Entity?) -> Entity fails Problem {
+  proved require if original is some(copied) { @is_alive(copied) }
+
+  entity = @ids.issue() else fail :out_of_ids
+  if @walks.is_empty() {
+    layout = if original is some(copied) { @storage.layout_of(copied) } else { layouts.bare }
+    change = Change { entity, action: :spawn(layout) }
+    change.apply([], edit @ids, edit @storage, edit @watchers, original)
+  } else if original is some(copied) {
+    @queue.push_copy(entity, copied, @storage)
+  } else {
+    @queue.push(Change { entity, action: :spawn(layouts.bare) }, [])
+  }
+
+  entity
+}
+
+// Makes a change to an entity that's alive already, at once, or queues it.
 inline fn World.request(edit self, change: Change, value: [u8]) {
   proved require @is_alive(change.entity) and change.action is not :spawn(_)
   proved require change.fits(value, @storage)
@@ -796,8 +790,8 @@ inline fn World.request(edit self, change: Change, value: [u8]) {
   }
 
   if @walks.is_empty() {
-    change.apply(value, edit @ids, edit @storage, edit @watchers.items)
-    @storage.tidy(edit @queries.items)
+    change.apply(value, edit @ids, edit @storage, edit @watchers)
+    @storage.tidy(edit @queries)
   } else {
     @queue.push(change, value)
   }

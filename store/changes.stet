@@ -4,7 +4,7 @@ import ./ids { Entity, Ids }
 import ./queries { Filter }
 import ./storage { Storage, fate_of }
 import ./tables { Component }
-import ./watches { Watch, Watcher, announce }
+import ./watches { Watch, Watcher, Watchers, announce }
 
 // An entity is spawned straight into a layout, which is the bare one unless it's a copy.
 pub type Action = spawn(Size) | destroy | add(Component) | remove(Component)
@@ -77,16 +77,25 @@ pub spec fn Change.ejects(self, entity: Entity, filter: Filter) -> Bool {
   }
 }
 
-// The value is an addition's bytes or a spawning's packed row, and otherwise empty.
+// Tells the watches of a change, and makes it. Every structural change comes here, at once or from
+// the queue. The value is an addition's bytes or a spawning's packed row, and otherwise empty. A
+// copy that's made at once names its `original` instead, so that its bytes are only copied once.
 pub inline fn Change.apply(
   self,
   value: [u8],
   edit ids: Ids,
   edit storage: Storage,
-  edit watchers: Map<Watch, Watcher>,
+  edit watchers: Watchers,
+  original: Entity? = none,
 ) {
-  proved require @fits(value, storage)
-  proved require every _, watcher in watchers { watcher.agrees_with(storage) }
+  proved require ids.is_alive(@entity)
+  proved require if original is some(copied) {
+    storage.holds(copied) and @action == :spawn(storage.layout_of(copied))
+  } else {
+    @fits(value, storage)
+  }
+
+  proved require every _, watcher in watchers.items { watcher.agrees_with(storage) }
   proved require every entity: Entity {
     if storage.holds(entity) { ids.is_alive(entity) }
   }
@@ -99,12 +108,8 @@ pub inline fn Change.apply(
 
   claim ids.follows(old ids) and storage.clock >= (old storage).clock
   claim storage.keeps_shapes(old storage)
-  claim if (old ids).is_alive(@entity) {
-    storage.holds(@entity)
-      == (@action is :spawn(_) or (@action is not :destroy and (old storage).holds(@entity)))
-  } else {
-    identical(storage, old storage)
-  }
+  claim storage.holds(@entity)
+    == (@action is :spawn(_) or (@action is not :destroy and (old storage).holds(@entity)))
 
   claim if ids.is_alive(@entity) {
     match @action {
@@ -112,8 +117,13 @@ pub inline fn Change.apply(
         or storage.shows(:written(value), old storage, @entity, component)
       :remove(component) => storage.shows(:removed, old storage, @entity, component)
       :spawn(layout) => every component: Component {
-        fate = fate_of((old storage).unpack(layout, value, component))
-        storage.shows(fate, old storage, @entity, component)
+        bytes = if original is some(copied) {
+          (old storage).cell(copied, component)?.bytes
+        } else {
+          (old storage).unpack(layout, value, component)
+        }
+
+        storage.shows(fate_of(bytes), old storage, @entity, component)
       }
       :destroy => true
     }
@@ -125,10 +135,10 @@ pub inline fn Change.apply(
       or storage.cell(@entity, component) == (old storage).cell(@entity, component)
   }
 
-  claim every _, watcher in watchers { watcher.agrees_with(storage) }
+  claim every _, watcher in watchers.items { watcher.agrees_with(storage) }
 
   claim every watch: Watch { watchers.has(watch) == (old watchers).has(watch) }
-  claim every watch, watcher in watchers {
+  claim every watch, watcher in watchers.items {
     (old watchers).get(watch) is some(before)
       and watcher.follows(storage, before, old storage)
       and every entity: Entity {
@@ -137,17 +147,17 @@ pub inline fn Change.apply(
       }
   }
 
-  claim every watch, watcher in watchers {
+  claim every watch, watcher in watchers.items {
     (old watchers).get(watch) is some(before)
       and watcher.keeps_partings(before)
       and watcher.took_partings(before, old storage)
   }
 
-  if not ids.is_alive(@entity) { return }  // An earlier change in the queue destroyed it.
-
   announce(self, storage, edit watchers)
   match @action {
-    // allow(slow-guard): See `World.spawn`.
+    :spawn(_) if original is some(copied) => storage.insert_copy(@entity, copied)
+    // allow(slow-guard): The size check adds up one table's few widths. The thorough tests need it,
+    // since they call `insert` with bytes of the wrong size.
     :spawn(layout) => storage.insert(@entity, layout, value)
     :add(component) => storage.add(@entity, component, value)
     :remove(component) => storage.remove(@entity, component)

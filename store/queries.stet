@@ -2,7 +2,7 @@
 
 import bitset { BitSet }
 import ./ids { Entity }
-import ./room { ListPeak }
+import ./room { ListPeak, ShrinkingMap }
 import ./storage { Storage }
 import ./tables { Component, Run, Table, times_covered }
 
@@ -57,6 +57,8 @@ pub type Standing {
   claim every layout: Int {
     if @layouts.has(layout) { layout < @tested }
   }
+
+pub type Queries = ShrinkingMap<Query, Standing>
 
 // Whether what a query remembers is true of these tables.
 pub spec fn Standing.agrees_with(self, all: [Table]) -> Bool {

@@ -6,7 +6,7 @@ import ./layouts
 import ./queries { Filter, finds_alike }
 import ./storage { Fate, Storage, fate_of }
 import ./tables { Component }
-import ./watches { Watch, Watcher }
+import ./watches { Watch, Watcher, Watchers }
 
 pub data Queued { change: Change, start: Size, end: Size }
 
@@ -147,7 +147,7 @@ pub inline fn Queue.push(edit self, change: Change, value: [u8]) {
 }
 
 // Queues an entity's spawning, with the row that another has now, or will be spawned with.
-pub fn Queue.push_copy(edit self, entity: Entity, original: Entity, storage: Storage) {
+pub inline fn Queue.push_copy(edit self, entity: Entity, original: Entity, storage: Storage) {
   spec last = old @entries.size
 
   proved require @fits(storage) and every entry in @entries { entry.change.entity != entity }
@@ -186,9 +186,9 @@ inline fn enter(entry: Queued, edit entries: List<Queued>, edit copies: Map<Enti
 }
 
 // Makes the changes, in order.
-pub fn Queue.apply(self, edit ids: Ids, edit storage: Storage, edit watchers: Map<Watch, Watcher>) {
+pub fn Queue.apply(self, edit ids: Ids, edit storage: Storage, edit watchers: Watchers) {
   proved require @fits(storage)
-  proved require every _, watcher in watchers { watcher.agrees_with(storage) }
+  proved require every _, watcher in watchers.items { watcher.agrees_with(storage) }
   proved require every entity: Entity {
     storage.holds(entity) == (ids.is_alive(entity) and not @spawns(entity))
   }
@@ -224,10 +224,10 @@ pub fn Queue.apply(self, edit ids: Ids, edit storage: Storage, edit watchers: Ma
     }
   }
 
-  claim every _, watcher in watchers { watcher.agrees_with(storage) }
+  claim every _, watcher in watchers.items { watcher.agrees_with(storage) }
 
   claim every watch: Watch { watchers.has(watch) == (old watchers).has(watch) }
-  claim every watch, watcher in watchers {
+  claim every watch, watcher in watchers.items {
     (old watchers).get(watch) is some(before)
       and watcher.follows(storage, before, old storage)
       and every entity: Entity {
@@ -237,7 +237,7 @@ pub fn Queue.apply(self, edit ids: Ids, edit storage: Storage, edit watchers: Ma
       }
   }
 
-  claim every watch, watcher in watchers {
+  claim every watch, watcher in watchers.items {
     (old watchers).get(watch) is some(before)
       and watcher.keeps_partings(before)
       and @gave_partings(@entries.size, watcher, before, old storage)
@@ -264,9 +264,9 @@ pub fn Queue.apply(self, edit ids: Ids, edit storage: Storage, edit watchers: Ma
       }
     }
 
-    invariant every _, watcher in watchers { watcher.agrees_with(storage) }
+    invariant every _, watcher in watchers.items { watcher.agrees_with(storage) }
     invariant every watch: Watch { watchers.has(watch) == (old watchers).has(watch) }
-    invariant every watch, watcher in watchers {
+    invariant every watch, watcher in watchers.items {
       (old watchers).get(watch) is some(before)
         and watcher.follows(storage, before, old storage)
         and every entity: Entity {
@@ -275,18 +275,18 @@ pub fn Queue.apply(self, edit ids: Ids, edit storage: Storage, edit watchers: Ma
         }
     }
 
-    invariant every watch, watcher in watchers {
+    invariant every watch, watcher in watchers.items {
       (old watchers).get(watch) is some(before)
         and watcher.keeps_partings(before)
         and @gave_partings(done, watcher, before, old storage)
     }
 
+    if not ids.is_alive(entry.change.entity) { continue }  // An earlier change destroyed it.
+
     // If this change ejects its entity from a watch, these are the bytes that it leaves with.
-    prove if ids.is_alive(entry.change.entity) {
-      every component: Component {
-        storage.cell(entry.change.entity, component)?.bytes
-          == @bytes_after(done, old storage, entry.change.entity, component)
-      }
+    prove every component: Component {
+      storage.cell(entry.change.entity, component)?.bytes
+        == @bytes_after(done, old storage, entry.change.entity, component)
     }
 
     entry.change.apply(@bytes[entry.start..entry.end], edit ids, edit storage, edit watchers)

@@ -43,8 +43,8 @@ pub inline fn excess_of(
   row_bytes: CappedBytes,
   columns: Size,
 ) -> CappedBytes {
-  // A sparse table with more room than this would have shrunk by itself.
-  proved require not peak.is_sparse(rows) or peak.most <= spare_rows
+  // A table shrinks before it's measured, so a sparse one has room for at most `spare_rows`.
+  proved require not peak.is_worth_shrinking(rows)
 
   if not peak.is_sparse(rows) { return 0 }
 
@@ -71,10 +71,14 @@ pub inline fn Peak.reset(edit self, size: Size) { @most = size }
 
 pub inline fn Peak.is_sparse(self, left: Size) -> Bool { left <= @most / ratio }
 
+pub inline fn Peak.is_worth_shrinking(self, left: Size) -> Bool {
+  @most > spare_items and @is_sparse(left)
+}
+
 // Call this after each removal, with the number of items that are left, and shrink if it says so.
 pub inline fn Peak.should_shrink(edit self, left: Size) -> Bool {
   @record(left)
-  if @most <= spare_items or not @is_sparse(left) { return false }
+  if not @is_worth_shrinking(left) { return false }
   @reset(left)
   true
 }

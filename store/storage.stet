@@ -6,7 +6,7 @@ part storage/moves, storage/tidying, storage/lemmas
 import ./column { nth_value }
 import ./ids { Entity }
 import ./layouts { Layouts }
-import ./queries { Query, Standing, finds_alike }
+import ./queries { Queries, Query, finds_alike }
 import ./room { ListPeak, byte_cap, max_excess, spare_bytes, spare_tables }
 import ./tables { Cell, Component, Run, Shape, Table, times_covered }
 
@@ -207,7 +207,7 @@ pub fn Storage.save_departure(self, entity: Entity, edit target: Table) {
 }
 
 // Appends an entity's packed row to `values`, and returns its layout, or none if it isn't stored.
-pub fn Storage.pack(self, entity: Entity, edit values: List<u8>) -> Size? {
+pub inline fn Storage.pack(self, entity: Entity, edit values: List<u8>) -> Size? {
   spec start = old values.size
 
   claim (result is not none) == @holds(entity)

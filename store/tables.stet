@@ -173,7 +173,7 @@ pub fn Table.fits_row(self, values: [u8]) -> Bool {
 }
 
 // Appends a row's values to `values`, end to end.
-pub fn Table.pack(self, row: Size, edit values: List<u8>) {
+pub inline fn Table.pack(self, row: Size, edit values: List<u8>) {
   spec start = old values.size
 
   proved require row < @entities.size
@@ -194,7 +194,7 @@ pub fn Table.pack(self, row: Size, edit values: List<u8>) {
 }
 
 // Adds a row with the same values as one that's here. They all count as added now.
-pub fn Table.push_copy(edit self, entity: Entity, original: Size, now: Int) {
+pub inline fn Table.push_copy(edit self, entity: Entity, original: Size, now: Int) {
   require original < @entities.size
   claim @components == old @components and @entities == old @entities + [entity]
   claim every component in @components {
@@ -311,7 +311,7 @@ pub fn Table.swap_remove(edit self, row: Size) {
   for edit column in @columns { column.swap_remove(row) }
   @entities.swap_remove(row)
 
-  if @peak.should_shrink(@entities.size) { @shrink_to_fit() }
+  if @peak.is_worth_shrinking(@entities.size) { @shrink_to_fit() }
   @excess = excess_of(@peak, @entities.size, @row_bytes, @columns.size)
 }
 

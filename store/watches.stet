@@ -4,6 +4,7 @@
 import ./changes { Action, Change }
 import ./ids { Entity }
 import ./queries { Filter }
+import ./room { ShrinkingMap }
 import ./storage { Storage }
 import ./tables { Component, Table }
 
@@ -23,6 +24,8 @@ pub type Watcher {
     @departed.components.has(component) == @filter.has.has(component)
   }
   claim every entity: Entity { @departed.entities.count_of(entity) <= 1 }
+
+pub type Watchers = ShrinkingMap<Watch, Watcher>
 
 // Whether an entity matched at the last read, and has ever since.
 pub spec fn Watcher.has_stayed(self, storage: Storage, entity: Entity) -> Bool {
@@ -126,15 +129,15 @@ pub fn Watcher.drain(edit self, widths: [Size]) -> (List<Entity>, Table) {
 
 // Call this just before a change is made to a living entity. It's inline so that a game with no
 // watches doesn't pay for a call.
-pub inline fn announce(change: Change, storage: Storage, edit watchers: Map<Watch, Watcher>) {
-  proved require every _, watcher in watchers { watcher.agrees_with(storage) }
+pub inline fn announce(change: Change, storage: Storage, edit watchers: Watchers) {
+  proved require every _, watcher in watchers.items { watcher.agrees_with(storage) }
   proved require if change.action is :spawn(layout) { layout < storage.tables.size }
   claim every watch: Watch { watchers.has(watch) == (old watchers).has(watch) }
-  claim every watch, watcher in watchers {
+  claim every watch, watcher in watchers.items {
     (old watchers).get(watch) is some(before) and watcher.has_heard(change, before, storage)
   }
 
-  for _, edit watcher in watchers { watcher.observe(change, storage) }
+  for _, edit watcher in watchers.items { watcher.observe(change, storage) }
 }
 
 // Whether this is `before`, once it has been told of a change that's about to be made.

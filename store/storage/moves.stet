@@ -23,7 +23,7 @@ pub inline fn Storage.insert(
 }
 
 // Stores an entity beside another, with the same components. No stored entity may have its index.
-pub fn Storage.insert_copy(edit self, entity: Entity, original: Entity) {
+pub inline fn Storage.insert_copy(edit self, entity: Entity, original: Entity) {
   require @locations.get(entity.index) is not some(some(_))
   proved require @holds(original)
   claim @holds(entity) and every component: Component {

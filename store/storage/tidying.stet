@@ -12,22 +12,21 @@ const largest_tally: i128 = i128(byte_cap) << 56
 
 // Trims and drops just enough tables, so that no one call has a backlog to clear. This renumbers
 // others, so no walk may be open.
-pub inline fn Storage.tidy(edit self, edit queries: Map<Query, Standing>) {
-  proved require every _, standing in queries { standing.agrees_with(@tables) }
+pub inline fn Storage.tidy(edit self, edit queries: Queries) {
+  proved require every _, standing in queries.items { standing.agrees_with(@tables) }
   claim not @is_untidy()
   claim @clock == old @clock and @widths == old @widths
   claim every entity: Entity { @keeps(old self, entity) }
   claim finds_alike(self, old self)
-  claim every _, standing in queries { standing.agrees_with(@tables) }
+  claim every _, standing in queries.items { standing.agrees_with(@tables) }
   claim every query: Query {
     queries.get(query)?.filter == (old queries).get(query)?.filter
   }
 
   while @is_untidy() {
-    invariant every _, standing in queries { standing.agrees_with(@tables) }
+    invariant every _, standing in queries.items { standing.agrees_with(@tables) }
 
-    dropped = @tidy_next() else continue
-    for _, edit standing in queries { standing.follow_drop(@tables, dropped) }
+    @tidy_next(edit queries)
   }
 }
 
@@ -42,11 +41,12 @@ fn Storage.has_too_much_excess(self) -> Bool { @tally.excess > max_excess }
 fn Storage.empty_tables(self) -> Int { @tables.size - @tally.occupied_tables }
 
 // Trims or drops the next table, if that would help. It goes round them in turn, so that a new one
-// isn't the first to go. If it drops one, it moves the last table into its place, which it returns.
-fn Storage.tidy_next(edit self) -> Size? {
-  claim @tables.size == old @tables.size - Int(result is not none)
-  claim every layout, stored in @tables {
-    layout == result or stored.components == (old @tables)[layout].components
+// isn't the first to go.
+fn Storage.tidy_next(edit self, edit queries: Queries) {
+  proved require every _, standing in queries.items { standing.agrees_with(@tables) }
+  claim every _, standing in queries.items { standing.agrees_with(@tables) }
+  claim every query: Query {
+    queries.get(query)?.filter == (old queries).get(query)?.filter
   }
 
   claim @clock == old @clock and @widths == old @widths
@@ -55,12 +55,12 @@ fn Storage.tidy_next(edit self) -> Size? {
   layout = if @last_tidied + 1 < @tables.size { @last_tidied + 1 } else { layouts.bare }
   @last_tidied = layout
   if @has_too_much_excess() { @trim_table(layout) }
-  if layout == layouts.bare or not @tables[layout].entities.is_empty() { return none }
+  if layout == layouts.bare or not @tables[layout].entities.is_empty() { return }
 
   is_too_wide = @has_too_much_excess() and @tables[layout].excess > 0
-  if not is_too_wide and not @has_too_many_tables() { return none }
+  if not is_too_wide and not @has_too_many_tables() { return }
   @drop_table(layout)
-  layout
+  for _, edit standing in queries.items { standing.follow_drop(@tables, layout) }
 }
 
 pub fn Storage.clutter(self) -> i128 { @tally.excess + i128(@empty_tables()) * spare_bytes }
