@@ -8,6 +8,8 @@
 // store/.
 must only panic explicitly
 
+part terms
+
 import ./store/changes { Change }
 import ./store/column { nth_value }
 import ./store/ids { Entity, Ids }
@@ -18,7 +20,7 @@ import ./store/queue { Queue }
 import ./store/seal { Seal }
 import ./store/storage { Storage }
 import ./store/tables { Component, Run, Table }
-import ./store/watches { Watch, Watcher, Watchers }
+import ./store/watches { Watch, Watcher, Watchers, all_agree }
 
 // Why a call was refused. A call that's refused changes nothing.
 pub table Problem   | message: Str {
@@ -54,6 +56,9 @@ pub data ReportSize { arrivals: Int, departures: Int }
 // Each query, walk and watch gets the next serial number, so one that's over is never mistaken for
 // another. A walk keeps the rows that matched at its start, with a run for each batch.
 //
+// The claims below are grouped by subject, and hold across all calls. Each export adds its own, and
+// terms.stet defines the words that they use.
+//
 // `stet prove` proves all of this type's claims, and a release isn't built unless it does. The
 // generated ecs.h still lists those that begin with `every pub method` as "not proved", which is a
 // fault in how Stet writes headers. `stet prove ecs.stet --list-claims` gives the real verdicts.
@@ -67,6 +72,7 @@ pub type World {
   queue: Queue,
   last_serial: Int = 0,
 }
+  // --- Refusals
   // A call that's refused changes nothing.
   claim every pub method {
     if fails { identical(self, old self) }
@@ -77,34 +83,14 @@ pub type World {
     if not (old self).is_ours() { fails :other_copy }
   }
   claim every pub method { identical(@seal, old @seal) }
+
+  // --- Entities and components
   // A destroyed entity's id never comes back to life.
   claim every pub method {
     every entity: Entity {
       if (old self).ids.has_expired(entity)
           or ((old self).is_alive(entity) and not @is_alive(entity)) {
         @ids.has_expired(entity)
-      }
-    }
-  }
-  // Changes only wait while a walk is open, and never for an id that's yet to be given out.
-  claim @queue.entries.is_empty() or not @walks.is_empty()
-  claim every entry in @queue.entries { @ids.is_alive(entry.change.entity) }
-  claim @queue.fits(@storage)
-  // What a standing query remembers is never stale.
-  claim every _, standing in @queries.items { standing.agrees_with(@storage.tables) }
-  // A query keeps the filter that it was made with.
-  claim every query, _ in @queries.items { query.serial <= @last_serial }
-  claim every pub method {
-    every query, standing in old @queries.items {
-      if @queries.get(query) is some(kept) { kept.filter == standing.filter }
-    }
-  }
-  // Nothing gains or loses a component while a walk is open.
-  claim every pub method {
-    @walks.is_empty() or every entity: Entity {
-      every component: Component {
-        (@storage.cell(entity, component) is none)
-          == ((old @storage).cell(entity, component) is none)
       }
     }
   }
@@ -116,6 +102,14 @@ pub type World {
   claim every entity: Entity {
     if @ids.is_alive(entity) { @storage.holds(entity) != @queue.spawns(entity) }
   }
+  // Only the calls that are meant to can change an entity, or define a component.
+  claim every pub method except [spawn, copy, destroy, add, remove, set, set_batch, end_walk] {
+    every entity: Entity { @keeps(old self, entity) }
+  }
+  claim every pub method except [spawn, copy, destroy, end_walk] { identical(@ids, old @ids) }
+  claim every pub method except [define_component] { @storage.widths == old @storage.widths }
+
+  // --- Times of change
   // Every component has changed since tick 0, and none has changed since the present moment.
   claim @now().count >= 0
   claim every entity: Entity {
@@ -135,8 +129,38 @@ pub type World {
       }
     }
   }
-  // An open walk's batches never change.
+
+  // --- Serial numbers
+  // No serial number is given twice.
+  claim every pub method { @last_serial >= old @last_serial }
+  claim every query, _ in @queries.items { query.serial <= @last_serial }
   claim every walk, _ in @walks.items { walk.serial <= @last_serial }
+  claim every watch, _ in @watchers.items { watch.serial <= @last_serial }
+
+  // --- Queries
+  // What a standing query remembers is never stale.
+  claim every _, standing in @queries.items { standing.agrees_with(@storage.tables) }
+  // A query keeps the filter that it was made with, and lasts until it's dropped.
+  claim every pub method {
+    every query, standing in old @queries.items {
+      if @queries.get(query) is some(kept) { kept.filter == standing.filter }
+    }
+  }
+  claim every pub method except [create_query, drop_query] {
+    every query: Query { @queries.has(query) == (old @queries).has(query) }
+  }
+
+  // --- Walks
+  // Nothing gains or loses a component while a walk is open.
+  claim every pub method {
+    @walks.is_empty() or every entity: Entity {
+      every component: Component {
+        (@storage.cell(entity, component) is none)
+          == ((old @storage).cell(entity, component) is none)
+      }
+    }
+  }
+  // An open walk's batches never change, and it lasts until it's ended.
   claim every _, runs in @walks.items {
     every run in runs { run.is_inside(@storage.tables) }
   }
@@ -148,6 +172,13 @@ pub type World {
       }
     }
   }
+  claim every pub method except [begin_walk, end_walk] { identical(@walks, old @walks) }
+
+  // --- The queue
+  // Changes only wait while a walk is open, and never for an id that's yet to be given out.
+  claim @queue.entries.is_empty() or not @walks.is_empty()
+  claim every entry in @queue.entries { @ids.is_alive(entry.change.entity) }
+  claim @queue.fits(@storage)
   // What a queued copy will start with is settled, whatever is done to its original meanwhile.
   claim every pub method {
     @walks.is_empty() or every entity: Entity {
@@ -158,70 +189,31 @@ pub type World {
       }
     }
   }
-  // A watch is never stale. It keeps its filter, and only a read changes whom it has reported.
-  claim every watch, watcher in @watchers.items {
-    watch.serial <= @last_serial and watcher.agrees_with(@storage)
+  // Only the calls that are meant to can change the queue.
+  claim every pub method except [spawn, copy, destroy, add, remove, end_walk] {
+    identical(@queue, old @queue)
   }
+
+  // --- Watches
+  // A watch is never stale. It keeps its filter, and only a read changes whom it has reported.
+  claim all_agree(@watchers, @storage)
   claim every pub method except [read_watch] { @watches_follow(old self) }
   // An entity stays for as long as it matches. `end_walk` says the same of each queued change.
   claim every pub method except [read_watch, end_walk] { @keeps_stayers_that_match(old self) }
   // A departure has the values that its entity had before the call in which it left, and keeps
   // them. Again, `end_walk` says that of each queued change.
   claim every pub method except [read_watch, end_walk] { @records_partings(old self) }
+  // A watch lasts until it's dropped.
   claim every pub method except [create_watch, drop_watch] {
     every watch: Watch { @watchers.has(watch) == (old @watchers).has(watch) }
   }
-  // Only the calls that are meant to can change an entity or the queue, or end a walk or a query.
-  claim every pub method except [spawn, copy, destroy, add, remove, set, set_batch, end_walk] {
-    every entity: Entity { @keeps(old self, entity) }
-  }
-  claim every pub method except [spawn, copy, destroy, end_walk] { identical(@ids, old @ids) }
-  claim every pub method except [spawn, copy, destroy, add, remove, end_walk] {
-    identical(@queue, old @queue)
-  }
-  claim every pub method except [begin_walk, end_walk] { identical(@walks, old @walks) }
-  claim every pub method except [create_query, drop_query] {
-    every query: Query { @queries.has(query) == (old @queries).has(query) }
-  }
-  claim every pub method except [define_component] { @storage.widths == old @storage.widths }
+
+  // --- Memory
   // Empty tables don't pile up, so neither memory nor a walk's time grows with a game's length.
   claim @storage.tables.count(stored => stored.entities.is_empty())
     <= @storage.tables.count(stored => not stored.entities.is_empty()) + 1024
   // Nor does the room that tables keep and have no use for, by their own measure of it.
   claim @storage.tables.sum(stored => stored.excess) <= 4 << 20
-  // No serial number is given twice.
-  claim every pub method { @last_serial >= old @last_serial }
-
-spec fn World.is_ours(self) -> Bool { @seal.is_ours() }
-
-// What it means to match, with no mention of tables.
-spec fn World.matches(self, entity: Entity, filter: Filter, since: Tick) -> Bool {
-  @is_alive(entity)
-    and not @queue.spawns(entity)
-    and (every component in filter.has { @storage.cell(entity, component) is not none })
-    and (every component in filter.lacks { @storage.cell(entity, component) is none })
-    and (filter.changed.is_empty()
-      or any component in filter.changed { @has_changed(entity, component, since) })
-}
-
-spec fn World.has_changed(self, entity: Entity, component: Component, since: Tick) -> Bool {
-  @storage.cell(entity, component) is some(cell) and cell.stamp > since.count
-}
-
-// The bytes that an entity has for a component. If its spawning is queued, they're the ones that it
-// will start with.
-spec fn World.own_bytes(self, entity: Entity, component: Component) -> [u8]? {
-  if @storage.holds(entity) {
-    @storage.cell(entity, component)?.bytes
-  } else {
-    @queue.first_bytes(@storage, entity, component)
-  }
-}
-
-// A batch's entities, or none if there's no such batch.
-spec fn World.members(self, walk: Walk, batch: Int) -> [Entity]? {
-  @storage.entities_in(try (try @walks.get(walk)).get(batch))
-}
 
 export fn World.new() -> World {
   claim result.is_ours()
@@ -706,54 +698,6 @@ export fn Report.get(self, departure: Int, component: Component) -> [u8] fails P
 
   if not 0 <= departure < @departed.entities.size { fail :unknown_departure }
   @departed.value(departure, component) else fail :not_required
-}
-
-spec fn Report.bytes(self, departure: Int, component: Component) -> [u8]? {
-  @departed.cell(departure, component)?.bytes
-}
-
-// Whether an entity is as it was before.
-spec fn World.keeps(self, before: World, entity: Entity) -> Bool {
-  @is_alive(entity) == before.is_alive(entity) and @storage.keeps(before.storage, entity)
-}
-
-// Whether each watch has its filter still, and has reported the same entities.
-spec fn World.watches_follow(self, before: World) -> Bool {
-  every watch, was in before.watchers.items {
-    if @watchers.get(watch) is some(kept) { kept.follows(@storage, was, before.storage) }
-  }
-}
-
-// Whether those that have stayed in each watch are just those that had before, and still match.
-spec fn World.keeps_stayers_that_match(self, before: World) -> Bool {
-  every watch, was in before.watchers.items {
-    if @watchers.get(watch) is some(kept) {
-      every entity: Entity {
-        kept.has_stayed(@storage, entity)
-          == (was.has_stayed(before.storage, entity) and kept.filter.finds(@storage, entity))
-      }
-    }
-  }
-}
-
-spec fn World.records_partings(self, before: World) -> Bool {
-  every watch, was in before.watchers.items {
-    if @watchers.get(watch) is some(kept) {
-      kept.keeps_partings(was) and kept.took_partings(was, before.storage)
-    }
-  }
-}
-
-spec fn World.keeps_watches_but(self, before: World, watch: Watch) -> Bool {
-  every other: Watch {
-    other == watch or identical(@watchers.get(other), before.watchers.get(other))
-  }
-}
-
-// If a walk is open, the queue has gained this change at its end, and nothing else has happened.
-spec fn World.queued_if_walking(self, before: World, change: Change, value: [u8]) -> Bool {
-  @walks.is_empty()
-    or (@queue.extends(before.queue, change, value) and identical(@storage, before.storage))
 }
 
 // Gives out an id, and makes its entity at once or queues that. It's a copy if it has an original.

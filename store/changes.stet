@@ -4,7 +4,7 @@ import ./ids { Entity, Ids }
 import ./queries { Filter }
 import ./storage { Storage, fate_of }
 import ./tables { Component }
-import ./watches { Watch, Watcher, Watchers, announce }
+import ./watches { Watchers, all_agree, all_follow, announce }
 
 // An entity is spawned straight into a layout, which is the bare one unless it's a copy.
 pub type Action = spawn(Size) | destroy | add(Component) | remove(Component)
@@ -95,7 +95,7 @@ pub inline fn Change.apply(
     @fits(value, storage)
   }
 
-  proved require every _, watcher in watchers.items { watcher.agrees_with(storage) }
+  proved require all_agree(watchers, storage)
   proved require every entity: Entity {
     if storage.holds(entity) { ids.is_alive(entity) }
   }
@@ -135,22 +135,15 @@ pub inline fn Change.apply(
       or storage.cell(@entity, component) == (old storage).cell(@entity, component)
   }
 
-  claim every _, watcher in watchers.items { watcher.agrees_with(storage) }
-
-  claim every watch: Watch { watchers.has(watch) == (old watchers).has(watch) }
+  // The watches lose just the entity that it ejects, with the values that it had.
+  claim all_follow(watchers, storage, old watchers, old storage)
   claim every watch, watcher in watchers.items {
     (old watchers).get(watch) is some(before)
-      and watcher.follows(storage, before, old storage)
+      and watcher.took_partings(before, old storage)
       and every entity: Entity {
         watcher.has_stayed(storage, entity)
           == (before.has_stayed(old storage, entity) and not @ejects(entity, before.filter))
       }
-  }
-
-  claim every watch, watcher in watchers.items {
-    (old watchers).get(watch) is some(before)
-      and watcher.keeps_partings(before)
-      and watcher.took_partings(before, old storage)
   }
 
   announce(self, storage, edit watchers)

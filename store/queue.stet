@@ -6,7 +6,7 @@ import ./layouts
 import ./queries { Filter, finds_alike }
 import ./storage { Fate, Storage, fate_of }
 import ./tables { Component }
-import ./watches { Watch, Watcher, Watchers }
+import ./watches { Watcher, Watchers, all_agree, all_follow }
 
 pub data Queued { change: Change, start: Size, end: Size }
 
@@ -117,6 +117,26 @@ pub spec fn Queue.gave_partings(
   }
 }
 
+// Whether the watches have lost just the entities that the first `count` changes ejected, with the
+// values that they had then. The watches were `before` when the storage was `was`.
+spec fn Queue.has_reached(
+  self,
+  count: Int,
+  watchers: Watchers,
+  storage: Storage,
+  before: Watchers,
+  was: Storage,
+) -> Bool {
+  every watch, watcher in watchers.items {
+    before.get(watch) is some(earlier)
+      and @gave_partings(count, watcher, earlier, was)
+      and every entity: Entity {
+        watcher.has_stayed(storage, entity)
+          == (earlier.has_stayed(was, entity) and not @ejects(count, entity, earlier.filter))
+      }
+  }
+}
+
 // A component's bytes, once the first `count` changes have been made to `was`.
 spec fn Queue.bytes_after(
   self,
@@ -188,7 +208,7 @@ inline fn enter(entry: Queued, edit entries: List<Queued>, edit copies: Map<Enti
 // Makes the changes, in order.
 pub fn Queue.apply(self, edit ids: Ids, edit storage: Storage, edit watchers: Watchers) {
   proved require @fits(storage)
-  proved require every _, watcher in watchers.items { watcher.agrees_with(storage) }
+  proved require all_agree(watchers, storage)
   proved require every entity: Entity {
     storage.holds(entity) == (ids.is_alive(entity) and not @spawns(entity))
   }
@@ -207,10 +227,7 @@ pub fn Queue.apply(self, edit ids: Ids, edit storage: Storage, edit watchers: Wa
 
   claim ids.follows(old ids)
   claim storage.clock >= (old storage).clock and storage.widths == (old storage).widths
-  claim storage.tables.size >= (old storage).tables.size
-    and every layout, was in (old storage).tables {
-      storage.tables[layout].components == was.components
-    }
+  claim storage.keeps_shapes(old storage)
 
   // What no change names is left alone.
   claim every entity: Entity {
@@ -224,24 +241,8 @@ pub fn Queue.apply(self, edit ids: Ids, edit storage: Storage, edit watchers: Wa
     }
   }
 
-  claim every _, watcher in watchers.items { watcher.agrees_with(storage) }
-
-  claim every watch: Watch { watchers.has(watch) == (old watchers).has(watch) }
-  claim every watch, watcher in watchers.items {
-    (old watchers).get(watch) is some(before)
-      and watcher.follows(storage, before, old storage)
-      and every entity: Entity {
-        watcher.has_stayed(storage, entity)
-          == (before.has_stayed(old storage, entity)
-            and not @ejects(@entries.size, entity, before.filter))
-      }
-  }
-
-  claim every watch, watcher in watchers.items {
-    (old watchers).get(watch) is some(before)
-      and watcher.keeps_partings(before)
-      and @gave_partings(@entries.size, watcher, before, old storage)
-  }
+  claim all_follow(watchers, storage, old watchers, old storage)
+  claim @has_reached(@entries.size, watchers, storage, old watchers, old storage)
 
   // Entities pass through a table for each change, which would pile up in a long queue. Queued
   // copies and standing queries know the tables that are already here by their numbers.
@@ -264,22 +265,8 @@ pub fn Queue.apply(self, edit ids: Ids, edit storage: Storage, edit watchers: Wa
       }
     }
 
-    invariant every _, watcher in watchers.items { watcher.agrees_with(storage) }
-    invariant every watch: Watch { watchers.has(watch) == (old watchers).has(watch) }
-    invariant every watch, watcher in watchers.items {
-      (old watchers).get(watch) is some(before)
-        and watcher.follows(storage, before, old storage)
-        and every entity: Entity {
-          watcher.has_stayed(storage, entity)
-            == (before.has_stayed(old storage, entity) and not @ejects(done, entity, before.filter))
-        }
-    }
-
-    invariant every watch, watcher in watchers.items {
-      (old watchers).get(watch) is some(before)
-        and watcher.keeps_partings(before)
-        and @gave_partings(done, watcher, before, old storage)
-    }
+    invariant all_follow(watchers, storage, old watchers, old storage)
+    invariant @has_reached(done, watchers, storage, old watchers, old storage)
 
     if not ids.is_alive(entry.change.entity) { continue }  // An earlier change destroyed it.
 

@@ -82,6 +82,27 @@ pub spec fn Watcher.follows(self, storage: Storage, before: Watcher, was: Storag
   }
 }
 
+pub spec fn all_agree(watchers: Watchers, storage: Storage) -> Bool {
+  every _, watcher in watchers.items { watcher.agrees_with(storage) }
+}
+
+// Whether these are the same watches as `before`, which went with `was`. They're up to date, and
+// none has been read since, or has altered the values of an earlier departure.
+pub spec fn all_follow(
+  watchers: Watchers,
+  storage: Storage,
+  before: Watchers,
+  was: Storage,
+) -> Bool {
+  all_agree(watchers, storage)
+    and (every watch: Watch { watchers.has(watch) == before.has(watch) })
+    and every watch, watcher in watchers.items {
+      before.get(watch) is some(earlier)
+        and watcher.follows(storage, earlier, was)
+        and watcher.keeps_partings(earlier)
+    }
+}
+
 // Whether its required components are defined, and it keeps their values at these sizes.
 pub spec fn Watcher.fits(self, widths: [Size]) -> Bool {
   every component in @departed.components {
@@ -130,7 +151,7 @@ pub fn Watcher.drain(edit self, widths: [Size]) -> (List<Entity>, Table) {
 // Call this just before a change is made to a living entity. It's inline so that a game with no
 // watches doesn't pay for a call.
 pub inline fn announce(change: Change, storage: Storage, edit watchers: Watchers) {
-  proved require every _, watcher in watchers.items { watcher.agrees_with(storage) }
+  proved require all_agree(watchers, storage)
   proved require if change.action is :spawn(layout) { layout < storage.tables.size }
   claim every watch: Watch { watchers.has(watch) == (old watchers).has(watch) }
   claim every watch, watcher in watchers.items {
