@@ -108,6 +108,10 @@ pub inline fn Change.apply(
 
   claim ids.follows(old ids) and storage.clock >= (old storage).clock
   claim storage.keeps_shapes(old storage)
+
+  // A new entity leaves nothing to tidy.
+  claim if @action is :spawn(_) and not (old storage).is_untidy() { not storage.is_untidy() }
+
   claim storage.holds(@entity)
     == (@action is :spawn(_) or (@action is not :destroy and (old storage).holds(@entity)))
 

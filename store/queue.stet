@@ -3,7 +3,7 @@
 import ./changes { Change }
 import ./ids { Entity, Ids }
 import ./layouts
-import ./queries { Filter, finds_alike }
+import ./queries { Filter }
 import ./storage { Fate, Storage, fate_of }
 import ./tables { Component }
 import ./watches { Watcher, Watchers, all_agree, all_follow }
@@ -251,7 +251,7 @@ pub fn Queue.apply(self, edit ids: Ids, edit storage: Storage, edit watchers: Wa
   for done, entry in @entries {
     // A write's stamp is later than the clock was at the start.
     invariant storage.clock >= (old storage).clock
-    invariant storage.keeps_shapes(old storage)
+    invariant storage.tables.size >= pinned and storage.keeps_shapes(old storage)
     invariant every entity: Entity {
       storage.holds(entity)
         == (ids.is_alive(entity)
@@ -268,7 +268,11 @@ pub fn Queue.apply(self, edit ids: Ids, edit storage: Storage, edit watchers: Wa
     invariant all_follow(watchers, storage, old watchers, old storage)
     invariant @has_reached(done, watchers, storage, old watchers, old storage)
 
-    if not ids.is_alive(entry.change.entity) { continue }  // An earlier change destroyed it.
+    // An earlier change may have destroyed the entity, and then no watch has it to lose.
+    if not ids.is_alive(entry.change.entity) {
+      prove every filter: Filter { not filter.finds(storage, entry.change.entity) }
+      continue
+    }
 
     // If this change ejects its entity from a watch, these are the bytes that it leaves with.
     prove every component: Component {
@@ -277,11 +281,6 @@ pub fn Queue.apply(self, edit ids: Ids, edit storage: Storage, edit watchers: Wa
     }
 
     entry.change.apply(@bytes[entry.start..entry.end], edit ids, edit storage, edit watchers)
-    if storage.is_due_for_sweep(clutter) {
-      spec unswept = storage
-      storage.sweep(pinned)
-      prove finds_alike(storage, unswept)
-      clutter = storage.clutter()
-    }
+    storage.sweep_if_due(pinned, edit clutter)
   }
 }

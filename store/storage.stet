@@ -50,7 +50,7 @@ pub type Storage {
     }
   }
   claim every pub method { @clock >= old @clock }
-  claim every pub method except [tidy, sweep] { @keeps_shapes(old self) }
+  claim every pub method except [tidy, sweep_if_due] { @keeps_shapes(old self) }
 
 pub spec fn Storage.holds(self, entity: Entity) -> Bool { @locate(entity) is not none }
 
@@ -64,6 +64,11 @@ pub spec fn Storage.shape(self, layout: Int) -> Shape? { (try @tables.get(layout
 
 // Whether each layout still has its number, so that a row that was packed before can be stored.
 pub spec fn Storage.keeps_shapes(self, before: Storage) -> Bool {
+  claim if result {
+    @tables.size >= before.tables.size
+      and every layout, was in before.tables { @tables[layout].components == was.components }
+  }
+
   every layout in 0..before.tables.size { @shape(layout) == before.shape(layout) }
 }
 

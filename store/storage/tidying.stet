@@ -30,7 +30,7 @@ pub inline fn Storage.tidy(edit self, edit queries: Queries) {
   }
 }
 
-fn Storage.is_untidy(self) -> Bool { @has_too_many_tables() or @has_too_much_excess() }
+pub fn Storage.is_untidy(self) -> Bool { @has_too_many_tables() or @has_too_much_excess() }
 
 fn Storage.has_too_many_tables(self) -> Bool {
   @empty_tables() > @tally.occupied_tables + spare_tables
@@ -65,18 +65,33 @@ fn Storage.tidy_next(edit self, edit queries: Queries) {
 
 pub fn Storage.clutter(self) -> i128 { @tally.excess + i128(@empty_tables()) * spare_bytes }
 
+// Call this after each change in a queue. `left` starts as the clutter, and is kept at what the
+// last sweep left.
+pub inline fn Storage.sweep_if_due(edit self, pinned: Size, edit left: i128) {
+  proved require layouts.bare < pinned <= @tables.size
+  claim @tables.size >= pinned
+    and every layout in 0..pinned { @shape(layout) == (old self).shape(layout) }
+  claim @clock == old @clock and @widths == old @widths
+  claim every entity: Entity { @keeps(old self, entity) }
+  claim finds_alike(self, old self)
+
+  if not @is_due_for_sweep(left) { return }
+  @sweep(pinned)
+  left = @clutter()
+}
+
 // Whether the clutter has grown by more than an allowance, from what the last sweep `left`. The
 // allowance is what tables may keep anyway: `max_excess` among them, and `spare_bytes` for each one
 // that's in use. A sweep visits every table, so the second part also makes sweeps rarer as they get
 // slower.
-pub fn Storage.is_due_for_sweep(self, left: i128) -> Bool {
+fn Storage.is_due_for_sweep(self, left: i128) -> Bool {
   allowance = max_excess + i128(@tally.occupied_tables) * spare_bytes
   @clutter() - allowance > left
 }
 
 // Tidies all that it can without renumbering the first `pinned` tables. So it only trims those, and
 // drops any later one that's empty.
-pub fn Storage.sweep(edit self, pinned: Size) {
+fn Storage.sweep(edit self, pinned: Size) {
   proved require layouts.bare < pinned <= @tables.size
   claim every layout in 0..pinned { @shape(layout) == (old self).shape(layout) }
   claim @clock == old @clock and @widths == old @widths
