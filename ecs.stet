@@ -77,10 +77,10 @@ pub type World {
   claim every pub method {
     if fails { identical(self, old self) }
   }
-  // Another copy of the library is refused. The calls that are let off don't allocate or change a
-  // Map or a Set, so they're right in any copy, unless a batch's walk can't be found (`run_of`).
+  // Another linked store is refused. The calls that are let off don't allocate or change a Map or a
+  // Set, so they're right in any store, unless a batch's walk can't be found (`run_of`).
   claim every pub method except [is_alive, get, set, now, batch_entities, get_batch, set_batch] {
-    if not (old self).is_ours() { fails :other_copy }
+    if not (old self).is_from_this_store() { fails :other_copy }
   }
   claim every pub method { identical(@seal, old @seal) }
 
@@ -216,7 +216,7 @@ pub type World {
   claim @storage.tables.sum(stored => stored.excess) <= 4 << 20
 
 export fn World.new() -> World {
-  claim result.is_ours()
+  claim result.is_from_this_store()
   claim result.walks.is_empty() and result.queries.is_empty() and result.watchers.is_empty()
   claim every entity: Entity { not result.is_alive(entity) }
 
@@ -225,19 +225,19 @@ export fn World.new() -> World {
 
 // Defines a kind of component, whose values are `size` bytes long. A marker has a size of 0.
 export fn World.define_component(edit self, size: u32) -> Component fails Problem {
-  claim succeeds == (@is_ours() and old @storage.widths.size < 1 << 32)
+  claim succeeds == (@is_from_this_store() and old @storage.widths.size < 1 << 32)
   claim if succeeds {
     result.index == old @storage.widths.size and @storage.widths == old @storage.widths + [size]
   }
 
-  @check_ours()
+  @check_from_this_store()
   @storage.define(size) else fail :out_of_ids
 }
 
 // Makes an entity that has no components. During a walk it's alive at once, so that it can be given
 // components, but no query finds it until the queue is applied.
 export fn World.spawn(edit self) -> Entity fails Problem {
-  claim succeeds == (@is_ours() and not (old @ids).is_exhausted())
+  claim succeeds == (@is_from_this_store() and not (old @ids).is_exhausted())
 
   // The id is a new one.
   claim if succeeds {
@@ -254,14 +254,15 @@ export fn World.spawn(edit self) -> Entity fails Problem {
       and every other: Entity { other == result or @keeps(old self, other) }
   }
 
-  @check_ours()
+  @check_from_this_store()
   @create(original: none)
 }
 
 // Makes an entity with the components and bytes that another has now. During a walk it's alive at
 // once, as a spawned one is, and gets those components when the queue is applied.
 export fn World.copy(edit self, original: Entity) -> Entity fails Problem {
-  claim succeeds == (@is_ours() and (old self).is_alive(original) and not (old @ids).is_exhausted())
+  claim succeeds
+    == (@is_from_this_store() and (old self).is_alive(original) and not (old @ids).is_exhausted())
 
   // The id is a new one.
   claim if succeeds {
@@ -292,14 +293,14 @@ export fn World.copy(edit self, original: Entity) -> Entity fails Problem {
       and @queue.extends(old @queue, entry.change, @queue.given(old @queue.entries.size))
   }
 
-  @check_ours()
+  @check_from_this_store()
   @check_alive(original)
   @create(original)
 }
 
 // Destroys an entity. During a walk it stays alive until the queue is applied.
 export fn World.destroy(edit self, entity: Entity) fails Problem {
-  claim succeeds == (@is_ours() and (old self).is_alive(entity))
+  claim succeeds == (@is_from_this_store() and (old self).is_alive(entity))
   claim if succeeds { @is_alive(entity) == not @walks.is_empty() }
   claim if succeeds {
     @queued_if_walking(old self, Change { entity, action: :destroy }, [])
@@ -307,7 +308,7 @@ export fn World.destroy(edit self, entity: Entity) fails Problem {
 
   claim every other: Entity { other == entity or @keeps(old self, other) }
 
-  @check_ours()
+  @check_from_this_store()
   @check_alive(entity)
   @request(Change { entity, action: :destroy }, [])
 }
@@ -317,7 +318,9 @@ export fn World.is_alive(self, entity: Entity) -> Bool { @ids.is_alive(entity) }
 // Gives an entity a component, or overwrites the one that it has.
 export fn World.add(edit self, entity: Entity, component: Component, value: [u8]) fails Problem {
   claim succeeds
-    == (@is_ours() and @is_alive(entity) and @storage.widths.get(component.index) == value.size)
+    == (@is_from_this_store()
+      and @is_alive(entity)
+      and @storage.widths.get(component.index) == value.size)
   claim if succeeds and @walks.is_empty() {
     @storage.shows(:written(value), old @storage, entity, component)
   }
@@ -329,7 +332,7 @@ export fn World.add(edit self, entity: Entity, component: Component, value: [u8]
   // No other component's bytes are altered, on this entity or any other.
   claim @storage.differs_only_in(old @storage, entity, component)
 
-  @check_ours()
+  @check_from_this_store()
   @check_alive(entity)
   if value.size != @size_of(component) { fail :wrong_size }
   @request(Change { entity, action: :add(component) }, value)
@@ -337,7 +340,8 @@ export fn World.add(edit self, entity: Entity, component: Component, value: [u8]
 
 // Takes a component away from an entity, if it has it.
 export fn World.remove(edit self, entity: Entity, component: Component) fails Problem {
-  claim succeeds == (@is_ours() and @is_alive(entity) and component.index < @storage.widths.size)
+  claim succeeds
+    == (@is_from_this_store() and @is_alive(entity) and component.index < @storage.widths.size)
   claim if succeeds and @walks.is_empty() { @get(entity, component) is none }
   claim if succeeds {
     @queued_if_walking(old self, Change { entity, action: :remove(component) }, [])
@@ -346,7 +350,7 @@ export fn World.remove(edit self, entity: Entity, component: Component) fails Pr
   // No other component's bytes are altered, on this entity or any other.
   claim @storage.differs_only_in(old @storage, entity, component)
 
-  @check_ours()
+  @check_from_this_store()
   @check_alive(entity)
   @check_defined(component)
   @request(Change { entity, action: :remove(component) }, [])
@@ -384,7 +388,7 @@ export fn World.now(self) -> Tick { Tick { count: @storage.clock } }
 // Makes a query that stays current until it's dropped.
 export fn World.create_query(edit self, filter: Filter) -> Query fails Problem {
   claim succeeds
-    == (@is_ours() and every component in filter.has + filter.lacks + filter.changed {
+    == (@is_from_this_store() and every component in filter.has + filter.lacks + filter.changed {
       component.index < @storage.widths.size
     })
 
@@ -396,7 +400,7 @@ export fn World.create_query(edit self, filter: Filter) -> Query fails Problem {
       }
   }
 
-  @check_ours()
+  @check_from_this_store()
   for component in filter.has + filter.lacks + filter.changed { @check_defined(component) }
   query = Query { serial: @next_serial() }
   @queries.items[query] = Standing.new(filter)
@@ -405,24 +409,24 @@ export fn World.create_query(edit self, filter: Filter) -> Query fails Problem {
 
 // Frees a query.
 export fn World.drop_query(edit self, query: Query) fails Problem {
-  claim succeeds == (@is_ours() and (old @queries).has(query))
+  claim succeeds == (@is_from_this_store() and (old @queries).has(query))
   claim every other: Query {
     @queries.has(other) == ((fails or other != query) and (old @queries).has(other))
   }
 
-  @check_ours()
+  @check_from_this_store()
   if not @queries.remove(query) { fail :unknown_query }
 }
 
 // Returns how many entities match a query. `since` only matters if its filter has `changed`.
 export fn World.count(edit self, query: Query, since: Tick) -> Int fails Problem {
-  claim succeeds == (@is_ours() and (old @queries).has(query))
+  claim succeeds == (@is_from_this_store() and (old @queries).has(query))
   claim if succeeds {
     result
       == @ids.living().count(entity => @matches(entity, (old @queries).items[query].filter, since))
   }
 
-  @check_ours()
+  @check_from_this_store()
   runs = @matching_runs(query, since)
   spec matching =
     @ids.living().filter(entity => @matches(entity, (old @queries).items[query].filter, since))
@@ -432,7 +436,7 @@ export fn World.count(edit self, query: Query, since: Tick) -> Int fails Problem
 
 // Opens a walk over the entities that match a query now. Walks may overlap, and end in any order.
 export fn World.begin_walk(edit self, query: Query, since: Tick) -> Walk fails Problem {
-  claim succeeds == (@is_ours() and (old @queries).has(query))
+  claim succeeds == (@is_from_this_store() and (old @queries).has(query))
   claim if succeeds {
     old @last_serial < result.serial and every other: Walk {
       other == result or @walks.has(other) == (old @walks).has(other)
@@ -447,7 +451,7 @@ export fn World.begin_walk(edit self, query: Query, since: Tick) -> Walk fails P
     }
   }
 
-  @check_ours()
+  @check_from_this_store()
   runs = @matching_runs(query, since)
   walk = Walk { serial: @next_serial(), batch_count: runs.size }
   @walks.items[walk] = runs
@@ -517,7 +521,7 @@ export fn World.set_batch(edit self, walk: Walk, batch: Int, component: Componen
 
 // Ends a walk. If no other is open, this applies the queued changes in order.
 export fn World.end_walk(edit self, walk: Walk) fails Problem {
-  claim succeeds == (@is_ours() and (old @walks).has(walk))
+  claim succeeds == (@is_from_this_store() and (old @walks).has(walk))
   claim every other: Walk {
     @walks.has(other) == ((fails or other != walk) and (old @walks).has(other))
   }
@@ -572,7 +576,7 @@ export fn World.end_walk(edit self, walk: Walk) fails Problem {
         or (old @queue).gave_partings(old @queue.entries.size, watcher, before, old @storage))
   }
 
-  @check_ours()
+  @check_from_this_store()
   if not @walks.remove(walk) { fail :unknown_walk }
   if not @walks.is_empty() { return }
 
@@ -583,7 +587,7 @@ export fn World.end_walk(edit self, walk: Walk) fails Problem {
 // Makes a watch, which keeps track of who enters and leaves a filter until it's dropped.
 export fn World.create_watch(edit self, filter: Filter) -> Watch fails Problem {
   claim succeeds
-    == (@is_ours()
+    == (@is_from_this_store()
       and filter.changed.is_empty()
       and every component in filter.has + filter.lacks { component.index < @storage.widths.size })
 
@@ -598,7 +602,7 @@ export fn World.create_watch(edit self, filter: Filter) -> Watch fails Problem {
       and every entity: Entity { not watcher.has_reported(@storage, entity) }
   }
 
-  @check_ours()
+  @check_from_this_store()
   if not filter.changed.is_empty() { fail :changed_in_watch }
   for component in filter.has + filter.lacks { @check_defined(component) }
   watch = Watch { serial: @next_serial() }
@@ -608,26 +612,26 @@ export fn World.create_watch(edit self, filter: Filter) -> Watch fails Problem {
 
 // Frees a watch. Its reports are still good.
 export fn World.drop_watch(edit self, watch: Watch) fails Problem {
-  claim succeeds == (@is_ours() and (old @watchers).has(watch))
+  claim succeeds == (@is_from_this_store() and (old @watchers).has(watch))
   claim (fails or not @watchers.has(watch)) and @keeps_watches_but(old self, watch)
 
-  @check_ours()
+  @check_from_this_store()
   if not @watchers.remove(watch) { fail :unknown_watch }
 }
 
 // Returns the size of the report that a read would give now. A game can then allocate what it needs
 // first, so that it can't run out of memory once the watch has been emptied.
 export fn World.report_size(self, watch: Watch) -> ReportSize fails Problem {
-  claim succeeds == (@is_ours() and @watchers.has(watch))
+  claim succeeds == (@is_from_this_store() and @watchers.has(watch))
 
-  @check_ours()
+  @check_from_this_store()
   watcher = @watchers.get(watch) else fail :unknown_watch
   ReportSize { arrivals: watcher.arrived.size, departures: watcher.departed.entities.size }
 }
 
 // Reports what has happened since the watch's previous read. Queued changes haven't happened yet.
 export fn World.read_watch(edit self, watch: Watch) -> Report fails Problem {
-  claim succeeds == (@is_ours() and (old @watchers).has(watch))
+  claim succeeds == (@is_from_this_store() and (old @watchers).has(watch))
   claim identical(@storage, old @storage) and @keeps_watches_but(old self, watch)
 
   // `report_size` foretold the lists' sizes.
@@ -674,7 +678,7 @@ export fn World.read_watch(edit self, watch: Watch) -> Report fails Problem {
     }
   }
 
-  @check_ours()
+  @check_from_this_store()
   edit watcher = @watchers.get(watch) else fail :unknown_watch
   (arrived, departed) = watcher.drain(@storage.widths)
   Report { arrived, departed }
@@ -742,9 +746,10 @@ inline fn World.request(edit self, change: Change, value: [u8]) {
 }
 
 fn World.run_of(self, walk: Walk, batch: Int) -> Run fails Problem {
-  // A walk that's found is the right one in any copy, so only a miss has to pay for the check.
+  // A walk that's found is the right one in any linked store, so only a miss has to pay for the
+  // check.
   runs = @walks.get(walk) else {
-    @check_ours()
+    @check_from_this_store()
     fail :unknown_walk
   }
 
@@ -774,8 +779,8 @@ fn World.next_serial(edit self) -> Int {
   @last_serial
 }
 
-fn World.check_ours(self) fails Problem {
-  if not @seal.is_ours() { fail :other_copy }
+fn World.check_from_this_store(self) fails Problem {
+  if not @seal.is_from_this_store() { fail :other_copy }
 }
 
 fn World.check_alive(self, entity: Entity) fails Problem {

@@ -3,7 +3,7 @@
 
 part of ecs
 
-spec fn World.is_ours(self) -> Bool { @seal.is_ours() }
+spec fn World.is_from_this_store(self) -> Bool { @seal.is_from_this_store() }
 
 // What it means to match, with no mention of tables.
 spec fn World.matches(self, entity: Entity, filter: Filter, since: Tick) -> Bool {

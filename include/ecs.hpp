@@ -33,8 +33,9 @@ inline bool operator<(ecs_Entity a, ecs_Entity b) {
   return a.index != b.index ? a.index < b.index : a.generation < b.generation;
 }
 
-// This marks each function that reaches a world. Otherwise the linker could give a plugin the
-// engine's version of one, which might call another copy of the store than the plugin's others do.
+// A program and its plugin may each link the library, and so each have a store. This marks each
+// function that reaches a world. Otherwise the linker could give a plugin the engine's version of
+// one, which would call the engine's store while the plugin's other functions call its own.
 #define ECS_LOCAL __attribute__((visibility("hidden")))
 
 namespace ecs {
@@ -151,34 +152,34 @@ bool goes_on(Visit& visit, Item item) {
   }
 }
 
-// Each copy of the store has its own constants, so the address of one tells the copies apart.
-ECS_LOCAL inline const void* this_copy() {
+// Each linked store has its own constants, so the address of one tells the stores apart.
+ECS_LOCAL inline const void* this_store() {
   static const void* const address = ecs_describe(ecs_Problem_other_copy).data;
   return address;
 }
 
-// The library's side of a world. The library refuses another copy of itself too, but only in calls
+// The library's side of a world. The library refuses another linked store too, but only in calls
 // that would go wrong, and only if its layout is the same. This refuses every call.
 class OwnedWorld {
  public:
-  ECS_LOCAL OwnedWorld() : maker_(this_copy()) { ecs_World_new(&handle_); }
+  ECS_LOCAL OwnedWorld() : maker_(this_store()) { ecs_World_new(&handle_); }
   ECS_LOCAL ~OwnedWorld() { ecs_drop_World(&handle_); }
   OwnedWorld(const OwnedWorld&) = delete;
   OwnedWorld& operator=(const OwnedWorld&) = delete;
 
   ECS_LOCAL ecs_World* handle() {
-    check_copy();
+    check_from_this_store();
     return &handle_;
   }
 
   ECS_LOCAL const ecs_World* handle() const {
-    check_copy();
+    check_from_this_store();
     return &handle_;
   }
 
  private:
-  ECS_LOCAL void check_copy() const {
-    if (maker_ != this_copy()) refuse(ecs_Problem_other_copy);
+  ECS_LOCAL void check_from_this_store() const {
+    if (maker_ != this_store()) refuse(ecs_Problem_other_copy);
   }
 
   const void* maker_;  // This comes first, so that another version of this header finds it too.
@@ -202,7 +203,7 @@ class OpenWalk {
 };
 
 // The library's side of a report, which its departures share. std::shared_ptr's code can't be
-// ECS_LOCAL, so making one calls nothing, and it's dropped by the copy of the store that filled it.
+// ECS_LOCAL, so making one calls nothing, and it's dropped by the linked store that filled it.
 class OwnedReport {
  public:
   OwnedReport() = default;
@@ -299,9 +300,11 @@ struct Report {
 };
 
 // Use a world from one thread at a time, and only with the ids that it gave out. Every call is
-// refused if it comes through another copy of the store than made the world, as a plugin's may.
+// refused if it comes through another linked store than made the world, as a plugin's may.
 class World {
  public:
+  // These are only written out so that they can be ECS_LOCAL. The compiler's own wouldn't be, so a
+  // plugin's world could be made by the engine's store, and the plugin's calls would be refused.
   ECS_LOCAL World() {}
   ECS_LOCAL ~World() {}
   World(const World&) = delete;

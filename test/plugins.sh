@@ -7,7 +7,7 @@ out=dist/plugins
 stet build --lib c ecs.stet -o $out/static
 stet build --lib c --shared ecs.stet -o $out/shared
 
-# Usage: play static|shared LIBRARY one-copy|own-copy FLAG
+# Usage: play static|shared LIBRARY one-store|own-store FLAG
 play() {
   echo "$*"
   build="c++ -std=c++17 $4 -Wall -Wextra -Werror -Iinclude -I$out/$1"
@@ -23,8 +23,8 @@ play() {
   $out/engine $plugin "$3"
 }
 
-play shared libecs.so one-copy -O2
-play static libecs.a own-copy -O2
+play shared libecs.so one-store -O2
+play static libecs.a own-store -O2
 
 # Now little is inlined, so the linker may give the plugin the engine's version of a function.
-play static libecs.a own-copy -O0
+play static libecs.a own-store -O0

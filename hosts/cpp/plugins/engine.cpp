@@ -1,6 +1,6 @@
 // Shares worlds with a plugin, whose calls have to get a single program's answers. If it has its
-// own copy of the store, they may be refused for that reason instead.
-// Usage: engine PLUGIN one-copy|own-copy
+// own linked store, they may be refused for that reason instead.
+// Usage: engine PLUGIN one-store|own-store
 #include <dlfcn.h>
 
 #include <random>
@@ -12,11 +12,11 @@
 namespace {
 
 const Side* plugin;
-bool has_own_copy;
+bool has_own_store;
 
-// Whether a call was refused because it came through the wrong copy of the store, as it did.
+// Whether a call was refused because it came through the wrong linked store, as it did.
 bool is_turned_away(const Side& caller, const Answer& answer, const Side& maker = this_side) {
-  return has_own_copy && &caller != &maker && answer.refusal == ecs_Problem_other_copy;
+  return has_own_store && &caller != &maker && answer.refusal == ecs_Problem_other_copy;
 }
 
 void both_count_the_first_of_nine_queries() {
@@ -121,9 +121,9 @@ void any_call_through_hpp(unsigned seed, const Side& maker) {
     call.batch = batch;
     Answer answer = caller.through_hpp(*shared, call);
 
-    // Here the wrong copy is always refused, even if it only reads.
+    // Here the wrong store is always refused, even if it only reads.
     bool is_refused = is_turned_away(caller, answer, maker);
-    EXPECT(is_refused == (has_own_copy && &caller != &maker));
+    EXPECT(is_refused == (has_own_store && &caller != &maker));
     if (is_refused) return;
     call.batch = twins_batch;
     EXPECT(answer == through_hpp(twin, call));
@@ -176,7 +176,7 @@ void any_call_through_h(unsigned seed) {
 
 int main(int argc, char** argv) {
   EXPECT(argc == 3);
-  has_own_copy = argv[2] == std::string_view("own-copy");
+  has_own_store = argv[2] == std::string_view("own-store");
 
   // If the engine was linked with the plugin, this finds the one that's loaded already.
   void* loaded = dlopen(argv[1], RTLD_NOW);
