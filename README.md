@@ -1,9 +1,17 @@
 # ecs
 
-An entity and component store for a game in C++, written in Stet. It packs entities that have the same components into shared tables, keeps standing queries current, reports who has entered and left a filter, and postpones the structural changes that are made during a walk.
+This library keeps track of the things in a C++ game, such as its creatures and props, and of what each of them has. The game keeps its own logic and rendering, and asks the store which things to work on. The store is written in Stet, and its main rules are proved.
+
+- An **entity** is one of those things. It's only an id, and it lives in a **world**.
+- A **component** is a small record that an entity can gain or lose, such as its health or its velocity. One with no data, such as "shielded", is a **marker**.
+- A **query** finds the entities that pass a **filter**, which says what components they must have, must lack, or must have changed since a given moment. It stays up to date for as long as the game keeps it.
+- A **walk** visits each entity that a query finds, exactly once. If the game makes or destroys entities during a walk, or adds or removes components, those changes wait in a **queue** until the walk ends.
+- A **watch** reports which entities have started or stopped passing a filter since it was last read.
+
+Entities that have the same components are packed into one **table**, so a walk can also take them in **batches**.
 
 ## Using it
-Put this in game.cpp.
+You need `stet` and a compiler for C++17 or later. In this game, a blast takes 5 points from each creature that isn't shielded, and destroys any that it kills. Put it in game.cpp, at the top of this folder.
 ```cpp
 #include <cstdio>
 #include "ecs.hpp"
@@ -18,6 +26,9 @@ int main() {
   ecs::Query exposed = world.create_query(ecs::Filter().has(health).lacks(shielded));
   ecs::Query hurt = world.create_query(ecs::Filter().changed(health));
   for (int points : {3, 8, 20}) world.add(world.spawn(), health, {points});
+  ecs::Entity knight = world.spawn();
+  world.add(knight, health, {4});
+  world.add(knight, shielded);
 
   ecs::Tick before_blast = world.now();
   world.each(exposed, [&](ecs::Entity entity) {
@@ -26,15 +37,22 @@ int main() {
     if (left <= 0) world.destroy(entity);  // This waits for the end of the walk.
   });
 
-  std::printf("%zu wounded\n", world.count(hurt, before_blast));  // 2 wounded
+  std::printf("%zu wounded\n", world.count(hurt, before_blast));
+  std::printf("the knight has %d points\n", world.get(knight, health)->points);
 }
 ```
-Build it as C++17 or later.
+Then build the library and the game, and run it. The first command also proves and tests the library, which takes a few minutes the first time.
 ```sh
 stet release ecs.stet --lib c -o out
 c++ -std=c++17 -O2 -Iinclude -Iout game.cpp out/libecs.a -pthread -o out/game
 out/game
 ```
+The weakest creature dies and the knight is untouched, so the game prints this.
+```text
+2 wounded
+the knight has 4 points
+```
+hosts/cpp/demo.cpp is a longer example. These are all of a world's calls.
 
 | Call | What it does | During a walk |
 |-|-|-|
@@ -95,7 +113,7 @@ c++ -std=c++17 -O2 -Iinclude -Iout engine.cpp -Lout -llogic -lecs -Wl,-rpath,'$O
 ```
 Ship libecs.so beside them, and compile each against the headers of that build. They then get the answers of a single program.
 
-Each file that's linked with libecs.a has its own copy of the store, and can only use the worlds that this copy made. Any other call is refused with `ecs_Problem_other_copy`, and changes nothing. These limits remain:
+Each file that's linked with libecs.a has its own copy of the store, and can only use the worlds that this copy made. A call on any other world is refused with `ecs_Problem_other_copy`, and changes nothing. These limits remain:
 - With ecs.h alone, `is_alive`, `get`, `set` and `now` aren't refused, and the calls on batches may not be. They give the right answers. So does reading a report, with either header.
 - Destroying a world or a report can't be refused. If another copy does it, both have to use the same allocator.
 - Whatever isn't refused needs both copies to be the same version of the store.
@@ -131,8 +149,16 @@ Memory follows what the world holds now, apart from a few megabytes of spare tab
 | 50,000 entities with random sets of 24 kinds, under 50 queries | 198 MB | 5 MB |
 | 5,000 with random sets of 64 kinds, loaded in one walk | 43 MB | 3 MB |
 
-## What's proved
-These are proved of the functions in ecs.h, for every call that returns.
+## What's proved, and what's only tested
+In short, the store's answers are proved, and the C++ around them is tested.
+
+It's proved that a walk visits each match exactly once, that changing one component never alters another, and that a queued change never reaches a newer entity. So are the rules for queries, times of change, copies and watches, and that a refused call changes nothing. The proofs are about the Stet source behind ecs.h, for every call that returns.
+
+The wrapper ecs.hpp is only tested. So are speed, real memory use, sharing a world with a plugin, and that every call finishes.
+
+To check all of this, run `stet prove --thorough` and then `stet test --thorough --scripts`. The three lists below give the details.
+
+### What's proved
 
 **Walks and queries**
 - A walk's batches have each entity that matched at its start exactly once, and no other, however old the query is. They stay the same until the walk ends.
@@ -180,13 +206,13 @@ These are proved of the functions in ecs.h, for every call that returns.
 
 The generated ecs.h lists `World`'s `every pub method` claims under "not proved". They are proved, for each method, as `stet prove ecs.stet --list-claims` shows. Stet's headers put any claim of that form there. A header from `stet build`, which proves nothing, puts every claim there.
 
-## Where the proofs stop
+### Where the proofs stop
 - They're about the Stet source, and not the machine code or the C that wraps it.
 - They assume that the game passes true pointers and sizes, uses a world from one thread at a time and through one copy of the store, and copies bytes out of the library before it passes them back.
 - The counters of changes and of serial numbers are checked at run time, and would end the process at 2^63. So would running out of memory. The tallies of tables and their spare room are checked too, but memory would run out long before they could overflow.
 - The library checks its own records at run time in two places: when it copies an entity outside a walk, and when it saves a departure's values. No claim says that those checks pass, and one that failed would end the process.
 
-## What's only tested
+### What's only tested
 - All of ecs.hpp, including the loop that takes `each` through a walk's batches, and the end of a walk that's left early. It's tested with g++, under sanitizers.
 - Which reason is given for a refusal, apart from `other_copy`.
 - That every call finishes.
@@ -203,9 +229,18 @@ The generated ecs.h lists `World`'s `every pub method` claims under "not proved"
 |-|-|
 | include/ecs.hpp | The C++ interface |
 | ecs.stet | The exports, and the claims behind the list above |
-| store/ | Ids, tables, standing queries, watches, the queue, and the seal that recognizes another copy |
-| hosts/cpp/ | A small game (demo.cpp), the C++ tests, random games against a plain model, and tests of memory and load. The scripts in test/ build and run them. |
-| hosts/cpp/plugins/ | An engine and a plugin that share worlds. `sh test/plugins.sh` links them in each way. |
+| terms.stet | The terms that those claims use |
+| store/storage.stet | Which table and row each entity is in. Its parts in store/storage/ move entities, tidy the tables, and hold lemmas. |
+| store/tables.stet, column.stet, layouts.stet | A table, one of its columns, and the numbering of sets of components |
+| store/changes.stet, queue.stet | One structural change, and the queue where changes wait |
+| store/ids.stet, queries.stet, watches.stet | Entities' ids, standing queries and watches |
+| store/room.stet | How memory is given back, and the limits on what's kept |
+| store/seal.stet | How a world recognizes another linked copy of the store |
+| hosts/cpp/ | A small game (demo.cpp), the C++ tests, random games against a plain model, and tests of memory and load. The headers there are their shared helpers. |
+| hosts/cpp/plugins/ | An engine and a plugin that share worlds. |
+| test/ | Scripts that build and run the C++. Each runs the program that it's named for, and sanitized.sh runs all the others under sanitizers. |
+| ecs.tests, store/*.tests | Examples of entities, queries and walks, and tests of the store's pieces |
 | tests/model.tests | Generated games, played against a plain model |
 | tests/copies.tests | Examples of copying an entity |
 | tests/watches.tests | Examples of what a watch reports |
+| proofs/found/ | Proofs that took a long search, which `stet prove` saves and reuses |
