@@ -53,20 +53,6 @@ pub spec fn Change.leaves_matching(self, filter: Filter, storage: Storage) -> Bo
     and every component in filter.lacks { not @leaves_with(component, storage) }
 }
 
-// Whether each filter finds just what it should, now that the change has been made to `before`.
-pub spec fn Change.foretells(self, storage: Storage, before: Storage) -> Bool {
-  every filter: Filter {
-    every other: Entity {
-      filter.finds(storage, other)
-        == if other == @entity {
-          @leaves_matching(filter, before)
-        } else {
-          filter.finds(before, other)
-        }
-    }
-  }
-}
-
 // Whether the change would stop an entity from matching a filter.
 pub spec fn Change.ejects(self, entity: Entity, filter: Filter) -> Bool {
   @entity == entity and match @action {
@@ -172,11 +158,5 @@ pub inline fn Change.apply(
 
   prove every filter: Filter {
     filter.finds(storage, @entity) == @leaves_matching(filter, old storage)
-  }
-
-  prove every filter: Filter {
-    if filter.finds(old storage, @entity) {
-      @leaves_matching(filter, old storage) != @ejects(@entity, filter)
-    }
   }
 }

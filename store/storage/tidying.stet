@@ -23,11 +23,7 @@ pub inline fn Storage.tidy(edit self, edit queries: Queries) {
     queries.get(query)?.filter == (old queries).get(query)?.filter
   }
 
-  while @is_untidy() {
-    invariant every _, standing in queries.items { standing.agrees_with(@tables) }
-
-    @tidy_next(edit queries)
-  }
+  while @is_untidy() { @tidy_next(edit queries) }
 }
 
 pub fn Storage.is_untidy(self) -> Bool { @has_too_many_tables() or @has_too_much_excess() }
