@@ -17,7 +17,7 @@ pub inline fn Storage.insert(
 
   claim every other: Entity { other == entity or @keeps(old self, other) }
 
-  @prepare_to_insert(entity, layout)
+  @tick_for(layout)
   @tables[layout].push_packed(entity, values, @clock)
   occupy(@tables[layout], layout, entity, edit @locations, edit @tally)
 }
@@ -33,14 +33,13 @@ pub inline fn Storage.insert_copy(edit self, entity: Entity, original: Entity) {
   claim every other: Entity { other == entity or @keeps(old self, other) }
 
   at = @location_of(original)
-  @prepare_to_insert(entity, at.layout)
+  @tick_for(at.layout)
   @tables[at.layout].push_copy(entity, at.row, @clock)
   occupy(@tables[at.layout], at.layout, entity, edit @locations, edit @tally)
 }
 
-// Makes a place for a new entity's location, and moves the clock on if it has components to stamp.
-inline fn Storage.prepare_to_insert(edit self, entity: Entity, layout: Size) {
-  @locations.grow_to(Int(entity.index) + 1, none)
+// Moves the clock on, if a new row in this layout has components to stamp.
+inline fn Storage.tick_for(edit self, layout: Size) {
   if layout != layouts.bare { @clock += 1 }
 }
 
@@ -110,11 +109,12 @@ inline fn occupy(
   target: Table,
   layout: Size,
   entity: Entity,
-  edit locations: [Location?],
+  edit locations: List<Location?>,
   edit tally: Tally,
 ) {
-  proved require not target.entities.is_empty() and entity.index < locations.size
+  proved require not target.entities.is_empty()
 
+  locations.grow_to(Int(entity.index) + 1, none)
   row = target.entities.size - 1
   if row == 0 { tally.occupied_tables += 1 }
   locations[entity.index] = Location { generation: entity.generation, layout, row }
